@@ -1,0 +1,116 @@
+// A chart of states, and what an event does in each of them.
+import ./nesting { Nesting }
+
+// A timer running out is an event like any other, and has this name.
+pub const timeout = "timeout"
+
+// A transition that's written wrongly is kept, as `broken`. If it were dropped, a slip of the
+// keyboard would hand its event to the parent, or settle a conflict.
+pub type Target = state(Size) | stay | broken
+
+// `delay` is a timeout's length, as it was written. Lines count from 1.
+pub data Transition {
+  event: Text,
+  target: Target,
+  actions: List<Text> = [],
+  delay: Text? = none,
+  line: Size = 0,
+}
+
+pub data State {
+  name: Text,
+  transitions: List<Transition> = [],
+  entry_actions: List<Text> = [],
+  exit_actions: List<Text> = [],
+  line: Size = 0,
+}
+
+pub data Chart { states: List<State>, nesting: Nesting, events: List<Text> }
+
+// `owner` is the state in which the transitions are written.
+pub type Reaction =
+  | unhandled
+  | handled(owner: Size, transition: Transition)
+  | conflict(owner: Size, rivals: List<Transition>)
+
+pub data Conflict { state: Size, event: Text }
+
+pub fn Chart.name(self, state: Size) -> Str { @states[state].name }
+
+// The transitions for this event that are written in the state itself.
+pub fn Chart.own(self, state: Size, event: Str) -> List<Transition> {
+  @states[state].transitions.filter(transition => transition.event == event)
+}
+
+pub spec fn Chart.written(self, state: Int, event: Str) -> Int {
+  if 0 <= state < @states.size {
+    @states[state].transitions.count(it => it.event == event)
+  } else {
+    0
+  }
+}
+
+// Whether `owner` is the innermost state round `state` that says anything about the event.
+pub spec fn Chart.decides(self, owner: Int, state: Int, event: Str) -> Bool {
+  @nesting.holds(owner, state) and @written(owner, event) > 0 and every inner in 0..@states.size {
+    if @nesting.surrounds(owner, inner) and @nesting.holds(inner, state) {
+      @written(inner, event) == 0
+    }
+  }
+}
+
+// The table and the call both ask this, so they can't disagree.
+pub fn Chart.reaction(self, state: Size, event: Str) -> Reaction {
+  claim (result is :unhandled) == (every outer in 0..@states.size {
+    if @nesting.holds(outer, state) { @written(outer, event) == 0 }
+  })
+
+  claim if result is :handled(owner, transition) {
+    @decides(owner, state, event)
+      and @written(owner, event) == 1
+      and transition.event == event
+      and @states[owner].transitions.has(transition)
+  }
+
+  claim if result is :conflict(owner, rivals) {
+    @decides(owner, state, event) and @written(owner, event) == rivals.size and rivals.size > 1
+  }
+
+  for owner in reverse 0..@states.size {
+    if not @nesting.holds(owner, state) { continue }
+    own = @own(owner, event)
+    if own.size == 1 { return :handled(owner, own[0]) }
+    if own.size > 1 { return :conflict(owner, own) }
+  }
+
+  :unhandled
+}
+
+// Every state and event with more than one transition, even if all the inner states override it.
+pub fn Chart.conflicts(self) -> Set<Conflict> {
+  claim every conflict: Conflict {
+    result.has(conflict) == (@written(conflict.state, conflict.event) > 1)
+  }
+
+  var conflicts = Set<Conflict>()
+  for state in 0..@states.size {
+    invariant every it: Conflict {
+      conflicts.has(it) == (it.state < state and @written(it.state, it.event) > 1)
+    }
+
+    transitions = @states[state].transitions
+    for done, transition in transitions {
+      invariant every it: Conflict {
+        is_passed = it.state < state
+          or (it.state == state and transitions[..done].any(other => other.event == it.event))
+        conflicts.has(it) == (is_passed and @written(it.state, it.event) > 1)
+      }
+
+      if @own(state, transition.event).size > 1 {
+        conflicts.add(Conflict { state, event: transition.event })
+      }
+    }
+  }
+
+  conflicts
+}
