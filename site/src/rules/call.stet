@@ -1,0 +1,107 @@
+// How a call moves through a chart.
+import ./chart { Chart, Reaction }
+import ./nesting { Nesting }
+
+// The states that a call leaves and enters, each in the order that their actions run.
+pub data Move { exits: List<Size> = [], entries: List<Size> = [], to: Size }
+
+pub data Step { event: Text, from: Size, reaction: Reaction, move: Move }
+
+// No state surrounds itself, so these two also say that none is listed twice.
+spec fn runs_inward(nesting: Nesting, states: [Size]) -> Bool {
+  every later in 0..states.size {
+    every earlier in 0..later { nesting.surrounds(states[earlier], states[later]) }
+  }
+}
+
+spec fn runs_outward(nesting: Nesting, states: [Size]) -> Bool {
+  every later in 0..states.size {
+    every earlier in 0..later { nesting.surrounds(states[later], states[earlier]) }
+  }
+}
+
+// Whatever an entry action seizes, the exit action gets one chance to release. A call never exits a
+// state that it isn't in, enters one that it's still in, or crosses a border without the action.
+spec fn is_balanced(nesting: Nesting, from: Size, move: Move) -> Bool {
+  every state: Size {
+    (exits, enters) = (move.exits.has(state), move.entries.has(state))
+    match (nesting.holds(state, from), nesting.holds(state, move.to)) {
+      (true, true) => exits == enters
+      (was_in, is_in) => exits == was_in and enters == is_in
+    }
+  }
+}
+
+// A new call enters the first state, and the first state inside that, and so on.
+pub fn start(chart: Chart) -> Move? {
+  claim (result is none) == (chart.nesting.size() == 0)
+  claim if result is some(move) {
+    move.exits.is_empty() and runs_inward(chart.nesting, move.entries) and every state: Size {
+      move.entries.has(state) == chart.nesting.holds(state, move.to)
+    }
+  }
+
+  if chart.nesting.size() == 0 { return none }
+  to = chart.nesting.first_leaf(0)
+  Move { entries: chart.nesting.path(to), to }
+}
+
+// What happens when an event reaches a call that rests in `from`.
+pub fn step(chart: Chart, from: Size, event: Str) -> Step {
+  claim result.reaction == chart.reaction(from, event)
+  claim runs_outward(chart.nesting, result.move.exits)
+  claim runs_inward(chart.nesting, result.move.entries)
+  claim is_balanced(chart.nesting, from, result.move)
+  claim if result.reaction is :handled(owner, transition) and transition.target is :state(target) {
+    result.move.entries.has(target)
+      and chart.nesting.is_leaf(result.move.to)
+      // A state that's round both ends of the transition isn't disturbed.
+      and every state in result.move.exits {
+        not (chart.nesting.holds(state, owner) and chart.nesting.surrounds(state, target))
+      }
+  } else {
+    result.move.to == from and result.move.exits.is_empty() and result.move.entries.is_empty()
+  }
+
+  reaction = chart.reaction(from, event)
+  move = if reaction is :handled(owner, transition) and transition.target is :state(target) {
+    cross(chart.nesting, from, owner, target)
+  } else {
+    Move { to: from }
+  }
+
+  Step { event, from, reaction, move }
+}
+
+// The target is always entered afresh, so a transition to its own state, or to a parent, exits that
+// first. One from a parent to a state inside it stays in the parent.
+fn is_kept(nesting: Nesting, state: Size, owner: Size, target: Size) -> Bool {
+  nesting.holds(state, owner) and nesting.surrounds(state, target)
+}
+
+fn cross(nesting: Nesting, from: Size, owner: Size, target: Size) -> Move {
+  to = nesting.first_leaf(target)
+  exits = crossed(nesting, from, owner, target).reversed()
+  Move { exits, entries: crossed(nesting, to, owner, target), to }
+}
+
+// The states round `leaf` whose borders the transition crosses.
+fn crossed(nesting: Nesting, leaf: Size, owner: Size, target: Size) -> List<Size> {
+  claim runs_inward(nesting, result)
+  claim every state: Size {
+    result.has(state) == (nesting.holds(state, leaf) and not is_kept(nesting, state, owner, target))
+  }
+
+  nesting.path(leaf).filter(state => not is_kept(nesting, state, owner, target))
+}
+
+// Sends each event in turn to a new call.
+pub fn replay(chart: Chart, events: [Text]) -> List<Step> {
+  opening = start(chart) else return []
+  var steps = List<Step>()
+  for event in events {
+    steps.push(step(chart, steps.last()?.move.to else opening.to, event))
+  }
+
+  steps
+}
