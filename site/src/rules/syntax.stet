@@ -1,0 +1,139 @@
+// What one line of a chart's text says, without regard to the other lines.
+import unicode
+import ./chart { timeout }
+
+const tab_width = 4
+const keyword_ends = ascii_set(" /:")
+const number_bytes = ascii_set("0123456789.")
+
+// A line that begins with "on", "after" or "ignore". With no target, the call stays where it is.
+pub data Rule {
+  events: List<Text>,
+  delay: Text? = none,
+  target: Text? = none,
+  actions: List<Text> = [],
+}
+
+pub type Statement =
+  | blank
+  | state(name: Text)
+  | entry(actions: List<Text>)
+  | exit(actions: List<Text>)
+  | events(names: List<Text>)
+  | rule(rule: Rule, fault: Text?)
+  | unknown(word: Text)
+
+// `margin` and `comment` are kept as they were written, so that an edit can put them back.
+pub data Line { margin: Text, statement: Statement, comment: Text }
+
+pub fn parse(line: Str) -> Line {
+  start = line.bytes.skip(0, ascii_set(" \t"))
+  end = comment_start(line)
+  Line {
+    margin: line.first_bytes(start),
+    statement: parse_statement(tidy(line.first_bytes(end))),
+    comment: line.bytes[end..].utf8_lossy(),
+  }
+}
+
+pub fn Line.indent(self) -> Size {
+  var columns: Size = 0
+  for byte in @margin.bytes {
+    columns += if byte == '\t' { tab_width - columns % tab_width } else { 1 }
+  }
+
+  columns
+}
+
+// Names that differ only in case or spacing are the same name, so "Hang  up" can't hide a conflict
+// with "hang up".
+pub fn name_key(name: Str) -> Text { unicode.name_key(tidy(name)) }
+
+// Trims the text, and leaves one plain space between its words.
+pub fn tidy(text: Str) -> Text {
+  unicode.trim(text).replace("\u{a0}", " ").words().list().join(" ")
+}
+
+// A comment has to begin a word, which leaves "sip://host" alone.
+pub fn comment_start(line: Str) -> Size {
+  for at in 0..line.size {
+    if line.bytes[at..].starts_with("//") and (at == 0 or line[at - 1].is_space()) { return at }
+  }
+
+  line.size
+}
+
+fn parse_statement(code: Str) -> Statement {
+  if code.is_empty() { return :blank }
+  word = code.first_bytes(code.bytes.find_in(keyword_ends) else code.size)
+  after_word = code.strip_prefix(word) else ""
+  rest = (after_word.strip_prefix(":") else after_word).trim()
+  match word.lower_ascii() {
+    "state" => :state(rest)
+    "entry" => :entry(parse_actions(rest.strip_prefix("/") else rest))
+    "exit" => :exit(parse_actions(rest.strip_prefix("/") else rest))
+    "events" => :events(split_list(rest, ','))
+    "on" => parse_rule(:on_event, rest)
+    "after" => parse_rule(:after_delay, rest)
+    "ignore" => parse_rule(:ignore, rest)
+    else => :unknown(code.cut(' ').0)
+  }
+}
+
+type Opening = on_event | after_delay | ignore
+
+fn parse_rule(opening: Opening, text: Str) -> Statement {
+  (head, tail) = text.cut('/')
+  (trigger, after_arrow) = head.cut_text("->")
+  var rule = Rule { events: split_list(trigger, ','), actions: parse_actions(tail else "") }
+  if after_arrow is some(name) { rule.target = Text(name.trim()) }
+  if opening == :after_delay {
+    (rule.events, rule.delay) = ([timeout], Text(trigger.trim()))
+  }
+
+  fault = find_fault(opening, rule)
+  :rule(rule, fault)
+}
+
+fn find_fault(opening: Opening, rule: Rule) -> Text? {
+  if rule.events.is_empty() { return "Name an event, as in “on answer -> Talking”." }
+  if rule.delay is some(delay) and not is_delay(delay) {
+    return "Give the timeout a length, such as 30s, 500ms or 2min."
+  }
+
+  if rule.target == "" { return "Name a state after the arrow." }
+  if rule.actions.any(it => it.contains("->")) {
+    return "An action can't have an arrow in it. The target goes before the “/”."
+  }
+
+  match (opening, rule.does_nothing()) {
+    (:ignore, false) => "An ignored event has no target or actions. Begin the line with “on”."
+    (:on_event | :after_delay, true) => "Say what happens, with “-> State” or “/ action”."
+    else => none
+  }
+}
+
+// A length of time may be followed by the timer's name, as in "15s T302".
+fn is_delay(text: Str) -> Bool {
+  length = text.cut(' ').0
+  digits = length.first_bytes(length.bytes.skip(0, number_bytes))
+  digits.to_float() is not none
+    and length.strip_prefix(digits) is some("ms" | "s" | "m" | "min" | "h")
+}
+
+pub fn parse_actions(text: Str) -> List<Text> { split_list(text, ';') }
+
+fn split_list(text: Str, separator: u8) -> List<Text> {
+  text.split(separator).list().map(tidy).filter(item => not item.is_empty())
+}
+
+fn Rule.does_nothing(self) -> Bool { @target is none and @actions.is_empty() }
+
+// The rule as a line of text, with no margin.
+pub fn Rule.text(self) -> Text {
+  if @does_nothing() { return "ignore {@events.join(", ")}" }
+  var line = if @delay is some(delay) { "after {delay}" } else { "on {@events.join(", ")}" }
+  if @target is some(target) { line += " -> {target}" }
+  if not @actions.is_empty() { line += " / {@actions.join("; ")}" }
+  line
+}

@@ -1,0 +1,74 @@
+fn statement(line: Str) -> Statement { parse(line).statement }
+
+fn fault(line: Str) -> Text? {
+  :rule(_, found) = statement(line) else panic("this isn't a rule")
+  found
+}
+
+test "a transition has events, a target and actions" {
+  expected = Rule {
+    events: ["hang up", "#"],
+    target: "On Hold",
+    actions: ["send REL(16, normal)", "a/b"],
+  }
+
+  expect statement("  on hang  up, #->On Hold/ send REL(16, normal); a/b;") == :rule(expected, none)
+}
+
+test "entry and exit actions may be written as UML writes them" {
+  expect statement(each("entry ring", "entry / ring", "Entry/ring", "entry: ring"))
+    == :entry(["ring"])
+  expect statement("exit stop; bill") == :exit(["stop", "bill"])
+}
+
+test "a keyword is a whole word" {
+  expect statement("on_hook -> Idle") == :unknown("on_hook")
+  expect statement("states Idle") == :unknown("states")
+}
+
+test "a comment begins a word" {
+  expect parse("  state Idle // at rest")
+    == Line { margin: "  ", statement: :state("Idle"), comment: "// at rest" }
+  expect statement("// state Idle") == :blank
+  expect statement("entry call sip://desk") == :entry(["call sip://desk"])
+}
+
+test "a tab goes to the next multiple of four columns, as the editor shows it" {
+  expect parse(each("\tstate A", "  \tstate A", "    state A")).indent() == 4
+}
+
+test "a rule that's unfinished or muddled has a fault" {
+  expect fault(
+    each(
+      "on",
+      "on -> Idle",
+      "on flash",
+      "on flash ->",
+      "on flash / beep -> Idle",
+      "ignore flash -> Idle",
+      "after 30s",
+    )
+  ) is not none
+  expect fault("after {each("", "30", "s", "-3s", "1.2.3s", "30 s", "soon")} -> Idle") is not none
+}
+
+test "a rule is written as it was read" {
+  line = each(
+    "on flash -> Held",
+    "on a, b / log; count",
+    "ignore a, timeout",
+    "after 1.5s -> Idle / beep",
+    "after 15s T302 -> Idle",
+  )
+  expect statement(line) is :rule(rule, none) and rule.text() == line
+}
+
+test "names are compared without case or spacing" {
+  expect name_key(" Hang\u{a0} UP") == name_key("hang up")
+  expect name_key("DÉCROCHÉ") == name_key("décroché")
+}
+
+test "any line can be read" (line: Text) {
+  parsed = parse(line)
+  expect line.starts_with(parsed.margin) and line.ends_with(parsed.comment)
+}
