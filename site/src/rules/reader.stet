@@ -1,0 +1,142 @@
+// Turns a whole text into a chart. Any text gives one, so the preview keeps up with a half-typed
+// line, and whatever couldn't be understood comes back as a mistake.
+import ./chart { Chart, State, Target, Transition, timeout }
+import ./nesting { Nesting }
+import ./syntax { Rule, Statement, name_key }
+
+pub data Mistake { line: Size, message: Text }
+pub data Reading { chart: Chart, mistakes: List<Mistake> }
+
+// A state that the next line could still belong to.
+data OpenState { state: Size, indent: Size }
+
+// A rule can name a state that's written further down, so it waits here until all have been read.
+data WaitingRule { owner: Size, rule: Rule, is_faulty: Bool, line: Size }
+
+type Reader {
+  states: List<State> = [],
+  depths: List<Size> = [],
+  states_by_key: Map<Text, List<Size>> = Map(),
+  events_by_key: Map<Text, Text> = Map(),
+  open: List<OpenState> = [],
+  waiting: List<WaitingRule> = [],
+  mistakes: List<Mistake> = [],
+}
+
+pub fn read(text: Str) -> Reading {
+  var reader = Reader {}
+  var unknown_indent: Size? = none
+  for index, source in text.lines() {
+    line = syntax.parse(source)
+    if line.statement is :blank { continue }
+
+    // An unknown line may be a mistyped state, whose transitions mustn't be given to its parent.
+    if unknown_indent is some(indent) and line.indent() > indent { continue }
+    unknown_indent = if line.statement is :unknown(_) { line.indent() } else { none }
+    reader.add(line.statement, line.indent(), index + 1)
+  }
+
+  reader.finish()
+}
+
+fn Reader.add(edit self, statement: Statement, indent: Size, line: Size) {
+  @open.retain(it => it.indent < indent)
+  match statement {
+    :blank => {}
+    :state(name) => @add_state(name, indent, line)
+    :entry(actions) => {
+      owner = @find_owner(line) else return
+      @states[owner].entry_actions.extend(actions)
+    }
+    :exit(actions) => {
+      owner = @find_owner(line) else return
+      @states[owner].exit_actions.extend(actions)
+    }
+    :events(names) => _ = @learn_events(names)
+    :rule(rule, fault) => @add_rule(rule, fault, line)
+    :unknown(word) => @report(
+      line,
+      "A line begins with state, entry, exit, on, after, ignore or events, and not “{word}”. This one is left out, with anything indented under it.",
+    )
+  }
+}
+
+fn Reader.add_state(edit self, name: Str, indent: Size, line: Size) {
+  if name.is_empty() {
+    @report(line, "Give the state a name.")
+  } else if name.has('/') or name.contains("->") {
+    @report(line, "A state's name can't have “/” or “->” in it.")
+  } else if @states_by_key.get(name_key(name)) is some([first, ..]) {
+    @report(line, "Line {@states[first].line} already has a state called “{name}”.")
+  }
+
+  state = @states.size
+  @states.push(State { name: if name.is_empty() { "(unnamed)" } else { name }, line })
+  @states_by_key.get_or_insert(name_key(name), []).push(state)
+  @depths.push(@open.size)
+  @open.push(OpenState { state, indent })
+}
+
+fn Reader.add_rule(edit self, rule: Rule, fault: Text?, line: Size) {
+  owner = @find_owner(line) else return
+  if fault is some(message) { @report(line, message) }
+  events = @learn_events(rule.events)
+  @waiting.push(WaitingRule {
+    owner,
+    rule: Rule { ..rule, events },
+    is_faulty: fault is not none,
+    line,
+  })
+}
+
+fn Reader.find_owner(edit self, line: Size) -> Size? {
+  if @open.is_empty() {
+    @report(line, "Indent this line under the state that it belongs to.")
+  }
+
+  @open.last()?.state
+}
+
+// Returns each of these events once, spelled as it was the first time that it came up.
+fn Reader.learn_events(edit self, names: [Text]) -> List<Text> {
+  var events = List<Text>()
+  for name in names {
+    key = name_key(name)
+    event = @events_by_key.get_or_insert(key, if key == timeout { key } else { name })
+    if not events.has(event) { events.push(event) }
+  }
+
+  events
+}
+
+fn Reader.find_target(edit self, waiting: WaitingRule) -> Target {
+  if waiting.is_faulty { return :broken }
+  name = waiting.rule.target else return :stay
+  match @states_by_key.get(name_key(name)) {
+    some([only]) => return :state(only)
+    some(_) => @report(waiting.line, "More than one state is called “{name}”.")
+    none => @report(waiting.line, "No state is called “{name}”.")
+  }
+
+  :broken
+}
+
+fn Reader.finish(edit self) -> Reading {
+  for waiting in copy @waiting {
+    (rule, line, target) = (waiting.rule, waiting.line, @find_target(waiting))
+    for event in rule.events {
+      transition = Transition { event, target, actions: rule.actions, delay: rule.delay, line }
+      @states[waiting.owner].transitions.push(transition)
+    }
+  }
+
+  events = @events_by_key.values().sorted_by(event => event == timeout)
+  Reading {
+    chart: Chart { states: @states, nesting: Nesting(@depths), events },
+    mistakes: @mistakes.sorted_by(mistake => mistake.line),
+  }
+}
+
+fn Reader.report(edit self, line: Size, take message: Text) {
+  @mistakes.push(Mistake { line, message })
+}

@@ -1,0 +1,70 @@
+fn mistaken_lines(text: Str) -> List<Size> { read(text).mistakes.map(mistake => mistake.line) }
+
+test "indentation says what's inside what, and a target may come later" {
+  reading = read("""
+    state Call
+       state Talking
+         on flash -> on hold / beep
+
+    // A comment's margin doesn't matter.
+       state On Hold
+       exit release; bill
+       exit log
+    state Idle
+    """)
+  chart = reading.chart
+  expect reading.mistakes.is_empty()
+  expect chart.nesting.children(none) == [0, 3] and chart.nesting.children(0) == [1, 2]
+  expect chart.states[0].exit_actions == ["release", "bill", "log"]
+  expect chart.states[1].transitions
+    == [Transition { event: "flash", target: :state(2), actions: ["beep"], line: 3 }]
+}
+
+test "events are listed as they first come up, with the timeout last" {
+  chart = read("events Flash\nstate A\n  after 1s -> A\n  ignore digit, flash, TIMEOUT").chart
+  expect chart.events == ["Flash", "digit", "timeout"]
+}
+
+test "a conflict is found however its transitions are written" {
+  lines = each(
+    "on hang up -> A\n  on Hang  Up -> B",
+    "on x -> A\n  on x -> A",
+    "on x -> A\n  ignore y, x",
+    "on x -> A\n  on x -> Nowhere",
+    "on x -> A\n  state Inner\n  on x",
+    "after 1s -> A\n  after 2s -> B",
+    "after 1s -> A\n  on timeout -> B",
+  )
+  chart = read("state A\n  {lines}\nstate B").chart
+  expect chart.conflicts().size == 1
+  expect chart.reaction(0, chart.events[0]) is :conflict(0, [_, _])
+}
+
+test "an event that one line lists twice is one transition" {
+  expect read("state A\n  on x, X -> A").chart.conflicts().is_empty()
+}
+
+test "a transition that's written wrongly still overrides its parent's" {
+  reading = read("state A\n  on x -> A\n  state B\n    {each("on x -> Typo", "on x ->", "on x")}")
+  expect reading.chart.reaction(1, "x") is :handled(1, Transition { target: :broken, .. })
+  expect reading.mistakes.map(mistake => mistake.line) == [4]
+}
+
+test "neither of two states with one name is chosen as a target" {
+  reading = read("state A\n  on x -> B\nstate B\nstate b")
+  expect reading.chart.states[0].transitions[0].target == :broken
+  expect reading.mistakes.map(mistake => mistake.message)
+    == ["More than one state is called “B”.", "Line 3 already has a state called “b”."]
+}
+
+test "a mistyped state's lines aren't given to its parent" {
+  reading = read("state A\n  stat B\n    on x -> A\n  on y -> A")
+  expect reading.chart.states[0].transitions.map(it => it.event) == ["y"]
+  expect reading.mistakes.map(mistake => mistake.line) == [2]
+}
+
+test "lines outside any state, and unusable names, are mistakes" {
+  expect mistaken_lines("entry ring\nstate A\non x -> A\nstate\nstate Busy/Idle") == [1, 3, 4, 5]
+  expect mistaken_lines("state A\r\n  on x -> A\r\n").is_empty()
+  expect read("").chart.states.is_empty()
+}
