@@ -1,0 +1,70 @@
+// Everything that a chart's author should hear about.
+import ./call
+import ./chart { Chart, Conflict, timeout }
+import ./reader { Reading }
+import ./routes
+
+pub table Kind | label: Str {
+  conflict     | "Conflict"
+  mistake      | "Mistake"
+  warning      | "Warning"
+}
+
+pub data Problem { kind: Kind, lines: List<Size>, message: Text }
+
+pub fn find(reading: Reading) -> List<Problem> {
+  var problems = List<Problem>()
+  for conflict in reading.chart.conflicts() { problems.push(describe(reading.chart, conflict)) }
+  for mistake in reading.mistakes {
+    problems.push(Problem { kind: :mistake, lines: [mistake.line], message: mistake.message })
+  }
+
+  // One mistyped target can cut off half the chart, and the warnings would bury the cause.
+  if reading.mistakes.is_empty() { problems.append(warnings(reading.chart)) }
+  problems
+}
+
+fn describe(chart: Chart, conflict: Conflict) -> Problem {
+  lines = chart.own(conflict.state, conflict.event).map(transition => transition.line)
+  name = chart.name(conflict.state)
+  Problem {
+    kind: :conflict,
+    lines,
+    message: "{name} has {lines.size} transitions for “{conflict.event}”.",
+  }
+}
+
+fn warnings(chart: Chart) -> List<Problem> {
+  opening = call.start(chart) else return []
+  reached = routes.from_state(chart, opening.to)
+  var found = List<Problem>()
+  for leaf, state in chart.states {
+    if not chart.nesting.is_leaf(leaf) { continue }
+    message = if not reached.has(leaf) {
+      "No call can reach {state.name}."
+    } else if chart.events.all(event => call.step(chart, leaf, event).move.to == leaf) {
+      "No call can leave {state.name}."
+    } else {
+      continue
+    }
+
+    found.push(Problem { kind: :warning, lines: [state.line], message })
+  }
+
+  found
+}
+
+// A gap is an event that could reach a resting call and find nothing to do. A call never rests in a
+// parent, and a state with no timer gets no timeout, so those empty cells aren't gaps.
+pub fn is_gap(chart: Chart, state: Size, event: Str) -> Bool {
+  chart.nesting.is_leaf(state) and event != timeout and chart.reaction(state, event) is :unhandled
+}
+
+pub fn count_gaps(chart: Chart) -> Int {
+  var count = 0
+  for state in 0..chart.states.size {
+    count += chart.events.count(event => is_gap(chart, state, event))
+  }
+
+  count
+}

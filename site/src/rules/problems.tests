@@ -1,0 +1,29 @@
+fn messages(text: Str) -> List<Text> { find(reader.read(text)).map(problem => problem.message) }
+
+test "a conflict is reported once, with all its lines, however many states inherit it" {
+  problems = find(
+    reader.read(
+      "state A\n  on x -> B\n  on x -> C\n  ignore x\n  state B\n    on y -> C\n  state C\n    on y -> B"
+    )
+  )
+  expect problems
+    == [Problem { kind: :conflict, lines: [2, 3, 4], message: "A has 3 transitions for “x”." }]
+}
+
+test "states that no call can reach or leave get a warning" {
+  expect messages("state A\n  on x -> B\nstate B\n  on x -> B\nstate C\n  on x -> A")
+    == ["No call can leave B.", "No call can reach C."]
+}
+
+test "warnings wait until the mistakes are mended, but conflicts don't" {
+  expect messages("state A\n  on x -> Typo\n  on x -> B\nstate B")
+    == ["A has 2 transitions for “x”.", "No state is called “Typo”."]
+}
+
+test "only a leaf's empty cells are gaps, and not for the timeout" {
+  chart = reader.read(
+    "events z\nstate A\n  on x -> A\n  state B\n    ignore y\n  state C\n    after 1s -> B"
+  ).chart
+  expect is_gap(chart, 1, "z") and is_gap(chart, 2, "z") and is_gap(chart, 2, "y")
+  expect count_gaps(chart) == 3
+}
