@@ -1,0 +1,2 @@
+// Charts to start from.
+pub const subscriber_line: Str = embed "subscriber-line.txt"
