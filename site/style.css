@@ -7,8 +7,8 @@
   --paper: light-dark(#f8f6f1, #171615);
   --live: light-dark(#087262, #4fd6bd);
   --live-wash: light-dark(#dcf3ec, #123a34);
-  --gap: light-dark(#8a5200, #f3bd5e);
-  --gap-wash: light-dark(#fdf0d2, #3a2c10);
+  --unhandled: light-dark(#8a5200, #f3bd5e);
+  --unhandled-wash: light-dark(#fdf0d2, #3a2c10);
   --fault: light-dark(#b92626, #ff9189);
   --fault-wash: light-dark(#fde5e2, #451c1a);
 }

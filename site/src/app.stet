@@ -1,6 +1,7 @@
 // The page's frame.
 import icons { Icon }
 import extra/panes { Pane, Panes }
+import ./views/call_panel { CallPanel }
 import ./views/editor { Editor }
 
 const columns = [
@@ -16,7 +17,7 @@ view Page() {
     <main>
       <Panes panes={columns}>
         view pane(index) {
-          if index == 0 { <Editor/> }
+          if index == 0 { <Editor/> } else { <CallPanel/> }
         }
       </Panes>
     </main>

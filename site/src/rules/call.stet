@@ -73,6 +73,14 @@ pub fn step(chart: Chart, from: Size, event: Str) -> Step {
   Step { event, from, reaction, move }
 }
 
+// The actions that run between the exits and the entries.
+pub fn Step.actions(self) -> List<Text> {
+  claim if @reaction is :conflict(_, _) { result.is_empty() }
+
+  :handled(_, transition) = @reaction else return []
+  if transition.target == :broken { [] } else { transition.actions }
+}
+
 // The target is always entered afresh, so a transition to its own state, or to a parent, exits that
 // first. One from a parent to a state inside it stays in the parent.
 fn is_kept(nesting: Nesting, state: Size, owner: Size, target: Size) -> Bool {

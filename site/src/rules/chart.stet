@@ -35,6 +35,24 @@ pub type Reaction =
 
 pub data Conflict { state: Size, event: Text }
 
+pub fn Transition.is_ignore(self) -> Bool { @target == :stay and @actions.is_empty() }
+
+pub fn Reaction.owner(self) -> Size? {
+  match self {
+    :unhandled => none
+    :handled(owner, _) | :conflict(owner, _) => owner
+  }
+}
+
+// The parent that `state` gets this reaction from, unless it's the state's own.
+pub fn Reaction.inherited_by(self, state: Size) -> Size? {
+  if @owner() == state { none } else { @owner() }
+}
+
+pub fn Reaction.is_faulty(self) -> Bool {
+  self is :conflict(_, _) | :handled(_, Transition { target: :broken, .. })
+}
+
 pub fn Chart.name(self, state: Size) -> Str { @states[state].name }
 
 // The transitions for this event that are written in the state itself.

@@ -1,5 +1,5 @@
 // What the page tests share.
-import test_tabs { BrowserTab, open_tab }
+import test_tabs { BrowserTab, css, open_tab }
 
 // Held overrides Call's "clear" and has a conflict, and Talking has no transition for "answer".
 pub const small_chart = """
@@ -26,4 +26,11 @@ pub fn open_with(text: Str) -> BrowserTab {
   tab = open_tab("/")
   tab.type("Chart text", text)
   tab
+}
+
+pub fn position(tab: BrowserTab) -> Text { tab.texts(css(".position")).join("") }
+
+// The heading and the lines of the newest step in the call's log.
+pub fn last_step(tab: BrowserTab) -> List<Text> {
+  tab.texts(css(".call-log li:last-child h3, .call-log li:last-child p"))
 }

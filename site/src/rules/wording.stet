@@ -1,0 +1,65 @@
+// The words for what an event does, so that the table, the buttons and the log all use the same.
+import ./call { Move, Step }
+import ./chart { Chart, Reaction, Transition, timeout }
+
+pub type Phase = exit | do | enter
+
+// One line of a call's log. A transition's own actions belong to no state.
+pub data Effect { phase: Phase, state: Text?, actions: List<Text> }
+
+// A few words, such as "→ Idle" or "conflict".
+pub fn outcome(chart: Chart, reaction: Reaction, event: Str) -> Text {
+  match reaction {
+    :unhandled => if event == timeout { "no timer" } else { "unhandled" }
+    :conflict(_, _) => "conflict"
+    :handled(_, transition) => summary(chart, transition)
+  }
+}
+
+pub fn summary(chart: Chart, transition: Transition) -> Text {
+  words = match transition.target {
+    :state(target) => "→ {chart.name(target)}"
+    :broken => return "mistake"
+    :stay if transition.is_ignore() => "ignore"
+    :stay => "/ {transition.actions.join("; ")}"
+  }
+
+  if transition.delay is some(delay) { "{delay} {words}" } else { words }
+}
+
+// The exits, then the transition's own actions, and then the entries.
+pub fn effects(chart: Chart, move: Move, actions: [Text]) -> List<Effect> {
+  var found = List<Effect>()
+  for state in move.exits {
+    found.push(Effect {
+      phase: :exit,
+      state: chart.name(state),
+      actions: chart.states[state].exit_actions,
+    })
+  }
+
+  if not actions.is_empty() { found.push(Effect { phase: :do, state: none, actions }) }
+  for state in move.entries {
+    found.push(Effect {
+      phase: :enter,
+      state: chart.name(state),
+      actions: chart.states[state].entry_actions,
+    })
+  }
+
+  found
+}
+
+// Why a step ran nothing, if it didn't.
+pub fn excuse(chart: Chart, step: Step) -> Text? {
+  match step.reaction {
+    :unhandled if step.event == timeout => "No timer runs in {chart.name(step.from)}."
+    :unhandled => "Unhandled in {chart.name(step.from)}, so nothing ran."
+    :conflict(_, rivals) =>
+      "Lines {rivals.map(it => "{it.line}").join(" and ")} conflict, so nothing ran."
+    :handled(_, transition) if transition.target == :broken =>
+      "Line {transition.line} has a mistake, so nothing ran."
+    :handled(_, transition) if transition.is_ignore() => "Ignored."
+    :handled(_, _) => none
+  }
+}

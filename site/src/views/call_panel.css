@@ -1,0 +1,127 @@
+.controls {
+  display: grid;
+  flex: none;
+  gap: 0.5rem;
+  max-height: 55%;
+  overflow: auto;
+  padding: 0.625rem 0.875rem;
+  border-bottom: 1px solid var(--border);
+}
+
+.position {
+  color: var(--muted-foreground);
+  font-size: 0.8125rem;
+  overflow-wrap: anywhere;
+}
+
+.position strong {
+  color: var(--live);
+  font-size: 1rem;
+}
+
+.position::before {
+  content: "";
+  display: inline-block;
+  width: 0.5rem;
+  height: 0.5rem;
+  margin-inline: 3px 0.625rem;
+  border-radius: 50%;
+  background: var(--live);
+  box-shadow: 0 0 0 3px var(--live-wash);
+}
+
+.keys {
+  display: grid;
+  grid-template-columns: repeat(auto-fill, minmax(5.75rem, 1fr));
+  gap: 0.3125rem;
+}
+
+.key {
+  display: block;
+  height: auto;
+  padding: 0.25rem 0.375rem;
+  font-size: 0.8125rem;
+  line-height: 1.25;
+  text-align: start;
+}
+
+.key > * {
+  display: block;
+  overflow: hidden;
+  text-overflow: ellipsis;
+  white-space: nowrap;
+}
+
+.key span { font-weight: 600; }
+
+.key small {
+  color: var(--tone, var(--muted-foreground));
+  font-size: 0.6875rem;
+  font-weight: 400;
+}
+
+.moves { --tone: var(--live); --wash: var(--live-wash); }
+.gap { --tone: var(--unhandled); --wash: var(--unhandled-wash); }
+.faulty { --tone: var(--fault); --wash: var(--fault-wash); }
+
+.key:is(.moves, .gap, .faulty) {
+  border-color: color-mix(in srgb, var(--tone) 45%, transparent);
+  background: var(--wash);
+}
+
+.key:is(.moves, .gap, .faulty):hover { border-color: var(--tone); }
+
+.call-log {
+  flex: 1;
+  min-height: 0;
+  overflow: auto;
+  padding: 0.625rem 0.875rem;
+  font-size: 0.8125rem;
+  outline-offset: -2px;
+  overflow-wrap: anywhere;
+}
+
+ol {
+  display: grid;
+  gap: 0.5rem;
+  margin: 0;
+  padding: 0;
+  list-style: none;
+}
+
+li {
+  padding-inline-start: 0.625rem;
+  border-inline-start: 2px solid var(--tone, var(--border));
+}
+
+li:last-child { border-color: var(--tone, var(--live)); }
+
+h3 { font-size: inherit; }
+
+h3 small,
+.hint,
+.phase {
+  color: var(--muted-foreground);
+  font-weight: 400;
+}
+
+.hint { margin-top: 1rem; }
+
+.excuse { color: var(--tone, var(--muted-foreground)); }
+
+.effect {
+  display: grid;
+  grid-template-columns: 2.5rem 1fr;
+}
+
+.effect b { font-weight: 500; }
+
+.phase-enter .phase { color: var(--live); }
+
+.actions:not(:empty) {
+  padding: 0.0625rem 0.3125rem;
+  border-radius: 4px;
+  background: var(--muted);
+  font: 0.6875rem var(--font-mono, monospace);
+  box-decoration-break: clone;
+}

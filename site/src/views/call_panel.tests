@@ -1,0 +1,68 @@
+import test_tabs { css }
+import ./pages { last_step, open_with, position, small_chart }
+
+with test_tabs
+
+test "the log has the exits, the transition's actions and the entries, in order" {
+  tab = open_with(small_chart)
+  expect last_step(tab) == ["Call starts", "enter Idle"]
+  tab.click("Send answer")
+  expect position(tab) == "Call › Talking"
+  expect last_step(tab)
+    == ["answer", "exit Idle wake", "do log; beep", "enter Call seize", "enter Talking open path"]
+  tab.click("Send timeout")
+  expect last_step(tab)
+    == ["timeout from Call", "exit Talking close path", "exit Call release", "enter Idle"]
+}
+
+test "each button says what its event would do now" {
+  tab = open_with(small_chart)
+  expect tab.texts(css(".key span")) == ["answer", "clear", "flash", "timeout"]
+  expect tab.texts(css(".key small")) == ["→ Call", "unhandled", "unhandled", "no timer"]
+  expect tab.is_disabled("Send timeout")
+  tab.click("Send answer")
+  tab.click("Send flash")
+  expect tab.texts(css(".key small")) == ["ignore", "/ recall", "conflict", "30s → Idle"]
+}
+
+test "an override, a conflict, an ignored event and a gap all leave the call where it is" {
+  tab = open_with(small_chart)
+  tab.click("Send flash")
+  expect last_step(tab) == ["flash", "Unhandled in Idle, so nothing ran."]
+  for event in ["answer", "flash", "clear"] { tab.click("Send {event}") }
+  expect last_step(tab) == ["clear", "do recall"]
+  tab.click("Send flash")
+  expect last_step(tab) == ["flash", "Lines 15 and 16 conflict, so nothing ran."]
+  tab.click("Send answer")
+  expect last_step(tab) == ["answer", "Ignored."]
+  expect position(tab) == "Call › Held"
+}
+
+test "a transition with a mistake runs none of its actions" {
+  tab = open_with("state A\n  exit leave\n  on go -> Typo / charge")
+  tab.click("Send go")
+  expect last_step(tab) == ["go", "Line 3 has a mistake, so nothing ran."]
+}
+
+test "a call can step back and restart" {
+  tab = open_with(small_chart)
+  tab.click("Send answer")
+  tab.click("Send flash")
+  tab.click("Step back")
+  expect position(tab) == "Call › Talking"
+  tab.click("Send flash")
+  tab.click("Restart")
+  expect position(tab) == "Idle" and tab.is_disabled("Step back") and tab.is_disabled("Restart")
+}
+
+test "the call follows the text as it's edited, or emptied" {
+  tab = open_with(small_chart)
+  tab.click("Send answer")
+  tab.click("Send flash")
+  tab.type("Chart text", "state A\n  on Answer -> B\nstate B")
+  expect position(tab) == "B" and last_step(tab) == ["flash", "Unhandled in B, so nothing ran."]
+  tab.type("Chart text", "")
+  expect tab.is_visible("Once there's a state, you can walk a call through it here.")
+  tab.type("Chart text", small_chart)
+  expect position(tab) == "Call › Held"
+}
