@@ -19,6 +19,10 @@
   height: 100dvh;
 }
 
+.app :where(h1, h2, h3, p) {
+  margin: 0;
+}
+
 .app > main {
   flex: 1;
   min-height: 0;

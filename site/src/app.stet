@@ -1,12 +1,19 @@
 // The page's frame.
 import icons { Icon }
 import extra/panes { Pane, Panes }
+
 import ./views/call_panel { CallPanel }
 import ./views/editor { Editor }
+import ./views/event_table { EventTable }
 
-const columns = [
-  Pane { label: "Text", size: 360, least: 240, collapses: true },
+const text_and_preview = [
+  Pane { label: "Text", size: 350, least: 240, collapses: true },
   Pane { label: "Preview", least: 480 },
+]
+
+const upper_and_lower = [
+  Pane { label: "Chart and call", least: 200 },
+  Pane { label: "Table", size: 340, least: 120, collapses: true },
 ]
 
 view Page() {
@@ -15,11 +22,19 @@ view Page() {
       <h1><Icon name={icons.phone_call}/>"Call State Chart Editor"</h1>
     </header>
     <main>
-      <Panes panes={columns}>
+      <Panes panes={text_and_preview}>
         view pane(index) {
-          if index == 0 { <Editor/> } else { <CallPanel/> }
+          if index == 0 { <Editor/> } else { <Preview/> }
         }
       </Panes>
     </main>
   </div>
+}
+
+view Preview() {
+  <Panes panes={upper_and_lower} is_stacked={true}>
+    view pane(index) {
+      if index == 0 { <CallPanel/> } else { <EventTable/> }
+    }
+  </Panes>
 }

@@ -1,5 +1,5 @@
-// A subscriber's line. One conflict and
-// a few gaps are left for you to mend.
+// A subscriber's line. A conflict
+// and some gaps are left to mend.
 
 state Idle
   on lift -> Setup

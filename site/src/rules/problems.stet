@@ -68,3 +68,8 @@ pub fn count_gaps(chart: Chart) -> Int {
 
   count
 }
+
+// Whether any event finds a gap, a conflict or a broken transition in this state.
+pub fn needs_mending(chart: Chart, state: Size) -> Bool {
+  chart.events.any(event => is_gap(chart, state, event) or chart.reaction(state, event).is_faulty())
+}

@@ -34,3 +34,10 @@ pub fn position(tab: BrowserTab) -> Text { tab.texts(css(".position")).join("") 
 pub fn last_step(tab: BrowserTab) -> List<Text> {
   tab.texts(css(".call-log li:last-child h3, .call-log li:last-child p"))
 }
+
+pub fn table_row(tab: BrowserTab, state: Str) -> List<Text> {
+  (states, cells) = (tab.texts(css(".state-name")), tab.texts(css(".cell")))
+  row = states.find(state) else panic("no row has that name")
+  width = cells.size / states.size
+  cells[row * width..(row + 1) * width]
+}
