@@ -12,6 +12,7 @@ pub data Rule {
   delay: Text? = none,
   target: Text? = none,
   actions: List<Text> = [],
+  is_ignore: Bool = false,
 }
 
 pub type Statement =
@@ -86,16 +87,17 @@ fn parse_rule(opening: Opening, text: Str) -> Statement {
   (head, tail) = text.cut('/')
   (trigger, after_arrow) = head.cut_text("->")
   var rule = Rule { events: split_list(trigger, ','), actions: parse_actions(tail else "") }
+  rule.is_ignore = opening == :ignore
   if after_arrow is some(name) { rule.target = Text(name.trim()) }
   if opening == :after_delay {
     (rule.events, rule.delay) = ([timeout], Text(trigger.trim()))
   }
 
-  fault = find_fault(opening, rule)
+  fault = find_fault(rule)
   :rule(rule, fault)
 }
 
-fn find_fault(opening: Opening, rule: Rule) -> Text? {
+fn find_fault(rule: Rule) -> Text? {
   if rule.events.is_empty() { return "Name an event, as in “on answer -> Talking”." }
   if rule.delay is some(delay) and not is_delay(delay) {
     return "Give the timeout a length, such as 30s, 500ms or 2min."
@@ -106,9 +108,9 @@ fn find_fault(opening: Opening, rule: Rule) -> Text? {
     return "An action can't have an arrow in it. The target goes before the “/”."
   }
 
-  match (opening, rule.does_nothing()) {
-    (:ignore, false) => "An ignored event has no target or actions. Begin the line with “on”."
-    (:on_event | :after_delay, true) => "Say what happens, with “-> State” or “/ action”."
+  match (rule.is_ignore, rule.does_nothing()) {
+    (true, false) => "An ignored event has no target or actions. Begin the line with “on”."
+    (false, true) => "Say what happens, with “-> State” or “/ action”."
     else => none
   }
 }
@@ -131,8 +133,8 @@ fn Rule.does_nothing(self) -> Bool { @target is none and @actions.is_empty() }
 
 // The rule as a line of text, with no margin.
 pub fn Rule.text(self) -> Text {
-  if @does_nothing() { return "ignore {@events.join(", ")}" }
-  var line = if @delay is some(delay) { "after {delay}" } else { "on {@events.join(", ")}" }
+  keyword = if @is_ignore { "ignore" } else { "on" }
+  var line = if @delay is some(delay) { "after {delay}" } else { "{keyword} {@events.join(", ")}" }
   if @target is some(target) { line += " -> {target}" }
   if not @actions.is_empty() { line += " / {@actions.join("; ")}" }
   line

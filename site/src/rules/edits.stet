@@ -1,0 +1,44 @@
+// Changes that the page makes to a chart's text. Each touches one line, and leaves the rest as the
+// author wrote it.
+import ./chart { Transition }
+import ./syntax { Rule, name_key }
+
+pub data Insertion { text: Text, line: Size }
+
+// Adds a rule to the state that's declared on `state_line`, below its own lines and above any state
+// that's inside it.
+pub fn insert(text: Str, state_line: Size, rule: Rule) -> Insertion {
+  var lines = split_lines(text)
+  heading = syntax.parse(lines[state_line - 1])
+  var position = state_line, margin = heading.margin + "  "
+  for index in state_line..lines.size {
+    line = syntax.parse(lines[index])
+    if line.statement is :blank { continue }
+    if line.indent() <= heading.indent() { break }
+    margin = line.margin
+    if line.statement is :state(_) | :unknown(_) { break }
+    position = index + 1
+  }
+
+  lines.insert(position, margin + rule.text())
+  Insertion { text: lines.join("\n"), line: position + 1 }
+}
+
+// Takes a transition out. If its line lists other events too, they stay.
+pub fn remove(text: Str, transition: Transition) -> Text {
+  var lines = split_lines(text)
+  index = transition.line - 1
+  line = syntax.parse(lines[index])
+  :rule(rule, _) = line.statement else panic("a transition comes from a rule")
+  events = rule.events.filter(event => name_key(event) != name_key(transition.event))
+  if events.is_empty() {
+    _ = lines.remove(index)
+  } else {
+    comment = if line.comment.is_empty() { "" } else { " {line.comment}" }
+    lines[index] = line.margin + Rule { ..rule, events }.text() + comment
+  }
+
+  lines.join("\n")
+}
+
+fn split_lines(text: Str) -> List<Text> { text.split('\n').list().map(line => Text(line)) }

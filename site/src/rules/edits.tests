@@ -1,0 +1,58 @@
+import ./reader
+import ./sketches { Signal, Sketches, text_of }
+
+const to_a = Rule { events: ["x"], target: "A" }
+
+test "a new line goes below the state's own, with their margin" {
+  inserted = insert("state A\n\tentry ring\n\n\t// About B.\n\tstate B\n", 1, to_a)
+  expect inserted == Insertion {
+    text: "state A\n\tentry ring\n\ton x -> A\n\n\t// About B.\n\tstate B\n",
+    line: 3,
+  }
+}
+
+test "a bare state gets its first line" {
+  expect insert("state A", 1, to_a).text == "state A\n  on x -> A"
+  expect insert("state A\n  state B\n  exit go", 2, to_a).text
+    == "state A\n  state B\n    on x -> A\n  exit go"
+}
+
+test "a new line doesn't go under one that's left out" {
+  expect insert("state A\n  stat B\n    exit go", 1, to_a).line == 2
+}
+
+test "removing one of a line's events keeps the others, and the comment" {
+  text = "state A\n  ignore x, Y, z // noise\n  on y -> A"
+  expect remove(text, Transition { event: "y", target: :stay, line: 2 })
+    == "state A\n  ignore x, z // noise\n  on y -> A"
+  expect remove(text, Transition { event: "y", target: :stay, line: 3 })
+    == "state A\n  ignore x, Y, z // noise"
+}
+
+test "removing an event from a faulty line doesn't settle what the others do" {
+  text = "state A\n  {each("on x, y", "ignore x, y -> A", "on x, y ->")}"
+  after = reader.read(remove(text, Transition { event: "x", target: :broken, line: 2 })).chart
+  expect after.reaction(0, "y").is_faulty() and after.reaction(0, "x") is :unhandled
+}
+
+test "an inserted transition is the only change, and removing it restores the text" (
+  sketches: Sketches,
+  signal: Signal,
+  from: u8,
+  to: u8,
+) {
+  (text, state, target) = (text_of(sketches), from % sketches.size, to % sketches.size)
+  before = reader.read(text).chart
+  inserted =
+    insert(text, before.states[state].line, Rule { events: [signal.name], target: "S{target}" })
+  after = reader.read(inserted.text).chart
+  added = Transition { event: signal.name, target: :state(target), line: inserted.line }
+  expect after.states[state].transitions.last() == added and after.nesting == before.nesting
+  for other in 0..sketches.size {
+    kept = after.states[other].transitions.filter(it => it != added)
+    expect kept.map(it => (it.event, it.target))
+      == before.states[other].transitions.map(it => (it.event, it.target))
+  }
+
+  expect remove(inserted.text, added) == text
+}
