@@ -19,7 +19,7 @@
   height: 100dvh;
 }
 
-.app :where(h1, h2, h3, p) {
+h1, h2, h3, p {
   margin: 0;
 }
 

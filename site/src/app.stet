@@ -1,8 +1,11 @@
 // The page's frame.
 import icons { Icon }
 import extra/panes { Pane, Panes }
+import widgets/toasts
+import widgets/tooltips
 
 import ./views/call_panel { CallPanel }
+import ./views/cell_dialog { CellDialog }
 import ./views/editor { Editor }
 import ./views/event_table { EventTable }
 
@@ -28,6 +31,9 @@ view Page() {
         }
       </Panes>
     </main>
+    <CellDialog/>
+    <toasts.ToastList/>
+    <tooltips.Tooltips/>
   </div>
 }
 

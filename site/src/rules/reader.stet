@@ -18,6 +18,7 @@ type Reader {
   depths: List<Size> = [],
   states_by_key: Map<Text, List<Size>> = Map(),
   events_by_key: Map<Text, Text> = Map(),
+  declared_events: List<Text> = [],
   open: List<OpenState> = [],
   waiting: List<WaitingRule> = [],
   mistakes: List<Mistake> = [],
@@ -52,7 +53,7 @@ fn Reader.add(edit self, statement: Statement, indent: Size, line: Size) {
       owner = @find_owner(line) else return
       @states[owner].exit_actions.extend(actions)
     }
-    :events(names) => _ = @learn_events(names)
+    :events(names) => @declare_events(names, line)
     :rule(rule, fault) => @add_rule(rule, fault, line)
     :unknown(word) => @report(
       line,
@@ -64,7 +65,7 @@ fn Reader.add(edit self, statement: Statement, indent: Size, line: Size) {
 fn Reader.add_state(edit self, name: Str, indent: Size, line: Size) {
   if name.is_empty() {
     @report(line, "Give the state a name.")
-  } else if name.has('/') or name.contains("->") {
+  } else if syntax.has_sign(name) {
     @report(line, "A state's name can't have “/” or “->” in it.")
   } else if @states_by_key.get(name_key(name)) is some([first, ..]) {
     @report(line, "Line {@states[first].line} already has a state called “{name}”.")
@@ -87,6 +88,15 @@ fn Reader.add_rule(edit self, rule: Rule, fault: Text?, line: Size) {
     is_faulty: fault is not none,
     line,
   })
+}
+
+fn Reader.declare_events(edit self, names: [Text], line: Size) {
+  if names.any(syntax.has_sign) {
+    @report(line, "An event's name can't have “/” or “->” in it.")
+  }
+
+  events = @learn_events(names.filter(name => not syntax.has_sign(name)))
+  @declared_events.append(events)
 }
 
 fn Reader.find_owner(edit self, line: Size) -> Size? {
@@ -130,11 +140,19 @@ fn Reader.finish(edit self) -> Reading {
     }
   }
 
-  events = @events_by_key.values().sorted_by(event => event == timeout)
   Reading {
-    chart: Chart { states: @states, nesting: Nesting(@depths), events },
+    chart: Chart { states: @states, nesting: Nesting(@depths), events: @events_in_order() },
     mistakes: @mistakes.sorted_by(mistake => mistake.line),
   }
+}
+
+// The order doesn't depend on where transitions are written, or inserting one would shuffle the
+// table's columns.
+fn Reader.events_in_order(self) -> List<Text> {
+  declared = @declared_events
+  @events_by_key.values().sorted_by(
+    event => (event == timeout, declared.find(event) else declared.size, name_key(event))
+  )
 }
 
 fn Reader.report(edit self, line: Size, take message: Text) {

@@ -20,9 +20,9 @@ test "indentation says what's inside what, and a target may come later" {
     == [Transition { event: "flash", target: :state(2), actions: ["beep"], line: 3 }]
 }
 
-test "events are listed as they first come up, with the timeout last" {
-  chart = read("events Flash\nstate A\n  after 1s -> A\n  ignore digit, flash, TIMEOUT").chart
-  expect chart.events == ["Flash", "digit", "timeout"]
+test "declared events come first, then the others by name, and then the timeout" {
+  chart = read("events Flash\nstate A\n  after 1s -> A\n  ignore Wink, digit, flash, TIMEOUT").chart
+  expect chart.events == ["Flash", "digit", "Wink", "timeout"]
 }
 
 test "a conflict is found however its transitions are written" {
@@ -67,4 +67,9 @@ test "lines outside any state, and unusable names, are mistakes" {
   expect mistaken_lines("entry ring\nstate A\non x -> A\nstate\nstate Busy/Idle") == [1, 3, 4, 5]
   expect mistaken_lines("state A\r\n  on x -> A\r\n").is_empty()
   expect read("").chart.states.is_empty()
+}
+
+test "an event that no transition could name gets no column" {
+  reading = read("events on/off, flash")
+  expect reading.chart.events == ["flash"] and reading.mistakes.size == 1
 }

@@ -50,13 +50,16 @@ pub fn Line.indent(self) -> Size {
 // with "hang up".
 pub fn name_key(name: Str) -> Text { unicode.name_key(tidy(name)) }
 
+// A transition's line is split at these signs, so it couldn't use a name that had one.
+pub fn has_sign(name: Str) -> Bool { name.has('/') or name.contains("->") }
+
 // Trims the text, and leaves one plain space between its words.
 pub fn tidy(text: Str) -> Text {
   unicode.trim(text).replace("\u{a0}", " ").words().list().join(" ")
 }
 
 // A comment has to begin a word, which leaves "sip://host" alone.
-pub fn comment_start(line: Str) -> Size {
+fn comment_start(line: Str) -> Size {
   for at in 0..line.size {
     if line.bytes[at..].starts_with("//") and (at == 0 or line[at - 1].is_space()) { return at }
   }
@@ -138,4 +141,13 @@ pub fn Rule.text(self) -> Text {
   if @target is some(target) { line += " -> {target}" }
   if not @actions.is_empty() { line += " / {@actions.join("; ")}" }
   line
+}
+
+// Why this rule can't be put in a text, if it can't.
+pub fn Rule.objection(self) -> Text? {
+  match parse(@text()).statement {
+    :rule(_, some(fault)) => fault
+    :rule(rule, none) if rule == self => none
+    else => "A “/” or an arrow in there would change what the line means."
+  }
 }

@@ -72,3 +72,9 @@ test "any line can be read" (line: Text) {
   parsed = parse(line)
   expect line.starts_with(parsed.margin) and line.ends_with(parsed.comment)
 }
+
+test "a rule that wouldn't be read back as it was meant is objected to" {
+  expect Rule { events: ["x"], target: "Busy", actions: ["a/b"] }.objection() is none
+  expect Rule { events: ["x"], target: "Busy/Idle" }.objection() is not none
+  expect Rule { events: ["x"], actions: ["ring // twice"] }.objection() is not none
+}

@@ -20,6 +20,11 @@ pub live found_problems = problems.find(@reading)
 
 fn follow_other_tab() { @text = @saved.value }
 
+pub fn replace(changed: Str) {
+  @text = changed
+  @saved.set(@text)
+}
+
 // The field is declared here because only this file may change the text. No highlighter knows our
 // notation, but JSON's picks out its comments, capitalized names and lengths of time.
 pub view Field(marks: [Mark]) {

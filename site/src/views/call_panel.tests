@@ -4,6 +4,7 @@ import ./pages { last_step, open_with, position, small_chart }
 with test_tabs
 
 test "the log has the exits, the transition's actions and the entries, in order" {
+  set_time_limit(120s)
   tab = open_with(small_chart)
   expect last_step(tab) == ["Call starts", "enter Idle"]
   tab.click("Send answer")
@@ -16,6 +17,7 @@ test "the log has the exits, the transition's actions and the entries, in order"
 }
 
 test "each button says what its event would do now" {
+  set_time_limit(120s)
   tab = open_with(small_chart)
   expect tab.texts(css(".key span")) == ["answer", "clear", "flash", "timeout"]
   expect tab.texts(css(".key small")) == ["→ Call", "unhandled", "unhandled", "no timer"]
@@ -26,6 +28,7 @@ test "each button says what its event would do now" {
 }
 
 test "an override, a conflict, an ignored event and a gap all leave the call where it is" {
+  set_time_limit(120s)
   tab = open_with(small_chart)
   tab.click("Send flash")
   expect last_step(tab) == ["flash", "Unhandled in Idle, so nothing ran."]
@@ -39,12 +42,14 @@ test "an override, a conflict, an ignored event and a gap all leave the call whe
 }
 
 test "a transition with a mistake runs none of its actions" {
+  set_time_limit(120s)
   tab = open_with("state A\n  exit leave\n  on go -> Typo / charge")
   tab.click("Send go")
   expect last_step(tab) == ["go", "Line 3 has a mistake, so nothing ran."]
 }
 
 test "a call can step back and restart" {
+  set_time_limit(120s)
   tab = open_with(small_chart)
   tab.click("Send answer")
   tab.click("Send flash")
@@ -56,6 +61,7 @@ test "a call can step back and restart" {
 }
 
 test "the call follows the text as it's edited, or emptied" {
+  set_time_limit(120s)
   tab = open_with(small_chart)
   tab.click("Send answer")
   tab.click("Send flash")

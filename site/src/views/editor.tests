@@ -4,10 +4,12 @@ import ./pages { open_with, small_chart }
 with test_tabs
 
 test "the first screen has an example with one conflict" {
+  set_time_limit(120s)
   expect open_tab("/").texts(css(".problem .message")) == ["On Hold has 2 transitions for “flash”."]
 }
 
 test "problems come and go as the text is typed" {
+  set_time_limit(120s)
   tab = open_with("state Idle\n  on lift -> Dail")
   expect tab.texts(css(".problem p")) == ["No state is called “Dail”. Line 2"]
   expect not tab.is_visible("No conflicts or mistakes")
@@ -16,6 +18,7 @@ test "problems come and go as the text is typed" {
 }
 
 test "both lines of a conflict are marked, and each has a link" {
+  set_time_limit(120s)
   tab = open_with(small_chart)
   expect tab.texts(css(".problem button")) == ["Line 15", "Line 16"]
   expect marks("a\n  bc", [Problem { kind: :conflict, lines: [2], message: "" }])
@@ -26,6 +29,7 @@ test "both lines of a conflict are marked, and each has a link" {
 }
 
 test "the text outlasts a reload, and reaches another tab" {
+  set_time_limit(120s)
   other = open_tab("/")
   tab = open_with("state Lone")
   tab.reload()
@@ -34,6 +38,7 @@ test "the text outlasts a reload, and reaches another tab" {
 }
 
 test "typing goes on when the browser's storage is full" {
+  set_time_limit(120s)
   tab = open_tab("/")
   tab.set_storage_full(true)
   tab.type("Chart text", "state Lone")

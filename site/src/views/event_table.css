@@ -75,6 +75,13 @@ header label,
 
 .inherited { font-style: italic; }
 
+.vacant { color: color-mix(in srgb, var(--muted-foreground) 50%, transparent); }
+
+.cell:is(:hover, :focus-visible) {
+  outline: 2px solid var(--live);
+  outline-offset: -2px;
+}
+
 .gap {
   background: var(--unhandled-wash);
   color: var(--unhandled);

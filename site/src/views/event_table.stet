@@ -2,6 +2,8 @@
 import fields
 import icons { Icon }
 import extra/data_table
+import ./cell_dialog
+import ../rules/chart { Reaction, Transition }
 import ../rules/problems
 import ../rules/wording
 import ../state/document
@@ -117,16 +119,37 @@ view Cell(state: Size, name: Str) {
   live reaction = document.chart.reaction(state, name)
   live parent = @reaction.inherited_by(state)
 
-  <span
-    class="cell"
+  <button
+    class="plain cell"
     class.inherited={@parent is not none}
     class.ignored={@reaction is :handled(_, transition) and transition.is_ignore()}
+    class.vacant={@reaction is :unhandled}
     class.gap={problems.is_gap(document.chart, state, name)}
     class.faulty={@reaction.is_faulty()}
+    aria-label={describe(@reaction, state, name)}
+    data-tip={describe(@reaction, state, name)}
+    on.click={cell_dialog.open(state, name)}
   >
     if @parent is not none { <Icon name={icons.corner_left_up}/> }
-    if @reaction is not :unhandled {
+    if @reaction is :conflict(_, _) { <Icon name={icons.split}/> }
+    if @reaction is :unhandled {
+      <Icon name={icons.plus}/>
+    } else {
       <span>{wording.outcome(document.chart, @reaction, name)}</span>
     }
-  </span>
+  </button>
+}
+
+// All that a cell says, including what it has no room to show.
+fn describe(reaction: Reaction, state: Size, event: Str) -> Text {
+  chart = document.chart
+  var words = "{event} in {chart.name(state)}: {wording.outcome(chart, reaction, event)}"
+  if reaction is :handled(_, Transition { target: :state(_), actions, .. })
+      and not actions.is_empty() {
+    words += " / {actions.join("; ")}"
+  }
+
+  if reaction.inherited_by(state) is some(parent) { words += ", from {chart.name(parent)}" }
+  if reaction is :unhandled { words += ". Insert a transition" }
+  words
 }

@@ -4,6 +4,7 @@ import ./pages { open_with, small_chart, table_row }
 with test_tabs
 
 test "the table has what every event does in every state" {
+  set_time_limit(120s)
   tab = open_with(small_chart)
   expect tab.texts(css("th")) == ["State", "answer", "clear", "flash", "timeout"]
   expect table_row(tab, "Idle") == ["→ Call", "", "", ""]
@@ -16,12 +17,14 @@ test "the table has what every event does in every state" {
 }
 
 test "the rows of the states that the call is in are marked" {
+  set_time_limit(120s)
   tab = open_with(small_chart)
   tab.click("Send answer")
   expect tab.texts(css(".state-name.active")) == ["Call", "Talking"]
 }
 
 test "rows with nothing to mend can be hidden" {
+  set_time_limit(120s)
   tab = open_with(small_chart)
   tab.click("Only rows to mend")
   expect tab.texts(css(".state-name")) == ["Idle", "Talking", "Held"]

@@ -1,0 +1,143 @@
+// Explains one cell of the table, and offers to change it.
+import widgets/dialog
+import widgets/toasts
+import ../rules/chart { Reaction, Transition, timeout }
+import ../rules/edits
+import ../rules/syntax { Rule }
+import ../state/document
+
+// A state's number only means something in the text that it came from. Another tab may change that
+// while the dialog is open, and then the dialog closes.
+data Opened { state: Size, name: Text, text: Text }
+
+var opened: Opened? = none
+
+task forget_when_text_changes {
+  restart on document.text
+
+  close()
+}
+
+pub fn open(state: Size, name: Str) { @opened = Opened { state, name, text: document.text } }
+
+fn close() { @opened = none }
+
+pub view CellDialog() {
+  if @opened is some(opened) and opened.text == document.text {
+    title = "“{opened.name}” in {document.chart.name(opened.state)}"
+    <dialog.Dialog class="cell-dialog" aria-label={title} on.close={close()}>
+      <h2>{title}</h2>
+      <Explanation state={opened.state} name={opened.name}/>
+    </dialog.Dialog>
+  }
+}
+
+view Explanation(state: Size, name: Str) {
+  live reaction = document.chart.reaction(state, name)
+
+  <p class="muted explanation">{explain(@reaction, state, name)}</p>
+  if @reaction.owner() is some(owner) {
+    <ul>
+      for transition in document.chart.own(owner, name) key transition.line {
+        <SourceLine
+          transition={transition}
+          can_remove={owner == state or @reaction is :conflict(_, _)}
+        />
+      }
+    </ul>
+  }
+  if @reaction.owner() == state {
+    <footer><button autofocus on.click={close()}>"Close"</button></footer>
+  } else {
+    <InsertForm state={state} name={name}/>
+  }
+}
+
+fn explain(reaction: Reaction, state: Size, event: Str) -> Text {
+  here = document.chart.name(state)
+  match reaction {
+    :unhandled if not document.chart.nesting.is_leaf(state) =>
+      "A transition here covers every state inside {here} that has none of its own."
+    :unhandled if event == timeout => "No timer runs in {here}, so a call can wait there forever."
+    :unhandled => "Nothing handles this event in {here}. Say what it should do, or ignore it."
+    :conflict(owner, rivals) => "{document.chart.name(owner)} has {rivals.size} transitions for this event. None runs until just one is left."
+    :handled(owner, _) if owner != state => "This is inherited from {document.chart.name(owner)}. A transition in {here} would override it."
+    :handled(_, transition) if transition.target == :broken =>
+      "This line has a mistake, so nothing runs."
+    :handled(_, _) => "{here} handles this event itself."
+  }
+}
+
+view SourceLine(transition: Transition, can_remove: Bool) {
+  fn remove() {
+    document.replace(edits.remove(document.text, transition))
+    toasts.show("Removed “{transition.event}” from line {transition.line}.")
+  }
+
+  <li>
+    <button
+      class="link"
+      aria-label="Go to line {transition.line}"
+      on.click={
+        close()
+        document.show_line(transition.line)
+      }
+    >
+      "Line {transition.line}"
+    </button>
+    <code>{document.text.lines()[transition.line - 1].trim()}</code>
+    if can_remove {
+      <button class="small" aria-label="Remove from line {transition.line}" on.click={remove()}>
+        "Remove"
+      </button>
+    }
+  </li>
+}
+
+view InsertForm(state: Size, name: Str) {
+  var target = ""
+  var actions = ""
+  var delay = "30s"
+  live rule = make_rule(name, @target, @actions, @delay)
+
+  fn insert() {
+    insertion = edits.insert(document.text, document.chart.states[state].line, @rule)
+    document.replace(insertion.text)
+    toasts.show("Inserted line {insertion.line}.")
+  }
+
+  <form on.submit={insert()}>
+    <label>
+      "Go to"
+      <select autofocus value={edit @target}>
+        <option value="">"Nowhere: stay in this state"</option>
+        for index, other in document.chart.states key index {
+          <option value={other.name}>
+            {document.chart.nesting.path(index).map(it => document.chart.name(it)).join(" › ")}
+          </option>
+        }
+      </select>
+    </label>
+    if name == timeout {
+      <label>"After" <input autocomplete="off" value={edit @delay}/></label>
+    }
+    <label>
+      "Actions"
+      <input autocomplete="off" placeholder="Optional, with ; between them" value={edit @actions}/>
+    </label>
+    <output aria-label="Line to insert"><code>{@rule.text()}</code></output>
+    if @rule.objection() is some(objection) { <p class="danger" role="alert">{objection}</p> }
+    <footer>
+      <button type="button" on.click={close()}>"Cancel"</button>
+      <button class="primary" disabled={@rule.objection() is not none}>"Insert this line"</button>
+    </footer>
+  </form>
+}
+
+fn make_rule(event: Str, target: Str, typed_actions: Str, delay: Str) -> Rule {
+  var rule = Rule { events: [event], actions: syntax.parse_actions(typed_actions) }
+  rule.is_ignore = target.is_empty() and rule.actions.is_empty()
+  if not target.is_empty() { rule.target = Text(target) }
+  if event == timeout and not rule.is_ignore { rule.delay = syntax.tidy(delay) }
+  rule
+}

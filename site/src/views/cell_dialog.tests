@@ -1,0 +1,86 @@
+import test_tabs { BrowserTab, css, open_tab, role }
+import ./pages { open_with, position, small_chart, table_row }
+
+with test_tabs
+
+fn is_open(tab: BrowserTab) -> Bool { tab.is_visible(role(:dialog)) }
+
+test "an empty cell inserts a transition, and the call that was stuck on it goes on" {
+  set_time_limit(120s)
+  tab = open_with(small_chart)
+  tab.click("Send flash")
+  tab.click("flash in Idle: unhandled. Insert a transition")
+  tab.type("Go to", "Held")
+  tab.type("Actions", "beep;log ")
+  expect tab.texts(css("output")) == ["on flash -> Held / beep; log"]
+  tab.click("Insert this line")
+  expect tab.value("Chart text")
+    == small_chart.replace("beep\n", "beep\n  on flash -> Held / beep; log\n")
+  expect table_row(tab, "Idle") == ["→ Call", "", "→ Held", ""]
+  expect tab.is_visible("Inserted line 4.") and position(tab) == "Call › Held" and not is_open(tab)
+}
+
+test "ignoring an event in a parent covers the states inside it" {
+  set_time_limit(120s)
+  tab = open_with(small_chart)
+  tab.click("answer in Call: unhandled. Insert a transition")
+  tab.click("Insert this line")
+  expect tab.is_visible("answer in Talking: ignore, from Call")
+  expect tab.texts(css(".tally")) == ["2 unhandled", "1 conflict"]
+}
+
+test "an inherited timeout can be overridden, once it has a proper length" {
+  set_time_limit(120s)
+  tab = open_with(small_chart)
+  tab.click("timeout in Held: 30s → Idle, from Call")
+  expect tab.texts(css("dialog li code")) == ["after 30s -> Idle"]
+  tab.type("Go to", "Talking")
+  tab.type("After", "soon")
+  tab.press_in("After", "enter")
+  expect tab.is_visible("Give the timeout a length, such as 30s, 500ms or 2min.")
+  expect tab.value("Chart text") == small_chart
+  tab.type("After", "5s")
+  tab.press_in("After", "enter")
+  expect table_row(tab, "Held")[3] == "5s → Talking"
+    and table_row(tab, "Talking")[3] == "30s → Idle"
+}
+
+test "a conflict shows both lines, and is settled by removing one" {
+  set_time_limit(120s)
+  tab = open_with(small_chart)
+  tab.click("flash in Held: conflict")
+  expect tab.texts(css("dialog li code")) == ["on flash -> Talking", "on flash -> Idle"]
+  tab.click("Remove from line 15")
+  expect table_row(tab, "Held")[2] == "→ Idle" and tab.is_visible("0 conflicts")
+}
+
+test "a line's link goes to it in the text" {
+  set_time_limit(120s)
+  tab = open_with(small_chart)
+  tab.click("clear in Talking: → Idle, from Call")
+  tab.click("Go to line 7")
+  tab.press("x")
+  expect tab.value("Chart text").lines()[6] == "  on clear -> Idlex"
+}
+
+test "a form that's abandoned changes nothing, and isn't there for the next cell" {
+  set_time_limit(120s)
+  tab = open_with(small_chart)
+  tab.click("flash in Idle: unhandled. Insert a transition")
+  tab.type("Actions", "beep")
+  tab.press("escape")
+  tab.click("clear in Idle: unhandled. Insert a transition")
+  expect tab.value("Actions") == "" and tab.value("Chart text") == small_chart
+}
+
+test "the dialog closes for good if another tab changes the text" {
+  set_time_limit(120s)
+  tab = open_with(small_chart)
+  tab.click("flash in Held: conflict")
+  expect is_open(tab)
+  other = open_tab("/")
+  other.type("Chart text", "state Lone")
+  expect not is_open(tab) and tab.value("Chart text") == "state Lone"
+  other.type("Chart text", small_chart)
+  expect not is_open(tab)
+}
