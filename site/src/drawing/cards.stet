@@ -1,0 +1,86 @@
+// The words in a state's box.
+//
+// Each transition is a row of its state's card, and its wire starts from that row. So wires need no
+// labels, and no label can land on another.
+import ./grid { Extent, cell_pixels }
+import ../rules/chart { Chart, Transition }
+
+pub const title_height = 3
+pub const row_height = 2
+const longest_text = 26
+
+// A row for entry or exit actions has no transition.
+pub data Row { label: Text, detail: Text, transition: Transition? = none, is_faulty: Bool = false }
+pub data Card { title: Text, rows: List<Row> }
+
+pub fn card_for(chart: Chart, state: Size) -> Card {
+  source = chart.states[state]
+  var rows = List<Row>()
+  for (label, actions) in [("entry", source.entry_actions), ("exit", source.exit_actions)] {
+    if not actions.is_empty() { rows.push(Row { label, detail: detail_for(actions) }) }
+  }
+
+  for transition in source.transitions {
+    is_faulty = chart.reaction(state, transition.event).is_faulty()
+    if transition.is_ignore() and not is_faulty and not overrides(chart, state, transition.event) {
+      continue
+    }
+
+    label = if transition.delay is some(delay) { "after {delay}" } else { transition.event }
+    detail = if transition.is_ignore() { " ignored" } else { detail_for(transition.actions) }
+    rows.push(Row { label: shorten(label), detail, transition, is_faulty })
+  }
+
+  Card { title: shorten(source.name), rows }
+}
+
+// Ignored events would crowd the chart, so one is only drawn if it cancels something of a parent's.
+fn overrides(chart: Chart, state: Size, event: Str) -> Bool {
+  chart.nesting.path(state).any(outer => outer != state and not chart.own(outer, event).is_empty())
+}
+
+fn detail_for(actions: [Text]) -> Text {
+  if actions.is_empty() { "" } else { " / {shorten(actions.join("; "))}" }
+}
+
+fn shorten(text: Str) -> Text {
+  if text.char_count() <= longest_text { return text }
+  var short = ""
+  for letter in text.chars {
+    if short.char_count() == longest_text - 1 { break }
+    short.push_char(letter)
+  }
+
+  short + "…"
+}
+
+pub fn Card.extent(self) -> Extent {
+  // The title is larger and bold, and may have a dot after it.
+  title = text_pixels(@title) * 6 / 5 + 14
+  widest = max(title, @rows.map(row => text_pixels(row.label + row.detail)).max() else 0)
+  Extent {
+    width: max(10, widest.ceil_div(cell_pixels) + 2),
+    height: title_height + @rows.size * row_height + 1,
+  }
+}
+
+// How far the middle of a row is below the top of its card.
+pub fn row_middle(row: Size) -> Int { title_height + row * row_height + row_height / 2 }
+
+// A slight overestimate for 12px Arial, which spares the layout from needing a browser.
+fn text_pixels(text: Str) -> Int {
+  var tenths = 0
+  for letter in text.chars { tenths += letter_tenths(letter) }
+  tenths.ceil_div(10)
+}
+
+table letter_tenths(letter: Char) -> Int {
+  ' ' or '/' or ';' or ',' or '.' or 'f' or 'i' or 'j' or 'l' or 't' or 'I' => 34
+  'r' or '-' or '(' or ')' => 41
+  'm' or 'w' or 'M'        => 100
+  'W' or '@' or '%' or '&' => 122
+  'A'..='Z'                => 92
+  '!'..='~'                => 68
+  'ß'..='ÿ'                => 74
+  else                     => 125
+}
