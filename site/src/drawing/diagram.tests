@@ -1,0 +1,61 @@
+import ../examples/examples
+import ../rules/reader
+import ../rules/sketches { Sketches, text_of }
+
+fn segments(wire: Wire) -> List<Area> {
+  List.filled_by(wire.points.size - 1, at => {
+    (a, b) = (wire.points[at], wire.points[at + 1])
+    Area { left: min(a.x, b.x), top: min(a.y, b.y), right: max(a.x, b.x), bottom: max(a.y, b.y) }
+  })
+}
+
+fn cuts_into(segment: Area, card: Area) -> Bool {
+  segment.left < card.right
+    and card.left < segment.right
+    and segment.top < card.bottom
+    and card.top < segment.bottom
+}
+
+fn run_together(a: Area, b: Area) -> Bool {
+  (across, down) =
+    (min(a.right, b.right) - max(a.left, b.left), min(a.bottom, b.bottom) - max(a.top, b.top))
+  min(across, down) == 0 and max(across, down) > 0
+}
+
+test "each transition has a wire from its row to its target's border, through no card" (
+  sketches: Sketches,
+) {
+  diagram = lay_out(reader.read(text_of(sketches)).chart)
+  var wires = copy diagram.wires.reversed()
+  for owner, sketch in sketches {
+    for row, wish in sketch.wishes {
+      (card, goal) = (
+        diagram.boxes[owner].card_area,
+        diagram.boxes[(wish.target else continue) % sketches.size].area,
+      )
+      wire = wires.pop() else panic("a wire is missing")
+      (start, end) = (wire.points[0], wire.points[wire.points.size - 1])
+      expect (start.x == card.left or start.x == card.right) and start.y == card.top + 4 + 2 * row
+      expect goal.distance(end) == 0
+      expect end.x == goal.left or end.x == goal.right or end.y == goal.top or end.y == goal.bottom
+      for segment in segments(wire) {
+        expect segment.width() == 0 or segment.height() == 0
+        expect not diagram.boxes.any(box => cuts_into(segment, box.card_area))
+      }
+    }
+  }
+
+  expect wires.is_empty()
+}
+
+test "in an example, wires for different states never run together" {
+  wires = lay_out(reader.read(examples.subscriber_line).chart).wires
+  for wire in wires {
+    others = wires.filter(other => other.target != wire.target).flat_map(segments)
+    expect not segments(wire).any(mine => others.any(other => run_together(mine, other)))
+  }
+}
+
+test "a chart with no states has nothing to draw" {
+  expect lay_out(reader.read("").chart).boxes.is_empty()
+}

@@ -1,0 +1,116 @@
+// Finds a way for each transition's wire, as for the tracks on a circuit board. Wires for the same
+// state join up, and the others keep apart.
+import ./board { Board, Heading, step_cost }
+import ./grid { Area, Point }
+
+// A place on the side of a card that a wire may start from.
+pub data Socket { point: Point, heading: Heading }
+pub data Request { sockets: List<Socket>, target: Size, goal: Area }
+
+// A way that the search has found to a point. `previous` is the visit that it came from.
+data Visit {
+  point: Point,
+  heading: Heading,
+  cost: Int,
+  estimate: Int,
+  previous: Size?,
+  has_arrived: Bool,
+}
+
+// Returns the ends and the bends of each request's wire.
+pub fn route_all(take board: Board, requests: [Request]) -> List<List<Point>> {
+  var wired = board
+
+  // An early wire mustn't shut in a socket that a later one needs.
+  for request in requests {
+    for socket in request.sockets {
+      wired.occupy(socket.point, socket.heading.from(socket.point), request.target)
+    }
+  }
+
+  var wires = List<List<Point>>()
+  for request in requests {
+    points = search(wired, request)
+    for at in 1..points.size { wired.occupy(points[at - 1], points[at], request.target) }
+    wires.push(corners(points))
+  }
+
+  wires
+}
+
+// This is A*, over each point and the heading in which it's reached.
+fn search(board: Board, request: Request) -> List<Point> {
+  var frontier = Heap<Visit>(), visits = List<Visit>(), seen = Set<Int>()
+  for socket in request.sockets {
+    (point, heading) = (socket.point, socket.heading)
+    frontier.push(
+      Visit { point, heading, cost: 0, estimate: 0, previous: none, has_arrived: false },
+      is_likelier,
+    )
+  }
+
+  while frontier.pop(is_likelier) is some(visit) {
+    if visit.has_arrived { return trail(visits, visit) }
+    if not seen.add(board.index(visit.point) * 4 + Int(visit.heading)) { continue }
+    for heading in Heading.all {
+      if advance(board, request, visit, visits.size, heading) is some(next) {
+        frontier.push(next, is_likelier)
+      }
+    }
+
+    visits.push(visit)
+  }
+
+  panic("there's always a gap between boxes")
+}
+
+fn is_likelier(a: Visit, b: Visit) -> Bool { a.estimate < b.estimate }
+
+fn advance(board: Board, request: Request, visit: Visit, number: Size, heading: Heading) -> Visit? {
+  is_bend = heading != visit.heading
+  is_reversal = heading.dx == -visit.heading.dx and heading.dy == -visit.heading.dy
+  if is_reversal or (is_bend and visit.previous is none) { return none }
+
+  // A target is always entered afresh, so even a wire from inside it arrives from the outside.
+  point = heading.from(visit.point)
+  remaining = request.goal.distance(point)
+  has_arrived = remaining == 0 and request.goal.distance(visit.point) > 0
+  var cost = visit.cost + try board.cost(visit.point, heading, request.target, has_arrived)
+  if is_bend { cost += board.cost_to_bend(visit.point) }
+  if has_arrived and is_near_corner(request.goal, point) { return none }
+  Visit {
+    point,
+    heading,
+    cost,
+    estimate: cost + remaining * step_cost,
+    previous: number,
+    has_arrived,
+  }
+}
+
+fn is_near_corner(area: Area, point: Point) -> Bool {
+  min(point.x - area.left, area.right - point.x) < 2
+    and min(point.y - area.top, area.bottom - point.y) < 2
+}
+
+fn trail(visits: [Visit], last: Visit) -> List<Point> {
+  var points: List<Point> = [last.point], previous = last.previous
+  while previous is some(number) {
+    points.push(visits[number].point)
+    previous = visits[number].previous
+  }
+
+  points.reversed()
+}
+
+fn corners(points: [Point]) -> List<Point> {
+  var kept = List<Point>()
+  for at, point in points {
+    is_end = at == 0 or at == points.size - 1
+    if is_end or (points[at - 1].x != points[at + 1].x and points[at - 1].y != points[at + 1].y) {
+      kept.push(point)
+    }
+  }
+
+  kept
+}
