@@ -6,6 +6,7 @@ import widgets/tooltips
 
 import ./views/call_panel { CallPanel }
 import ./views/cell_dialog { CellDialog }
+import ./views/chart_panel { ChartPanel }
 import ./views/editor { Editor }
 import ./views/event_table { EventTable }
 
@@ -17,6 +18,11 @@ const text_and_preview = [
 const upper_and_lower = [
   Pane { label: "Chart and call", least: 200 },
   Pane { label: "Table", size: 340, least: 120, collapses: true },
+]
+
+const chart_and_call = [
+  Pane { label: "Chart", least: 200 },
+  Pane { label: "Call", size: 290, least: 240, collapses: true },
 ]
 
 view Page() {
@@ -40,7 +46,15 @@ view Page() {
 view Preview() {
   <Panes panes={upper_and_lower} is_stacked={true}>
     view pane(index) {
-      if index == 0 { <CallPanel/> } else { <EventTable/> }
+      if index == 0 { <ChartAndCall/> } else { <EventTable/> }
+    }
+  </Panes>
+}
+
+view ChartAndCall() {
+  <Panes panes={chart_and_call}>
+    view pane(index) {
+      if index == 0 { <ChartPanel/> } else { <CallPanel/> }
     }
   </Panes>
 }

@@ -10,7 +10,7 @@ import ../rules/chart { Chart }
 pub data StateBox { area: Area, card: Card, card_area: Area, is_leaf: Bool, is_first: Bool }
 
 // A wire starts from the given row of its owner's card.
-pub data Wire { owner: Size, row: Size, target: Size, points: List<Point> = [] }
+pub data Wire { owner: Size, row: Size, target: Size, is_faulty: Bool, points: List<Point> = [] }
 
 // The boxes are in the order of the states.
 pub data Diagram { extent: Extent, boxes: List<StateBox>, wires: List<Wire> }
@@ -42,7 +42,7 @@ fn unrouted_wires(boxes: [StateBox]) -> List<Wire> {
   for owner, box in boxes {
     for row, content in box.card.rows {
       if content.transition?.target is some(:state(target)) {
-        wires.push(Wire { owner, row, target })
+        wires.push(Wire { owner, row, target, is_faulty: content.is_faulty })
       }
     }
   }

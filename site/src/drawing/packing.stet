@@ -6,8 +6,9 @@
 import ./grid { Area, Extent, Point }
 import ../rules/nesting { Nesting }
 
-// These leave room for wires between the boxes, and round them.
-const gap = 4
+// These leave room for wires between the boxes, and round them. Wires start from the sides of a
+// box, so they need more there.
+const spacing = Extent { width: 6, height: 4 }
 const padding = 3
 
 // Each shape is a width for a height of 10.
@@ -68,7 +69,8 @@ fn candidates(nesting: Nesting, cards: [Extent], parent: Size?) -> List<Block> {
 fn plans(card: Extent?, children: [Frozen<Block>]) -> List<Plan> {
   var found = List<Plan>()
   for is_in_columns in [false, true] {
-    var total = children.sum(child => turn(child.extent, is_in_columns).width + gap)
+    gap = turn(spacing, is_in_columns)
+    var total = children.sum(child => turn(child.extent, is_in_columns).width + gap.width)
     if card is some(extent) { total += turn(extent, is_in_columns).width }
 
     // Lines that hold everything, then two thirds of it, a half, two fifths and so on.
@@ -88,20 +90,24 @@ fn turn(extent: Extent, is_turned: Bool) -> Extent {
 }
 
 fn arrange(card: Extent?, children: [Frozen<Block>], plan: Plan) -> Block {
+  gap = turn(spacing, plan.is_in_columns)
   var x = padding, y = padding, right = 0, bottom = 0
   if card is some(upright) {
     extent = turn(upright, plan.is_in_columns)
     (right, bottom) = (extent.width, extent.height)
-    if plan.is_card_alone { y = bottom + padding } else { x = right + gap }
+    if plan.is_card_alone { y = bottom + padding } else { x = right + gap.width }
   }
 
   var inner = List<(Point, Frozen<Block>)>()
   for child in children {
     extent = turn(child.extent, plan.is_in_columns)
-    if x > padding and x + extent.width > plan.line_length { (x, y) = (padding, bottom + gap) }
+    if x > padding and x + extent.width > plan.line_length {
+      (x, y) = (padding, bottom + gap.height)
+    }
+
     inner.push((if plan.is_in_columns { Point { x: y, y: x } } else { Point { x, y } }, child))
     (right, bottom) = (max(right, x + extent.width), max(bottom, y + extent.height))
-    x += extent.width + gap
+    x += extent.width + gap.width
   }
 
   Block {

@@ -2,7 +2,10 @@
 //
 // Only its events are kept. They're sent again whenever the text changes, so the call can never be
 // in a state that has been deleted, and mending a gap shows at once what the call would have done.
+import widgets/toasts
+
 import ../rules/call
+import ../rules/routes
 import ../rules/syntax { name_key }
 import ./document
 
@@ -24,7 +27,20 @@ fn as_spelled_now(event: Str) -> Text {
   document.chart.events.first_where(known => name_key(known) == key) else event
 }
 
+// The state whose transitions would get this event, if it were sent now.
+pub fn decider(event: Str) -> Size? { document.chart.reaction(try @current, event).owner() }
+
 pub fn send(event: Str) { @sent.push(event) }
+
+// Sends the fewest events that get the call from where it is into this state.
+pub fn go_to(state: Size) {
+  (chart, leaf) = (document.chart, @current else return)
+  if routes.between(chart, leaf, state) is some(events) {
+    @sent.extend(events)
+  } else {
+    toasts.show("No events lead from {chart.name(leaf)} to {chart.name(state)}.", kind: :warning)
+  }
+}
 
 pub fn step_back() { _ = @sent.pop() }
 

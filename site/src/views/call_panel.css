@@ -32,7 +32,7 @@
 
 .keys {
   display: grid;
-  grid-template-columns: repeat(auto-fill, minmax(5.75rem, 1fr));
+  grid-template-columns: repeat(auto-fill, minmax(5rem, 1fr));
   gap: 0.3125rem;
 }
 

@@ -44,11 +44,13 @@ header label,
   display: flex;
   gap: 0.25rem;
   align-items: center;
+  justify-content: start;
   width: 100%;
   height: 1.5rem;
   min-height: 0;
   padding: 0 0.5rem;
   border-radius: 0;
+  white-space: nowrap;
 }
 
 .state-name { font-weight: 500; }
@@ -77,6 +79,9 @@ header label,
 
 .vacant { color: color-mix(in srgb, var(--muted-foreground) 50%, transparent); }
 
+.state-name:hover { text-decoration: underline; }
+
+.state-name:focus-visible,
 .cell:is(:hover, :focus-visible) {
   outline: 2px solid var(--live);
   outline-offset: -2px;

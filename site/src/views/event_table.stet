@@ -97,7 +97,7 @@ fn column(field: Str, label: Str, cells: [Text]) -> data_table.Column {
     field,
     label,
     sortable: false,
-    width: (36 + letters * 6).clamp(96, 260),
+    width: (38 + letters * 7).clamp(96, 260),
     has_data: false,
   )
 }
@@ -105,14 +105,17 @@ fn column(field: Str, label: Str, cells: [Text]) -> data_table.Column {
 fn depth(state: Size) -> Int { document.chart.nesting.path(state).size - 1 }
 
 view RowHeading(row: StateRow) {
-  <span
-    class="state-name"
+  <button
+    class="plain state-name"
+    aria-label="Take the call to {row.name}"
+    data-tip="Take the call to {row.name}"
     class.parent={not document.chart.nesting.is_leaf(row.state)}
     class.active={walk.path.has(row.state)}
     style.padding-inline-start="{14 + depth(row.state) * 12}px"
+    on.click={walk.go_to(row.state)}
   >
     {row.name}
-  </span>
+  </button>
 }
 
 view Cell(state: Size, name: Str) {
