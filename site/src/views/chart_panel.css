@@ -10,3 +10,8 @@
   background: none;
   outline-offset: -2px;
 }
+
+.canvas[inert] > :global(*) {
+  opacity: 0.5;
+  transition: opacity 0.2s 0.4s;
+}

@@ -1,4 +1,4 @@
-import test_tabs { BoundingBox, BrowserTab, css, open_tab }
+import test_tabs { BoundingBox, BrowserTab, css, open_tab, wait }
 import ./pages { last_step, open_with, position, small_chart }
 
 with test_tabs
@@ -66,8 +66,19 @@ test "clicking a state's name takes the call there, if any events can" {
 test "the words fit in their boxes" {
   set_time_limit(120s)
   tab = open_tab("/")
+  wait(200ms)
   strips = tab.bounding_boxes(css(".chart .strip"))
   for index, words in tab.bounding_boxes(css(".chart text")) {
     expect words.x + words.width <= strips[index].x + strips[index].width
   }
+}
+
+test "the picture takes no clicks until it has caught up with the text" {
+  set_time_limit(120s)
+  tab = open_with(small_chart)
+  tab.type("Chart text", "state Lone")
+  expect tab.attribute(css(".canvas"), "inert") is not none
+  wait(200ms)
+  expect tab.attribute(css(".canvas"), "inert") is none
+  expect tab.texts(css(".chart .heading text")) == ["Lone"]
 }

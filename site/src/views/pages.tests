@@ -1,5 +1,5 @@
 // What the page tests share.
-import test_tabs { BrowserTab, css, open_tab }
+import test_tabs { BrowserTab, css, open_tab, wait }
 
 // Held overrides Call's "clear" and has a conflict, and Talking has no transition for "answer".
 pub const small_chart = """
@@ -24,7 +24,9 @@ pub const small_chart = """
 
 pub fn open_with(text: Str) -> BrowserTab {
   tab = open_tab("/")
-  tab.type("Chart text", text)
+  tab.type("Chart text", "")
+  tab.paste("Chart text", text)
+  wait(200ms)
   tab
 }
 
