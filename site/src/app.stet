@@ -4,6 +4,7 @@ import extra/panes { Pane, Panes }
 import widgets/toasts
 import widgets/tooltips
 
+import ./state/document
 import ./views/call_panel { CallPanel }
 import ./views/cell_dialog { CellDialog }
 import ./views/chart_panel { ChartPanel }
@@ -26,7 +27,7 @@ const chart_and_call = [
 ]
 
 view Page() {
-  <div class="app">
+  <div class="app" on.keydown={document.take_undo_key(event)}>
     <header class="top-bar">
       <h1><Icon name={icons.phone_call}/>"Call State Chart Editor"</h1>
     </header>

@@ -41,4 +41,15 @@ pub fn remove(text: Str, transition: Transition) -> Text {
   lines.join("\n")
 }
 
+// The start of `after`, up to the end of the last place where it differs from `before`.
+pub fn through_change(before: Str, after: Str) -> Text {
+  var shared = 0
+  while shared < min(before.size, after.size)
+      and before[before.size - 1 - shared] == after[after.size - 1 - shared] {
+    shared += 1
+  }
+
+  after.first_bytes(after.size - shared)
+}
+
 fn split_lines(text: Str) -> List<Text> { text.split('\n').list().map(line => Text(line)) }

@@ -1,9 +1,14 @@
 // The chart's text, which everything else on the page is worked out from.
 import storage
 import extra/code_view { CodeField, Mark }
+import extra/undo
 import ../examples/examples
+import ../rules/edits
 import ../rules/problems
 import ../rules/reader
+
+// Keys that come quicker than this are undone together.
+const typing_pause = 1s
 
 live saved = storage.slot(
   "chart",
@@ -14,15 +19,71 @@ live saved = storage.slot(
 
 pub var text = @saved.value
 
+// The field changes `text` before its handler runs, and Undo needs what was there before.
+var previous_text = @saved.value
+var history = undo.History<Text>.new(200)
+
+pub live can_undo = @history.can_undo()
+pub live can_redo = @history.can_redo()
+
 live reading = reader.read(@text)
 pub live chart = @reading.chart
 pub live found_problems = problems.find(@reading)
 
-fn follow_other_tab() { @text = @saved.value }
+// An Undo here would now erase the other tab's work.
+fn follow_other_tab() {
+  @text = @saved.value
+  @previous_text = @text
+  @history.clear()
+  wait_for_pause.stop()
+}
 
 pub fn replace(changed: Str) {
-  @text = changed
+  @history.change(edit @text, (edit it) => it = changed)
+  save()
+}
+
+pub fn undo_change() {
+  if @history.undo(edit @text) { save() }
+}
+
+pub fn redo_change() {
+  if @history.redo(edit @text) { save() }
+}
+
+fn note_typing() {
+  if not wait_for_pause.running { @history.record(@previous_text) }
+  save()
+  wait_for_pause()
+}
+
+action wait_for_pause() {
+  restart if running
+
+  await sleep(typing_pause)
+}
+
+fn save() {
+  wait_for_pause.stop()
+  @previous_text = @text
   @saved.set(@text)
+}
+
+// The browser's own Undo forgets everything once the page has changed the text, so ours takes its
+// keys.
+pub fn take_undo_key(key: KeyEvent) {
+  if not (key.ctrl or key.meta) or key.alt { return }
+  before = copy @text
+  match (key.key.lower_ascii(), key.shift) {
+    ("z", false) => undo_change()
+    ("z", true) | ("y", false) => redo_change()
+    else => return
+  }
+
+  key.prevent_default()
+  if key.in_text_field and @text != before {
+    Window.place_caret("source", edits.through_change(before, @text))
+  }
 }
 
 // The field is declared here because only this file may change the text. No highlighter knows our
@@ -34,7 +95,7 @@ pub view Field(marks: [Mark]) {
     language="json"
     marks={marks}
     value={edit @text}
-    on.input={@saved.set(@text)}
+    on.input={note_typing()}
   />
 }
 

@@ -7,7 +7,23 @@ import ../state/document
 
 pub view Editor() {
   <section class="panel editor" aria-label="Text">
-    <header><h2>"Text"</h2></header>
+    <header>
+      <h2>"Text"</h2>
+      <button
+        class="ghost small end"
+        disabled={not document.can_undo}
+        on.click={document.undo_change()}
+      >
+        <Icon name={icons.undo_2}/>"Undo"
+      </button>
+      <button
+        class="ghost small"
+        disabled={not document.can_redo}
+        on.click={document.redo_change()}
+      >
+        <Icon name={icons.redo_2}/>"Redo"
+      </button>
+    </header>
     <div class="source">
       <document.Field marks={marks(document.text, document.found_problems)}/>
     </div>

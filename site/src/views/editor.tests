@@ -1,4 +1,4 @@
-import test_tabs { css, open_tab }
+import test_tabs { css, open_tab, wait }
 import ./pages { open_with, small_chart }
 
 with test_tabs
@@ -43,4 +43,50 @@ test "typing goes on when the browser's storage is full" {
   tab.set_storage_full(true)
   tab.type("Chart text", "state Lone")
   expect tab.texts(css(".problem .message")) == ["No call can leave Lone."]
+}
+
+test "Undo takes back an inserted line, and then the typing before it" {
+  set_time_limit(120s)
+  tab = open_with(small_chart)
+  tab.click("flash in Idle: unhandled. Insert a transition")
+  tab.click("Insert this line")
+  inserted = tab.value("Chart text")
+  tab.press("ctrl+z")
+  expect tab.value("Chart text") == small_chart
+  tab.click("Undo")
+  expect tab.value("Chart text").contains("state Off Hook") and tab.is_disabled("Undo")
+  tab.click("Redo")
+  tab.press("ctrl+shift+z")
+  expect tab.value("Chart text") == inserted and tab.is_disabled("Redo")
+  tab.click("Undo")
+  tab.reload()
+  expect tab.value("Chart text") == small_chart
+}
+
+test "a pause ends a step of typing, and the caret stays where that was undone" {
+  set_time_limit(120s)
+  tab = open_with(small_chart)
+  tab.click("Line 15")
+  wait(2s)
+  for key in ["x", "y", "ctrl+z", "q"] { tab.press(key) }
+  expect tab.value("Chart text") == small_chart.replace("-> Talking", "-> Talkingq")
+  expect tab.is_disabled("Redo")
+}
+
+test "Enter and Tab are saved like any other typing" {
+  set_time_limit(120s)
+  tab = open_with("state A\n  state B")
+  for key in ["enter", "tab"] { tab.press(key) }
+  tab.reload()
+  expect tab.value("Chart text") == "state A\n  state B\n    "
+}
+
+test "Undo can't erase what another tab has written" {
+  set_time_limit(120s)
+  tab = open_with(small_chart)
+  open_tab("/").type("Chart text", "state Theirs")
+  expect tab.is_disabled("Undo")
+  tab.type("Chart text", "state Mine")
+  tab.click("Undo")
+  expect tab.value("Chart text") == "state Theirs"
 }
