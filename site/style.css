@@ -28,29 +28,6 @@ h1, h2, h3, p {
   min-height: 0;
 }
 
-.top-bar {
-  display: flex;
-  gap: 0.25rem;
-  align-items: center;
-  min-height: 3rem;
-  padding: 0 0.875rem;
-  background: #10302c;
-  color: #f1f7f4;
-}
-
-.top-bar h1 {
-  display: flex;
-  gap: 0.625rem;
-  align-items: center;
-  margin-inline-end: auto;
-  font-size: 1rem;
-  white-space: nowrap;
-}
-
-.top-bar h1 svg {
-  color: #4fd6bd;
-}
-
 .panel {
   display: flex;
   flex-direction: column;

@@ -1,6 +1,6 @@
 // The page's frame.
-import icons { Icon }
 import extra/panes { Pane, Panes }
+import widgets/dialog
 import widgets/toasts
 import widgets/tooltips
 
@@ -10,6 +10,7 @@ import ./views/cell_dialog { CellDialog }
 import ./views/chart_panel { ChartPanel }
 import ./views/editor { Editor }
 import ./views/event_table { EventTable }
+import ./views/toolbar { Toolbar }
 
 const text_and_preview = [
   Pane { label: "Text", size: 350, least: 240, collapses: true },
@@ -28,9 +29,7 @@ const chart_and_call = [
 
 view Page() {
   <div class="app" on.keydown={document.take_undo_key(event)}>
-    <header class="top-bar">
-      <h1><Icon name={icons.phone_call}/>"Call State Chart Editor"</h1>
-    </header>
+    <Toolbar/>
     <main>
       <Panes panes={text_and_preview}>
         view pane(index) {
@@ -39,6 +38,7 @@ view Page() {
       </Panes>
     </main>
     <CellDialog/>
+    <dialog.ConfirmDialog/>
     <toasts.ToastList/>
     <tooltips.Tooltips/>
   </div>

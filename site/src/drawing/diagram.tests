@@ -49,7 +49,8 @@ test "each transition has a wire from its row to its target's border, through no
 }
 
 test "in an example, wires for different states never run together" {
-  wires = lay_out(reader.read(examples.subscriber_line).chart).wires
+  example = examples.Example.all[each(0..examples.Example.all.size)]
+  wires = lay_out(reader.read(example.source).chart).wires
   for wire in wires {
     others = wires.filter(other => other.target != wire.target).flat_map(segments)
     expect not segments(wire).any(mine => others.any(other => run_together(mine, other)))

@@ -1,0 +1,11 @@
+import ../rules/problems
+import ../rules/reader
+
+fn problems_and_gaps(example: Example) -> (Int, Int) {
+  reading = reader.read(example.source)
+  (problems.find(reading).size, problems.count_gaps(reading.chart))
+}
+
+test "each example has only the faults that its comment owns up to" {
+  expect Example.all.map(problems_and_gaps) == [(1, 6), (0, 0), (0, 1), (0, 2)]
+}

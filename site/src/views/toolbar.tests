@@ -1,0 +1,49 @@
+import test_tabs { BrowserTab, css, open_tab, wait }
+import ./pages { open_with, position, small_chart }
+
+with test_tabs
+
+fn choose(tab: BrowserTab, menu: Str, item: Str) {
+  tab.click(menu)
+  tab.click(item)
+}
+
+fn open_bytes(tab: BrowserTab, name: Str, bytes: [u8]) {
+  tab.add_file(name, "text/plain", bytes)
+  tab.type(css("input[type=file]"), name)
+  wait(200ms)
+}
+
+test "an example replaces another at once, and starts a new call" {
+  set_time_limit(120s)
+  tab = open_tab("/")
+  tab.click("Send lift")
+  choose(tab, "Examples", "A small start")
+  expect tab.texts(css(".state-name")) == ["Idle", "Off Hook", "Dial Tone"]
+  expect position(tab) == "Idle"
+}
+
+test "someone's own chart is only replaced if they agree, and Undo brings it back" {
+  set_time_limit(120s)
+  tab = open_with(small_chart)
+  choose(tab, "Examples", "SIP caller")
+  tab.click("Cancel")
+  expect tab.value("Chart text") == small_chart
+  choose(tab, "Examples", "SIP caller")
+  tab.click("Replace")
+  expect tab.value("Chart text") == Example.sip.source
+  tab.click("Undo")
+  expect tab.value("Chart text") == small_chart
+}
+
+test "a file from Windows opens, and one that can't be a chart changes nothing" {
+  set_time_limit(120s)
+  tab = open_tab("/")
+  open_bytes(tab, "line.txt", "\u{feff}state A\r\n  state B\r\n")
+  expect tab.value("Chart text") == "state A\n  state B\n"
+  open_bytes(tab, "photo.jpg", [0xff, 0xd8, 0xff])
+  expect tab.is_visible("photo.jpg couldn't be read as text.")
+  open_bytes(tab, "trace.log", "x".repeat(250_001))
+  expect tab.is_visible("trace.log is too large to be a chart.")
+  expect tab.texts(css(".state-name")) == ["A", "B"]
+}
