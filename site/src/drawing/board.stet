@@ -6,8 +6,9 @@ const shared_step_cost = 2
 const bend_cost = 14
 const cramped_bend_cost = 22
 const beside_box_cost = 3
+const beside_wire_cost = 3
 const border_cost = 16
-const crossing_cost = 16
+const crossing_cost = 30
 
 // Where two wires for different states run together, nobody can tell which goes where.
 const overlap_cost = 200
@@ -74,8 +75,21 @@ pub fn Board.cost(self, from: Point, heading: Heading, target: Size, is_last: Bo
   var cost = if along is none { step_cost } else { overlap_cost }
   if athwart is not none { cost += crossing_cost }
   if there.ground == :beside_box { cost += beside_box_cost }
+  if not is_last {
+    cost += beside_wire_cost * @wires_beside(heading.from(from), heading)
+  }
+
   if there.ground == :border { cost += border_cost }
   cost
+}
+
+fn Board.wires_beside(self, point: Point, heading: Heading) -> Int {
+  (at, row) = (@index(point), @extent.width + 1)
+  if heading.dy == 0 {
+    [at - row, at + row].count(beside => @spots[beside].across is not none)
+  } else {
+    [at - 1, at + 1].count(beside => @spots[beside].down is not none)
+  }
 }
 
 // A bend right beside a box would leave no room for an arrowhead.

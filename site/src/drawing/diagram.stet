@@ -17,7 +17,7 @@ pub data Diagram { extent: Extent, boxes: List<StateBox>, wires: List<Wire> }
 
 pub fn lay_out(chart: Chart) -> Diagram {
   all_cards = List.filled_by(chart.states.size, state => cards.card_for(chart, state))
-  packed = packing.pack(chart.nesting, all_cards.map(card => card.extent()))
+  packed = packing.pack(chart.nesting, all_cards.map(card => card.extent()), slack_for(chart))
   var boxes = List<StateBox>()
   for state, area in packed.boxes {
     card = all_cards[state]
@@ -35,6 +35,12 @@ pub fn lay_out(chart: Chart) -> Diagram {
   routes = wiring.route_all(board, wires.map(wire => request_for(chart, boxes, wire)))
   for index, points in routes { wires[index].points = points }
   Diagram { extent: packed.extent, boxes, wires }
+}
+
+// The more wires there are, the more room they need between the boxes.
+fn slack_for(chart: Chart) -> Int {
+  wires = chart.states.sum(state => state.transitions.count(it => it.target is :state(_)))
+  min(wires / 18, 6)
 }
 
 fn unrouted_wires(boxes: [StateBox]) -> List<Wire> {
@@ -60,5 +66,6 @@ fn request_for(chart: Chart, boxes: [StateBox], wire: Wire) -> Request {
     sockets.push(Socket { point: Point { x: card.left, y }, heading: :west })
   }
 
-  Request { sockets, target: wire.target, goal: boxes[wire.target].area }
+  goal = boxes[wire.target]
+  Request { sockets, target: wire.target, goal: goal.area, goal_card: goal.card_area }
 }

@@ -22,10 +22,12 @@ pub data Packing { extent: Extent, boxes: List<Area> }
 data Block { extent: Extent, inner: List<(Point, Frozen<Block>)> = [] }
 
 data Plan { is_in_columns: Bool, line_length: Int, is_card_alone: Bool }
+data Packer { nesting: Nesting, cards: List<Extent>, slack: Int }
 
-// `cards` has the size of each state's card, which goes in the top left corner of its box.
-pub fn pack(nesting: Nesting, cards: [Extent]) -> Packing {
-  whole = best_fit(candidates(nesting, cards, none), screen_shape)
+// `cards` has the size of each state's card, which goes in the top left corner of its box. `slack`
+// is added to every gap.
+pub fn pack(nesting: Nesting, cards: [Extent], slack: Int = 0) -> Packing {
+  whole = best_fit(Packer { nesting, cards, slack }.candidates(none), screen_shape)
   var boxes = List<Area>()
   list_boxes(whole, Point { x: 0, y: 0 }, edit boxes)
   Packing { extent: whole.extent, boxes }
@@ -38,12 +40,12 @@ fn list_boxes(block: Block, origin: Point, edit boxes: List<Area>) {
   }
 }
 
-fn best_for_each_shape(nesting: Nesting, cards: [Extent], state: Size) -> List<Frozen<Block>> {
-  if nesting.is_leaf(state) {
-    return List.filled(shapes.size, Frozen.of(Block { extent: cards[state] }))
+fn Packer.best_for_each_shape(self, state: Size) -> List<Frozen<Block>> {
+  if @nesting.is_leaf(state) {
+    return List.filled(shapes.size, Frozen.of(Block { extent: @cards[state] }))
   }
 
-  blocks = candidates(nesting, cards, state)
+  blocks = @candidates(state)
   shapes.map(shape => Frozen.of(best_fit(blocks, shape)))
 }
 
@@ -54,22 +56,22 @@ fn best_fit(blocks: [Block], shape: Int) -> Block {
   ) else panic("every plan gives a block")
 }
 
-fn candidates(nesting: Nesting, cards: [Extent], parent: Size?) -> List<Block> {
-  choices = nesting.children(parent).map(child => best_for_each_shape(nesting, cards, child))
-  card = parent.map(state => cards[state])
+fn Packer.candidates(self, parent: Size?) -> List<Block> {
+  choices = @nesting.children(parent).map(child => @best_for_each_shape(child))
+  card = parent.map(state => @cards[state])
   var blocks = List<Block>()
   for shape in 0..shapes.size {
     children = choices.map(choice => choice[shape])
-    for plan in plans(card, children) { blocks.push(arrange(card, children, plan)) }
+    for plan in @plans(card, children) { blocks.push(@arrange(card, children, plan)) }
   }
 
   blocks
 }
 
-fn plans(card: Extent?, children: [Frozen<Block>]) -> List<Plan> {
+fn Packer.plans(self, card: Extent?, children: [Frozen<Block>]) -> List<Plan> {
   var found = List<Plan>()
   for is_in_columns in [false, true] {
-    gap = turn(spacing, is_in_columns)
+    gap = @gap(is_in_columns)
     var total = children.sum(child => turn(child.extent, is_in_columns).width + gap.width)
     if card is some(extent) { total += turn(extent, is_in_columns).width }
 
@@ -89,21 +91,23 @@ fn turn(extent: Extent, is_turned: Bool) -> Extent {
   if is_turned { Extent { width: extent.height, height: extent.width } } else { extent }
 }
 
-fn arrange(card: Extent?, children: [Frozen<Block>], plan: Plan) -> Block {
-  gap = turn(spacing, plan.is_in_columns)
-  var x = padding, y = padding, right = 0, bottom = 0
+fn Packer.gap(self, is_turned: Bool) -> Extent {
+  turn(Extent { width: spacing.width + @slack, height: spacing.height + @slack }, is_turned)
+}
+
+fn Packer.arrange(self, card: Extent?, children: [Frozen<Block>], plan: Plan) -> Block {
+  (gap, margin) = (@gap(plan.is_in_columns), padding + @slack / 2)
+  var x = margin, y = margin, right = 0, bottom = 0
   if card is some(upright) {
     extent = turn(upright, plan.is_in_columns)
     (right, bottom) = (extent.width, extent.height)
-    if plan.is_card_alone { y = bottom + padding } else { x = right + gap.width }
+    if plan.is_card_alone { y = bottom + margin } else { x = right + gap.width }
   }
 
   var inner = List<(Point, Frozen<Block>)>()
   for child in children {
     extent = turn(child.extent, plan.is_in_columns)
-    if x > padding and x + extent.width > plan.line_length {
-      (x, y) = (padding, bottom + gap.height)
-    }
+    if x > margin and x + extent.width > plan.line_length { (x, y) = (margin, bottom + gap.height) }
 
     inner.push((if plan.is_in_columns { Point { x: y, y: x } } else { Point { x, y } }, child))
     (right, bottom) = (max(right, x + extent.width), max(bottom, y + extent.height))
@@ -111,7 +115,7 @@ fn arrange(card: Extent?, children: [Frozen<Block>], plan: Plan) -> Block {
   }
 
   Block {
-    extent: turn(Extent { width: right + padding, height: bottom + padding }, plan.is_in_columns),
+    extent: turn(Extent { width: right + margin, height: bottom + margin }, plan.is_in_columns),
     inner,
   }
 }

@@ -14,10 +14,11 @@ fn are_apart(a: Area, b: Area) -> Bool {
 test "a box is inside its parents, and clear of their cards and of every other box" (
   sketches: Sketches,
   sizes: [(u8, u8); 9],
+  slack: u8,
 ) {
   nesting = Nesting(depths_of(sketches).map(depth => Size(depth)))
   cards = sizes.map(((width, height)) => Extent { width: 10 + width % 40, height: 4 + height % 40 })
-  packing = pack(nesting, cards)
+  packing = pack(nesting, cards, slack % 7)
   expect packing.boxes.size == sketches.size
   for later, box in packing.boxes {
     expect is_inside(box, packing.extent.at(Point { x: 0, y: 0 }))

@@ -1,11 +1,12 @@
 // Finds a way for each transition's wire, as for the tracks on a circuit board. Wires for the same
 // state join up, and the others keep apart.
 import ./board { Board, Heading, step_cost }
+import ./cards { title_height }
 import ./grid { Area, Point }
 
 // A place on the side of a card that a wire may start from.
 pub data Socket { point: Point, heading: Heading }
-pub data Request { sockets: List<Socket>, target: Size, goal: Area }
+pub data Request { sockets: List<Socket>, target: Size, goal: Area, goal_card: Area }
 
 // A way that the search has found to a point. `previous` is the visit that it came from.
 data Visit {
@@ -28,14 +29,21 @@ pub fn route_all(take board: Board, requests: [Request]) -> List<List<Point>> {
     }
   }
 
-  var wires = List<List<Point>>()
-  for request in requests {
+  // Short wires go first, since a long one loses less by a detour.
+  order = List.filled_by(requests.size, index => index).sorted_by(index => requests[index].span())
+  var wires = List.filled(requests.size, List<Point>())
+  for index in order {
+    request = requests[index]
     points = search(wired, request)
     for at in 1..points.size { wired.occupy(points[at - 1], points[at], request.target) }
-    wires.push(corners(points))
+    wires[index] = corners(points)
   }
 
   wires
+}
+
+fn Request.span(self) -> Int {
+  @sockets.map(socket => @goal.distance(socket.point)).min() else 0
 }
 
 // This is A*, over each point and the heading in which it's reached.
@@ -77,7 +85,7 @@ fn advance(board: Board, request: Request, visit: Visit, number: Size, heading: 
   has_arrived = remaining == 0 and request.goal.distance(visit.point) > 0
   var cost = visit.cost + try board.cost(visit.point, heading, request.target, has_arrived)
   if is_bend { cost += board.cost_to_bend(visit.point) }
-  if has_arrived and is_near_corner(request.goal, point) { return none }
+  if has_arrived and not can_land(request, point, heading) { return none }
   Visit {
     point,
     heading,
@@ -86,6 +94,14 @@ fn advance(board: Board, request: Request, visit: Visit, number: Size, heading: 
     previous: number,
     has_arrived,
   }
+}
+
+// An arrow beside a row would look as if it belonged to that row.
+fn can_land(request: Request, point: Point, heading: Heading) -> Bool {
+  card = request.goal_card
+  is_beside_row =
+    heading.dy == 0 and card.distance(point) == 0 and point.y >= card.top + title_height
+  not is_beside_row and not is_near_corner(request.goal, point)
 }
 
 fn is_near_corner(area: Area, point: Point) -> Bool {

@@ -24,7 +24,7 @@ state Answered
     entry join queue
     exit leave queue
     on agent free -> With Agent
-    on hang up -> Idle / count abandoned
+    on hang up -> Idle / log loss
     after 5min -> Voicemail
     ignore 1
 
