@@ -28,6 +28,14 @@ h1, h2, h3, p {
   min-height: 0;
 }
 
+.one-column {
+  display: grid;
+  grid-template: min(90vw, 30rem) 26rem 24rem 80svh / 100%;
+  gap: 1px;
+  overflow: auto;
+  background: var(--border);
+}
+
 .panel {
   display: flex;
   flex-direction: column;

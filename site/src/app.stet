@@ -12,14 +12,31 @@ import ./views/editor { Editor }
 import ./views/event_table { EventTable }
 import ./views/toolbar { Toolbar }
 
+// Below this width, the panels go one under another.
+const least_width_for_panes = 960
+
+var window_size = Window.size()
+
+task follow_window {
+  loop {
+    await Window.wait_for(["resize"])
+    @window_size = Window.size()
+  }
+}
+
 const text_and_preview = [
-  Pane { label: "Text", size: 350, least: 240, collapses: true },
+  Pane { label: "Text", size: 360, least: 240, collapses: true },
   Pane { label: "Preview", least: 480 },
 ]
 
-const upper_and_lower = [
+live upper_and_lower = [
   Pane { label: "Chart and call", least: 200 },
-  Pane { label: "Table", size: 340, least: 120, collapses: true },
+  Pane {
+    label: "Table",
+    size: (@window_size.1 * 39 / 100).clamp(120, 600),
+    least: 120,
+    collapses: true,
+  },
 ]
 
 const chart_and_call = [
@@ -30,13 +47,7 @@ const chart_and_call = [
 view Page() {
   <div class="app" on.keydown={document.take_undo_key(event)}>
     <Toolbar/>
-    <main>
-      <Panes panes={text_and_preview}>
-        view pane(index) {
-          if index == 0 { <Editor/> } else { <Preview/> }
-        }
-      </Panes>
-    </main>
+    if @window_size.0 < least_width_for_panes { <OneColumn/> } else { <SideBySide/> }
     <CellDialog/>
     <dialog.ConfirmDialog/>
     <toasts.ToastList/>
@@ -44,8 +55,27 @@ view Page() {
   </div>
 }
 
+view OneColumn() {
+  <main class="one-column">
+    <ChartPanel/>
+    <CallPanel/>
+    <EventTable/>
+    <Editor/>
+  </main>
+}
+
+view SideBySide() {
+  <main>
+    <Panes panes={text_and_preview}>
+      view pane(index) {
+        if index == 0 { <Editor/> } else { <Preview/> }
+      }
+    </Panes>
+  </main>
+}
+
 view Preview() {
-  <Panes panes={upper_and_lower} is_stacked={true}>
+  <Panes panes={@upper_and_lower} is_stacked={true}>
     view pane(index) {
       if index == 0 { <ChartAndCall/> } else { <EventTable/> }
     }

@@ -16,7 +16,26 @@ pub fn outcome(chart: Chart, reaction: Reaction, event: Str) -> Text {
   }
 }
 
-pub fn summary(chart: Chart, transition: Transition) -> Text {
+// All that a cell of the table says, including what it has no room to show.
+pub fn full_outcome(chart: Chart, state: Size, event: Str) -> Text {
+  reaction = chart.reaction(state, event)
+  if reaction is :unhandled and not chart.nesting.is_leaf(state) { return "left to inner states" }
+  var words = outcome(chart, reaction, event)
+  if reaction is :handled(_, Transition { target: :state(_), actions, .. })
+      and not actions.is_empty() {
+    words += " / {actions.join("; ")}"
+  }
+
+  if reaction.inherited_by(state) is some(parent) { words += ", from {chart.name(parent)}" }
+  words
+}
+
+// A state's name after those of its parents, as in "Connected › On Hold".
+pub fn full_name(chart: Chart, state: Size) -> Text {
+  chart.nesting.path(state).map(outer => chart.name(outer)).join(" › ")
+}
+
+fn summary(chart: Chart, transition: Transition) -> Text {
   words = match transition.target {
     :state(target) => "→ {chart.name(target)}"
     :broken => return "mistake"

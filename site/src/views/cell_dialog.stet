@@ -4,6 +4,7 @@ import widgets/toasts
 import ../rules/chart { Reaction, Transition, timeout }
 import ../rules/edits
 import ../rules/syntax { Rule }
+import ../rules/wording
 import ../state/document
 
 // A state's number only means something in the text that it came from. Another tab may change that
@@ -112,9 +113,7 @@ view InsertForm(state: Size, name: Str) {
       <select autofocus value={edit @target}>
         <option value="">"Nowhere: stay in this state"</option>
         for index, other in document.chart.states key index {
-          <option value={other.name}>
-            {document.chart.nesting.path(index).map(it => document.chart.name(it)).join(" › ")}
-          </option>
+          <option value={other.name}>{wording.full_name(document.chart, index)}</option>
         }
       </select>
     </label>

@@ -23,7 +23,7 @@ test "an empty cell inserts a transition, and the call that was stuck on it goes
 test "ignoring an event in a parent covers the states inside it" {
   set_time_limit(120s)
   tab = open_with(small_chart)
-  tab.click("answer in Call: unhandled. Insert a transition")
+  tab.click("answer in Call: left to inner states. Insert a transition")
   tab.click("Insert this line")
   expect tab.is_visible("answer in Talking: ignore, from Call")
   expect tab.texts(css(".tally")) == ["2 unhandled", "1 conflict"]

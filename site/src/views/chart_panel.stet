@@ -13,7 +13,7 @@ data Picture { chart: Chart, diagram: Diagram }
 var picture: Picture? = none
 
 // An outdated picture numbers the states differently, so it mustn't be clicked.
-pub live is_outdated = @picture?.chart != document.chart
+live is_outdated = @picture?.chart != document.chart
 
 // Routing a large chart's wires takes a second or more, which is too long to hold up the keyboard.
 task keep_picture_current {

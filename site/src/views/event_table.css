@@ -16,6 +16,8 @@ header label,
   flex: 1;
   min-height: 0;
   max-height: 100dvh;
+  margin: 0;
+  padding: 0;
   border: 0;
   border-radius: 0;
 }

@@ -3,7 +3,6 @@ import fields
 import icons { Icon }
 import extra/data_table
 import ./cell_dialog
-import ../rules/chart { Reaction, Transition }
 import ../rules/problems
 import ../rules/wording
 import ../state/document
@@ -121,6 +120,9 @@ view RowHeading(row: StateRow) {
 view Cell(state: Size, name: Str) {
   live reaction = document.chart.reaction(state, name)
   live parent = @reaction.inherited_by(state)
+  live description = "{name} in {document.chart.name(state)}: "
+    + wording.full_outcome(document.chart, state, name)
+    + if @reaction is :unhandled { ". Insert a transition" } else { "" }
 
   <button
     class="plain cell"
@@ -129,8 +131,8 @@ view Cell(state: Size, name: Str) {
     class.vacant={@reaction is :unhandled}
     class.gap={problems.is_gap(document.chart, state, name)}
     class.faulty={@reaction.is_faulty()}
-    aria-label={describe(@reaction, state, name)}
-    data-tip={describe(@reaction, state, name)}
+    aria-label={@description}
+    data-tip={@description}
     on.click={cell_dialog.open(state, name)}
   >
     if @parent is not none { <Icon name={icons.corner_left_up}/> }
@@ -141,18 +143,4 @@ view Cell(state: Size, name: Str) {
       <span>{wording.outcome(document.chart, @reaction, name)}</span>
     }
   </button>
-}
-
-// All that a cell says, including what it has no room to show.
-fn describe(reaction: Reaction, state: Size, event: Str) -> Text {
-  chart = document.chart
-  var words = "{event} in {chart.name(state)}: {wording.outcome(chart, reaction, event)}"
-  if reaction is :handled(_, Transition { target: :state(_), actions, .. })
-      and not actions.is_empty() {
-    words += " / {actions.join("; ")}"
-  }
-
-  if reaction.inherited_by(state) is some(parent) { words += ", from {chart.name(parent)}" }
-  if reaction is :unhandled { words += ". Insert a transition" }
-  words
 }

@@ -1,10 +1,15 @@
 // The bar along the top, for starting from another chart or taking this one away.
+import browser
 import icons { Icon }
 import uploads
 import widgets/dialog
 import widgets/menus { Menu, MenuItem }
 import widgets/toasts
+import ./notation { Notation }
+import ../drawing/diagram
+import ../drawing/svg_file
 import ../examples/examples { Example }
+import ../rules/table_file
 import ../state/document
 import ../state/walk
 
@@ -12,6 +17,8 @@ import ../state/walk
 const largest_file = 250_000
 
 pub view Toolbar() {
+  var shows_help = false
+
   <header class="top-bar">
     <h1><Icon name={icons.phone_call}/>"Call State Chart Editor"</h1>
     <Menu class="ghost tool" aria-label="Examples">
@@ -30,8 +37,26 @@ pub view Toolbar() {
     >
       <Icon name={icons.folder_open}/><span class="wide-only">"Open"</span>
     </uploads.FileButton>
+    <Menu class="ghost tool" aria-label="Download">
+      view label() {
+        <Icon name={icons.download}/><span class="wide-only">"Download"</span>
+      }
+      <MenuItem on.click={download("txt", document.text)}>"Text"</MenuItem>
+      <MenuItem on.click={download("svg", svg_file.write(diagram.lay_out(document.chart)))}>
+        "Chart, as SVG"
+      </MenuItem>
+      <MenuItem on.click={download("csv", table_file.write(document.chart))}>
+        "Table, as CSV"
+      </MenuItem>
+    </Menu>
+    <button class="ghost tool" aria-label="Help" on.click={@shows_help = true}>
+      <Icon name={icons.book_open}/><span class="wide-only">"Help"</span>
+    </button>
   </header>
+  if @shows_help { <Notation on.close={@shows_help = false}/> }
 }
+
+fn download(ending: Str, contents: Str) { Files.download(File([contents], "call-states.{ending}")) }
 
 action open_file(file: File) {
   queue if running

@@ -47,3 +47,31 @@ test "a file from Windows opens, and one that can't be a chart changes nothing" 
   expect tab.is_visible("trace.log is too large to be a chart.")
   expect tab.texts(css(".state-name")) == ["A", "B"]
 }
+
+test "the text and the table can be downloaded" {
+  set_time_limit(120s)
+  tab = open_with(small_chart)
+  choose(tab, "Download", "Text")
+  choose(tab, "Download", "Table, as CSV")
+  expect tab.downloads()[0].text() == small_chart
+  expect tab.downloads()[1].body.starts_with("\u{feff}")
+  expect tab.downloads()[1].text().lines() == [
+    "State,answer,clear,flash,timeout",
+    `"Idle","→ Call / log; beep","unhandled","unhandled","no timer"`,
+    "Call,left to inner states,→ Idle,left to inner states,30s → Idle",
+    `Call › Talking,unhandled,"→ Idle, from Call",→ Held,"30s → Idle, from Call"`,
+    `"Call › Held","ignore","/ recall","conflict","30s → Idle, from Call"`,
+  ]
+}
+
+test "the chart's file is of the newest text, with its names escaped" {
+  set_time_limit(120s)
+  tab = open_tab("/")
+  tab.type("Chart text", "state A<B\n\ton R&D -> A<B")
+  choose(tab, "Download", "Chart, as SVG")
+  wait(200ms)
+  file = tab.downloads()[0].text()
+  expect file.contains(">A&lt;B</text>")
+    and file.contains(">R&amp;D</text>")
+    and file.contains("<path d=")
+}

@@ -1,0 +1,15 @@
+import test_tabs { css, open_tab, role }
+import ../rules/reader
+
+with test_tabs
+
+test "every line that the help shows can be used as it is" {
+  set_time_limit(120s)
+  tab = open_tab("/")
+  tab.click("Help")
+  lines = tab.texts(css("dt code"))
+  expect lines.size == 9 and tab.is_visible(role(:dialog))
+  expect reader.read(lines.join("\n  ") + "\nstate Talking\nstate Idle").mistakes.is_empty()
+  tab.click("Close")
+  expect not tab.is_visible(role(:dialog))
+}
