@@ -4,6 +4,8 @@ import ./board { Board, Heading, step_cost }
 import ./cards { title_height }
 import ./grid { Area, Point }
 
+const long_way = 24
+
 // A place on the side of a card that a wire may start from.
 pub data Socket { point: Point, heading: Heading }
 pub data Request { sockets: List<Socket>, target: Size, goal: Area, goal_card: Area }
@@ -90,11 +92,15 @@ fn advance(board: Board, request: Request, visit: Visit, number: Size, heading: 
     point,
     heading,
     cost,
-    estimate: cost + remaining * step_cost,
+    estimate: cost + guess_cost(remaining),
     previous: number,
     has_arrived,
   }
 }
+
+// A long way is sure to have crossings. Allowing for them may miss the best route, but it stops the
+// search from trying most of a large chart for each wire.
+fn guess_cost(steps: Int) -> Int { (steps + max(0, steps - long_way)) * step_cost }
 
 // An arrow beside a row would look as if it belonged to that row.
 fn can_land(request: Request, point: Point, heading: Heading) -> Bool {

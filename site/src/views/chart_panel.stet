@@ -16,12 +16,16 @@ var picture: Picture? = none
 live is_outdated = @picture?.chart != document.chart
 
 // Routing a large chart's wires takes a second or more, which is too long to hold up the keyboard.
+pub fn lay_out_in_worker(chart: Chart) -> Diagram {
+  await worker.run(() => diagram.lay_out(chart)) else diagram.lay_out(chart)
+}
+
 task keep_picture_current {
   restart on document.chart
 
   if @picture is not none { await sleep(typing_pause) }
   chart = document.chart
-  laid_out = await worker.run(() => diagram.lay_out(chart)) else diagram.lay_out(chart)
+  laid_out = await lay_out_in_worker(chart)
   @picture = Picture { chart, diagram: laid_out }
 }
 

@@ -5,8 +5,8 @@ import uploads
 import widgets/dialog
 import widgets/menus { Menu, MenuItem }
 import widgets/toasts
+import ./chart_panel
 import ./notation { Notation }
-import ../drawing/diagram
 import ../drawing/svg_file
 import ../examples/examples { Example }
 import ../rules/table_file
@@ -42,9 +42,7 @@ pub view Toolbar() {
         <Icon name={icons.download}/><span class="wide-only">"Download"</span>
       }
       <MenuItem on.click={download("txt", document.text)}>"Text"</MenuItem>
-      <MenuItem on.click={download("svg", svg_file.write(diagram.lay_out(document.chart)))}>
-        "Chart, as SVG"
-      </MenuItem>
+      <MenuItem on.click={download_picture()}>"Chart, as SVG"</MenuItem>
       <MenuItem on.click={download("csv", table_file.write(document.chart))}>
         "Table, as CSV"
       </MenuItem>
@@ -57,6 +55,13 @@ pub view Toolbar() {
 }
 
 fn download(ending: Str, contents: Str) { Files.download(File([contents], "call-states.{ending}")) }
+
+// The picture on the page may be a moment behind the text, so this lays out its own.
+action download_picture() {
+  skip if running
+
+  download("svg", svg_file.write(await chart_panel.lay_out_in_worker(document.chart)))
+}
 
 action open_file(file: File) {
   queue if running
