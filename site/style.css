@@ -58,3 +58,8 @@ h1, h2, h3, p {
 .panel > header h2 {
   font-size: 0.875rem;
 }
+
+/* A tip lies over the next cell, which still has to take a click. */
+.cell-tip {
+  pointer-events: none;
+}

@@ -51,7 +51,7 @@ view Page() {
     <CellDialog/>
     <dialog.ConfirmDialog/>
     <toasts.ToastList/>
-    <tooltips.Tooltips/>
+    <tooltips.Tooltips popup_class="cell-tip"/>
   </div>
 }
 

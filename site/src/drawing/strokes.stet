@@ -1,11 +1,16 @@
-// A wire's points as SVG paths.
-import ./grid { Point, pixels }
+// The SVG paths that the page and the downloaded file share.
+import ./grid { Area, Point, pixels }
 
 const corner_radius = 4
 const arrow_length = 7
 const arrow_half_width = 4
 
-// The line has rounded corners, and stops where the arrowhead begins.
+// The line that sets a parent's card off from the states inside it, from the box's corner.
+pub fn card_edge(card: Area) -> Text {
+  "M{pixels(card.width())} 0 V{pixels(card.height()) - 8} q0 8 -8 8 H0"
+}
+
+// A wire has rounded corners, and stops where the arrowhead begins.
 pub fn line(points: [Point]) -> Text {
   var path = "M{pixels(points[0].x)} {pixels(points[0].y)}"
   for at in 1..points.size - 1 {

@@ -33,6 +33,11 @@ fn draw_box(box: StateBox) -> Html {
     parts.push("<circle cx='{pixels(box.card_area.right) - 12}' cy='{top + 14}' r='3.5'/>")
   }
 
+  if not box.is_leaf {
+    edge = strokes.card_edge(box.card_area)
+    parts.push("<path transform='translate({left} {top})' d='{edge}' fill='none' stroke='#ccc'/>")
+  }
+
   fill: Literal = if box.is_leaf { "white" } else { "#f4f3ef" }
   """
     <rect x="{left}" y="{top}" width="{pixels(box.area.width())}" height="{pixels(box.area.height())}"

@@ -33,9 +33,7 @@ pub view ChartPanel() {
   <section class="panel" aria-label="Chart">
     <header>
       <h2>"Chart"</h2>
-      <small class="muted end">
-        "● is entered first. Click a state's name to take the call there."
-      </small>
+      <small class="muted end">"● marks a first state. Click a name to take the call there."</small>
     </header>
     <div class="canvas" inert={@is_outdated}>
       if document.chart.states.is_empty() {

@@ -58,10 +58,7 @@ view BoxPicture(state: Size, box: StateBox) {
   >
     <rect class="box" width={pixels(box.area.width())} height={pixels(box.area.height())} rx="8"/>
     if not box.is_leaf {
-      <path
-        class="card-edge"
-        d="M{card_width} 0 V{pixels(box.card_area.height()) - 8} q0 8 -8 8 H0"
-      />
+      <path class="card-edge" d={strokes.card_edge(box.card_area)}/>
     }
     <g
       class="heading"

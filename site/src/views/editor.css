@@ -12,6 +12,10 @@
   outline-offset: -2px;
 }
 
+.source :global(.is-marked) {
+  background: var(--fault-wash);
+}
+
 .problems {
   max-height: 30%;
   overflow: auto;

@@ -21,8 +21,7 @@ test "both lines of a conflict are marked, and each has a link" {
   set_time_limit(120s)
   tab = open_with(small_chart)
   expect tab.texts(css(".problem button")) == ["Line 15", "Line 16"]
-  expect marks("a\n  bc", [Problem { kind: :conflict, lines: [2], message: "" }])
-    == [Mark { line: 2, start: 2, end: 4 }]
+  expect tab.texts(css(".code-line:has(.is-marked)")) == ["on flash -> Talking", "on flash -> Idle"]
   tab.click("Line 15")
   tab.press("x")
   expect tab.value("Chart text").lines()[14] == "    on flash -> Talkingx"
