@@ -72,3 +72,16 @@ test "the call follows the text as it's edited, or emptied" {
   tab.type("Chart text", small_chart)
   expect position(tab) == "Call › Held"
 }
+
+test "a long log keeps its newest step in view" {
+  set_time_limit(120s)
+  tab = open_with(small_chart)
+  for _ in 0..5 {
+    tab.click("Send answer")
+    tab.click("Send clear")
+  }
+
+  log = tab.bounding_box(css(".call-log"))
+  newest = tab.bounding_box(css(".call-log li:last-child"))
+  expect log.overlaps(newest) and newest.y + newest.height <= log.y + log.height
+}

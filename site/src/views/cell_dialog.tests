@@ -84,3 +84,14 @@ test "the dialog closes for good if another tab changes the text" {
   other.type("Chart text", small_chart)
   expect not is_open(tab)
 }
+
+test "a transition can be removed from its own cell, but not from one that inherits it" {
+  set_time_limit(120s)
+  tab = open_with(small_chart)
+  tab.click("clear in Talking: → Idle, from Call")
+  expect tab.texts(css("dialog li button")) == ["Line 7"]
+  tab.click("Cancel")
+  tab.click("clear in Held: / recall")
+  tab.click("Remove from line 14")
+  expect tab.is_visible("clear in Held: → Idle, from Call")
+}

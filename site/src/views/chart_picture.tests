@@ -82,3 +82,14 @@ test "the picture takes no clicks until it has caught up with the text" {
   expect tab.attribute(css(".canvas"), "inert") is none
   expect tab.texts(css(".chart .heading text")) == ["Lone"]
 }
+
+test "pointing at a row picks out its wire" {
+  set_time_limit(120s)
+  tab = open_with(small_chart)
+  tab.hover(css(".chart .label", text: "after 30s"))
+  boxes = tab.bounding_boxes(css(".chart .box"))
+  expect touches(tab.bounding_box(css(".pointed circle")), boxes[1])
+  expect touches(tab.bounding_box(css(".pointed .arrowhead")), boxes[0])
+  tab.hover("Help")
+  expect tab.count(css(".pointed")) == 0
+}

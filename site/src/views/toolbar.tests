@@ -18,6 +18,7 @@ test "an example replaces another at once, and starts a new call" {
   set_time_limit(120s)
   tab = open_tab("/")
   tab.click("Send lift")
+  tab.click("Send digit")
   choose(tab, "Examples", "A small start")
   expect tab.texts(css(".state-name")) == ["Idle", "Off Hook", "Dial Tone"]
   expect position(tab) == "Idle"
