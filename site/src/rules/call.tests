@@ -9,7 +9,7 @@ fn chart_with(transitions: [(Size, Target)]) -> Chart {
     states[owner].transitions.push(Transition { event: "go", target })
   }
 
-  Chart { states, nesting: Nesting(depths), events: ["go"] }
+  Chart(states, Nesting(depths), ["go"])
 }
 
 fn move(from: Size, owner: Size, target: Size) -> Move {

@@ -25,7 +25,22 @@ pub data State {
   line: Size = 0,
 }
 
-pub data Chart { states: List<State>, nesting: Nesting, events: List<Text> }
+pub type Chart {
+  pub readonly states: List<State>,
+  pub readonly nesting: Nesting,
+  pub readonly events: List<Text>,
+}
+  // The states and the nesting go by the same numbers, and every target is one of them.
+  claim @nesting.size() == @states.size
+  claim has_real_targets(@states)
+
+pub spec fn has_real_targets(states: [State]) -> Bool {
+  every state in states {
+    every transition in state.transitions {
+      if transition.target is :state(target) { target < states.size }
+    }
+  }
+}
 
 // `owner` is the state in which the transitions are written.
 pub type Reaction =
@@ -51,6 +66,16 @@ pub fn Reaction.inherited_by(self, state: Size) -> Size? {
 
 pub fn Reaction.is_faulty(self) -> Bool {
   self is :conflict(_, _) | :handled(_, Transition { target: :broken, .. })
+}
+
+pub fn Chart.new(
+  take states: List<State>,
+  take nesting: Nesting,
+  take events: List<Text>,
+) -> Chart {
+  proved require nesting.size() == states.size and has_real_targets(states)
+
+  Chart { states, nesting, events }
 }
 
 pub fn Chart.name(self, state: Size) -> Str { @states[state].name }

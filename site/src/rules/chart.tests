@@ -3,7 +3,7 @@ fn flash(line: Size) -> Transition { Transition { event: "flash", target: :stay,
 // Three states, each inside the one before, with a transition for "flash" on each given line.
 fn nested(outer: [Size], middle: [Size], inner: [Size]) -> Chart {
   states = [outer, middle, inner].map(lines => State { name: "", transitions: lines.map(flash) })
-  Chart { states, nesting: Nesting([0, 1, 2]), events: ["flash"] }
+  Chart(states, Nesting([0, 1, 2]), ["flash"])
 }
 
 test "a state inherits from the nearest parent that handles the event" {

@@ -1,6 +1,6 @@
 // Turns a whole text into a chart. Any text gives one, so the preview keeps up with a half-typed
 // line, and whatever couldn't be understood comes back as a mistake.
-import ./chart { Chart, State, Target, Transition, timeout }
+import ./chart { Chart, State, Target, Transition, has_real_targets, timeout }
 import ./nesting { Nesting }
 import ./syntax { Rule, Statement, name_key }
 
@@ -23,6 +23,11 @@ type Reader {
   waiting: List<WaitingRule> = [],
   mistakes: List<Mistake> = [],
 }
+  // Every state number that's kept is a real state's.
+  claim @depths.size == @states.size and has_real_targets(@states)
+  claim every _, named in @states_by_key { named.all(state => state < @states.size) }
+  claim every it in @open { it.state < @states.size }
+  claim every it in @waiting { it.owner < @states.size }
 
 pub fn read(text: Str) -> Reading {
   var reader = Reader {}
@@ -141,7 +146,7 @@ fn Reader.finish(edit self) -> Reading {
   }
 
   Reading {
-    chart: Chart { states: @states, nesting: Nesting(@depths), events: @events_in_order() },
+    chart: Chart(@states, Nesting(@depths), @events_in_order()),
     mistakes: @mistakes.sorted_by(mistake => mistake.line),
   }
 }
