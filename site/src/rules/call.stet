@@ -1,4 +1,6 @@
 // How a call moves through a chart.
+must not panic
+
 import ./chart { Chart, Reaction }
 import ./nesting { Nesting }
 
@@ -6,6 +8,11 @@ import ./nesting { Nesting }
 pub data Move { exits: List<Size> = [], entries: List<Size> = [], to: Size }
 
 pub data Step { event: Text, from: Size, reaction: Reaction, move: Move }
+
+pub fn Move.is_within(self, chart: Chart) -> Bool {
+  @exits.all(state => state < chart.states.size)
+    and @entries.all(state => state < chart.states.size)
+}
 
 // No state surrounds itself, so these two also say that none is listed twice.
 spec fn runs_inward(nesting: Nesting, states: [Size]) -> Bool {
@@ -88,6 +95,8 @@ fn is_kept(nesting: Nesting, state: Size, owner: Size, target: Size) -> Bool {
 }
 
 fn cross(nesting: Nesting, from: Size, owner: Size, target: Size) -> Move {
+  require target < nesting.size()
+
   to = nesting.first_leaf(target)
   exits = crossed(nesting, from, owner, target).reversed()
   Move { exits, entries: crossed(nesting, to, owner, target), to }

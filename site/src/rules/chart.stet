@@ -1,4 +1,6 @@
 // A chart of states, and what an event does in each of them.
+must not panic
+
 import ./nesting { Nesting }
 
 // A timer running out is an event like any other, and has this name.
@@ -78,10 +80,20 @@ pub fn Chart.new(
   Chart { states, nesting, events }
 }
 
-pub fn Chart.name(self, state: Size) -> Str { @states[state].name }
+pub fn Chart.name(self, state: Size) -> Str {
+  require state < @states.size
+
+  @states[state].name
+}
+
+pub fn Chart.has_target(self, transition: Transition) -> Bool {
+  if transition.target is :state(target) { target < @states.size } else { true }
+}
 
 // The transitions for this event that are written in the state itself.
 pub fn Chart.own(self, state: Size, event: Str) -> List<Transition> {
+  require state < @states.size
+
   @states[state].transitions.filter(transition => transition.event == event)
 }
 

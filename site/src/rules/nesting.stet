@@ -2,6 +2,8 @@
 //
 // States are numbered in the order that they're written, so everything inside a state comes
 // straight after it. It's enough to know where each such run ends.
+must not panic
+
 pub type Nesting { ends: List<Size> }
   claim every state in 0..@ends.size { state < @ends[state] <= @ends.size }
   // Whatever is inside an inner state is inside its parent too.
@@ -77,6 +79,8 @@ pub fn Nesting.first_leaf(self, state: Size) -> Size {
 
 // The states directly inside `parent`, or with none, those at the top of the chart.
 pub fn Nesting.children(self, parent: Size?) -> List<Size> {
+  require if parent is some(state) { state < @size() }
+
   var children = List<Size>(), next: Size = 0, end = @ends.size
   if parent is some(state) { (next, end) = (state + 1, @ends[state]) }
   while next < end {

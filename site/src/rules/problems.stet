@@ -1,4 +1,6 @@
 // Everything that a chart's author should hear about.
+must not panic
+
 import ./call
 import ./chart { Chart, Conflict, timeout }
 import ./reader { Reading }
@@ -25,6 +27,8 @@ pub fn find(reading: Reading) -> List<Problem> {
 }
 
 fn describe(chart: Chart, conflict: Conflict) -> Problem {
+  require conflict.state < chart.states.size
+
   lines = chart.own(conflict.state, conflict.event).map(transition => transition.line)
   name = chart.name(conflict.state)
   Problem {

@@ -1,5 +1,7 @@
 // Turns a whole text into a chart. Any text gives one, so the preview keeps up with a half-typed
 // line, and whatever couldn't be understood comes back as a mistake.
+must not panic
+
 import ./chart { Chart, State, Target, Transition, has_real_targets, timeout }
 import ./nesting { Nesting }
 import ./syntax { Rule, Statement, name_key }

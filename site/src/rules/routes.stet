@@ -1,4 +1,6 @@
 // Which states a call can get to, and by what events.
+must not panic
+
 import ./call
 import ./chart { Chart }
 
@@ -8,7 +10,11 @@ pub fn from_state(chart: Chart, from: Size) -> Map<Size, List<Text>> {
   routes[from] = []
   queue.push_back(from)
   while queue.pop_front() is some(leaf) {
+    invariant every waiting in queue { routes.has(waiting) }
+
     for event in chart.events {
+      invariant routes.has(leaf) and every waiting in queue { routes.has(waiting) }
+
       next = call.step(chart, leaf, event).move.to
       if routes.has(next) { continue }
       routes[next] = routes[leaf] + [event]

@@ -1,4 +1,6 @@
 // What one line of a chart's text says, without regard to the other lines.
+must not panic
+
 import unicode
 import ./chart { timeout }
 
@@ -128,7 +130,7 @@ fn is_delay(text: Str) -> Bool {
 
 pub fn parse_actions(text: Str) -> List<Text> { split_list(text, ';') }
 
-fn split_list(text: Str, separator: u8) -> List<Text> {
+fn split_list(text: Str, separator: Ascii) -> List<Text> {
   text.split(separator).list().map(tidy).filter(item => not item.is_empty())
 }
 

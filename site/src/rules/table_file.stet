@@ -1,4 +1,6 @@
 // The state-by-event table as a file for a spreadsheet.
+must not panic
+
 import csv
 import ./chart { Chart }
 import ./wording

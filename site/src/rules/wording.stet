@@ -1,4 +1,6 @@
 // The words for what an event does, so that the table, the buttons and the log all use the same.
+must not panic
+
 import ./call { Move, Step }
 import ./chart { Chart, Reaction, Transition, timeout }
 
@@ -9,6 +11,8 @@ pub data Effect { phase: Phase, state: Text?, actions: List<Text> }
 
 // A few words, such as "→ Idle" or "conflict".
 pub fn outcome(chart: Chart, reaction: Reaction, event: Str) -> Text {
+  require if reaction is :handled(_, transition) { chart.has_target(transition) }
+
   match reaction {
     :unhandled => if event == timeout { "no timer" } else { "unhandled" }
     :conflict(_, _) => "conflict"
@@ -36,6 +40,8 @@ pub fn full_name(chart: Chart, state: Size) -> Text {
 }
 
 fn summary(chart: Chart, transition: Transition) -> Text {
+  require chart.has_target(transition)
+
   words = match transition.target {
     :state(target) => "→ {chart.name(target)}"
     :broken => return "mistake"
@@ -48,6 +54,8 @@ fn summary(chart: Chart, transition: Transition) -> Text {
 
 // The exits, then the transition's own actions, and then the entries.
 pub fn effects(chart: Chart, move: Move, actions: [Text]) -> List<Effect> {
+  require move.is_within(chart)
+
   var found = List<Effect>()
   for state in move.exits {
     found.push(Effect {
@@ -71,6 +79,8 @@ pub fn effects(chart: Chart, move: Move, actions: [Text]) -> List<Effect> {
 
 // Why a step ran nothing, if it didn't.
 pub fn excuse(chart: Chart, step: Step) -> Text? {
+  require step.from < chart.states.size
+
   match step.reaction {
     :unhandled if step.event == timeout => "No timer runs in {chart.name(step.from)}."
     :unhandled => "Unhandled in {chart.name(step.from)}, so nothing ran."
