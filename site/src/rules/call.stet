@@ -1,7 +1,7 @@
 // How a call moves through a chart.
 must not panic
 
-import ./chart { Chart, Reaction }
+import ./chart { Chart, Reaction, Transition }
 import ./nesting { Nesting }
 
 // The states that a call leaves and enters, each in the order that their actions run.
@@ -39,9 +39,17 @@ spec fn is_balanced(nesting: Nesting, from: Size, move: Move) -> Bool {
   }
 }
 
+// Whether `leaf` is the one that's written first, of the leaves that `state` holds.
+spec fn is_first_leaf(nesting: Nesting, state: Size, leaf: Size) -> Bool {
+  nesting.holds(state, leaf) and nesting.is_leaf(leaf) and every other: Size {
+    if nesting.holds(state, other) and nesting.is_leaf(other) { leaf <= other }
+  }
+}
+
 // A new call enters the first state, and the first state inside that, and so on.
 pub fn start(chart: Chart) -> Move? {
   claim (result is none) == (chart.nesting.size() == 0)
+  claim if result is some(move) { is_first_leaf(chart.nesting, 0, move.to) }
   claim if result is some(move) {
     move.exits.is_empty() and runs_inward(chart.nesting, move.entries) and every state: Size {
       move.entries.has(state) == chart.nesting.holds(state, move.to)
@@ -55,16 +63,18 @@ pub fn start(chart: Chart) -> Move? {
 
 // What happens when an event reaches a call that rests in `from`.
 pub fn step(chart: Chart, from: Size, event: Str) -> Step {
+  claim result.event == event and result.from == from
   claim result.reaction == chart.reaction(from, event)
   claim runs_outward(chart.nesting, result.move.exits)
   claim runs_inward(chart.nesting, result.move.entries)
   claim is_balanced(chart.nesting, from, result.move)
   claim if result.reaction is :handled(owner, transition) and transition.target is :state(target) {
     result.move.entries.has(target)
-      and chart.nesting.is_leaf(result.move.to)
-      // A state that's round both ends of the transition isn't disturbed.
-      and every state in result.move.exits {
-        not (chart.nesting.holds(state, owner) and chart.nesting.surrounds(state, target))
+      and is_first_leaf(chart.nesting, target, result.move.to)
+      // A state that's round both ends of the transition isn't disturbed, and the rest are exited.
+      and every state: Size {
+        is_shared = chart.nesting.holds(state, owner) and chart.nesting.surrounds(state, target)
+        result.move.exits.has(state) == (chart.nesting.holds(state, from) and not is_shared)
       }
   } else {
     result.move.to == from and result.move.exits.is_empty() and result.move.entries.is_empty()
@@ -82,7 +92,11 @@ pub fn step(chart: Chart, from: Size, event: Str) -> Step {
 
 // The actions that run between the exits and the entries.
 pub fn Step.actions(self) -> List<Text> {
-  claim if @reaction is :conflict(_, _) { result.is_empty() }
+  claim if @reaction is :handled(_, Transition { target: :state(_) | :stay, actions, .. }) {
+    result == actions
+  } else {
+    result.is_empty()
+  }
 
   :handled(_, transition) = @reaction else return []
   if transition.target == :broken { [] } else { transition.actions }

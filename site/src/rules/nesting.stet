@@ -14,6 +14,12 @@ pub type Nesting { ends: List<Size> }
 // Takes how deep each state is. A state holds those after it, up to the next that's no deeper.
 pub fn Nesting.new(depths: [Size]) -> Nesting {
   claim result.size() == depths.size
+  claim every outer: Int {
+    every inner: Int {
+      if result.holds(outer, inner) { 0 <= outer <= inner < depths.size }
+    }
+  }
+
   claim every outer in 0..depths.size {
     every inner in outer..depths.size {
       result.holds(outer, inner) == (every at in outer + 1..=inner { depths[at] > depths[outer] })
@@ -49,7 +55,11 @@ pub fn Nesting.surrounds(self, outer: Int, inner: Int) -> Bool {
 }
 
 // A leaf has no states inside it. A call only ever rests in a leaf.
-pub fn Nesting.is_leaf(self, state: Size) -> Bool { not @holds(state, state + 1) }
+pub fn Nesting.is_leaf(self, state: Size) -> Bool {
+  claim result == (every inner: Int { not @surrounds(state, inner) })
+
+  not @holds(state, state + 1)
+}
 
 // The states that hold this one, from the outermost to the state itself.
 pub fn Nesting.path(self, state: Size) -> List<Size> {
