@@ -13,7 +13,7 @@ var sent = List<Text>()
 
 pub live opening = call.start(document.chart)
 pub live steps = call.replay(document.chart, @sent.map(event => as_spelled_now(event)))
-pub live current: Size? = if @steps.last() is some(step) { step.move.to } else { @opening?.to }
+pub live current: Size? = @opening.map(move => call.position(move, @steps))
 
 // The states that the call is in, from the outermost to the leaf.
 pub live path: List<Size> = if @current is some(leaf) {
