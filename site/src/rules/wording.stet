@@ -52,9 +52,52 @@ fn summary(chart: Chart, transition: Transition) -> Text {
   if transition.delay is some(delay) { "{delay} {words}" } else { words }
 }
 
-// The exits, then the transition's own actions, and then the entries.
+// The log has a line for each exit, then one for the transition's actions if it has any, and then
+// one for each entry. A state's line has just its own actions, and there are no other lines.
+spec fn is_log_of(log: [Effect], chart: Chart, move: Move, actions: [Text]) -> Bool {
+  first_entry = move.exits.size + if actions.size == 0 { 0 } else { 1 }
+  if log.size != first_entry + move.entries.size or not move.is_within(chart) { return false }
+  has_exits = every at, state in move.exits {
+    says(log[at], :exit, chart.states[state].name, chart.states[state].exit_actions)
+  }
+
+  has_actions = actions.size == 0 or says(log[move.exits.size], :do, none, actions)
+  has_entries = every at, state in move.entries {
+    says(log[first_entry + at], :enter, chart.states[state].name, chart.states[state].entry_actions)
+  }
+
+  has_exits and has_actions and has_entries
+}
+
+spec fn says(effect: Effect, phase: Phase, state: Text?, actions: [Text]) -> Bool {
+  effect.phase == phase and effect.state == state and effect.actions == actions
+}
+
+pub fn step_effects(chart: Chart, step: Step) -> List<Effect> {
+  require step.move.is_within(chart)
+  claim is_log_of(result, chart, step.move, step.actions())
+
+  effects(chart, step.move, step.actions())
+}
+
+// The log never shows anything running for an event that's unhandled, in conflict or mistaken.
+pub proof fn faults_log_nothing(chart: Chart, from: Size, event: Str) {
+  claim if chart.reaction(from, event) is :unhandled or chart.reaction(from, event).is_faulty() {
+    step_effects(chart, call.step(chart, from, event)).is_empty()
+  }
+}
+
+// All that a call does meets the `require` lines here, so it can be put into words with no panic.
+pub proof fn any_call_can_be_logged(chart: Chart, events: List<Text>) {
+  claim if call.start(chart) is some(opening) { opening.is_within(chart) }
+  claim every step in call.replay(chart, events) {
+    step.move.is_within(chart) and step.from < chart.states.size
+  }
+}
+
 pub fn effects(chart: Chart, move: Move, actions: [Text]) -> List<Effect> {
   require move.is_within(chart)
+  claim is_log_of(result, chart, move, actions)
 
   var found = List<Effect>()
   for state in move.exits {

@@ -94,7 +94,7 @@ view StepItem(step: Step) {
         <small>" from {document.chart.name(owner)}"</small>
       }
     </h3>
-    <Effects effects={wording.effects(document.chart, step.move, step.actions())}/>
+    <Effects effects={wording.step_effects(document.chart, step)}/>
     if wording.excuse(document.chart, step) is some(excuse) { <p class="excuse">{excuse}</p> }
   </li>
 }
