@@ -128,7 +128,10 @@ pub fn Chart.reaction(self, state: Size, event: Str) -> Reaction {
   }
 
   claim if result is :conflict(owner, rivals) {
-    @decides(owner, state, event) and @written(owner, event) == rivals.size and rivals.size > 1
+    @decides(owner, state, event)
+      and @written(owner, event) == rivals.size
+      and rivals.size > 1
+      and rivals == @states[owner].transitions.filter(it => it.event == event)
   }
 
   for owner in reverse 0..@states.size {

@@ -14,7 +14,39 @@ pub table Kind | label: Str {
 
 pub data Problem { kind: Kind, lines: List<Size>, message: Text }
 
+// The problem names the state and the event, and has the line of each of the rival transitions.
+spec fn reports(problem: Problem, chart: Chart, conflict: Conflict) -> Bool {
+  state = chart.states.get(conflict.state) else return false
+  rivals = state.transitions.filter(it => it.event == conflict.event)
+  rivals.size > 1
+    and problem.kind == :conflict
+    and problem.lines == rivals.map(it => it.line)
+    and problem.message == "{state.name} has {rivals.size} transitions for “{conflict.event}”."
+}
+
 pub fn find(reading: Reading) -> List<Problem> {
+  claim every conflict: Conflict {
+    if reading.chart.written(conflict.state, conflict.event) > 1 {
+      any problem in result { reports(problem, reading.chart, conflict) }
+    }
+  }
+
+  // No conflict is made up or repeated.
+  claim result.count(problem => problem.kind == :conflict) == reading.chart.conflicts().size
+  claim every problem in result {
+    if problem.kind == :conflict {
+      any conflict: Conflict { reports(problem, reading.chart, conflict) }
+    }
+  }
+
+  claim every mistake in reading.mistakes {
+    any problem in result {
+      problem.kind == :mistake
+        and problem.lines == [mistake.line]
+        and problem.message == mistake.message
+    }
+  }
+
   var problems = List<Problem>()
   for conflict in reading.chart.conflicts() { problems.push(describe(reading.chart, conflict)) }
   for mistake in reading.mistakes {
@@ -27,7 +59,8 @@ pub fn find(reading: Reading) -> List<Problem> {
 }
 
 fn describe(chart: Chart, conflict: Conflict) -> Problem {
-  require conflict.state < chart.states.size
+  proved require chart.written(conflict.state, conflict.event) > 1
+  claim reports(result, chart, conflict)
 
   lines = chart.own(conflict.state, conflict.event).map(transition => transition.line)
   name = chart.name(conflict.state)
@@ -39,6 +72,8 @@ fn describe(chart: Chart, conflict: Conflict) -> Problem {
 }
 
 fn warnings(chart: Chart) -> List<Problem> {
+  claim every problem in result { problem.kind == :warning }
+
   opening = call.start(chart) else return []
   reached = routes.from_state(chart, opening.to)
   var found = List<Problem>()
