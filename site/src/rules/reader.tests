@@ -1,3 +1,6 @@
+import unicode
+import ./drafts { MeantRule, MeantState, StateCount, draft_of }
+
 fn mistaken_lines(text: Str) -> List<Size> { read(text).mistakes.map(mistake => mistake.line) }
 
 test "indentation says what's inside what, and a target may come later" {
@@ -72,4 +75,43 @@ test "lines outside any state, and unusable names, are mistakes" {
 test "an event that no transition could name gets no column" {
   reading = read("events on/off, flash")
   expect reading.chart.events == ["flash"] and reading.mistakes.size == 1
+}
+
+fn as_meant_rule(transition: Transition) -> MeantRule {
+  MeantRule {
+    event: unicode.lower(transition.event),
+    outcome: match transition.target {
+      :state(target) => :goes_to(target)
+      :stay => :stays
+      :broken => :mistaken
+    },
+    actions: transition.actions,
+    delay: transition.delay,
+    line: transition.line,
+  }
+}
+
+test "each line of an untidy draft goes to the state that it was meant for" (
+  seed: u64,
+  count: StateCount,
+) {
+  draft = draft_of(seed, count)
+  chart = read(draft.text).chart
+  expect chart.states.size == count
+    and mistaken_lines(draft.text).map(it => Int(it)) == draft.mistaken_lines
+  for number, state in chart.states {
+    found = MeantState {
+      name: state.name.lower_ascii(),
+      parent: chart.nesting.path(number).last_where(outer => outer != number).map(it => Int(it)),
+      line: state.line,
+      entry_actions: state.entry_actions,
+      exit_actions: state.exit_actions,
+      rules: state.transitions.map(as_meant_rule),
+    }
+
+    expect found == draft.states[number]
+    expect state.transitions.all(it => chart.events.has(it.event))
+  }
+
+  expect Set.of(chart.events.map(unicode.lower)).size == chart.events.size
 }
