@@ -1,5 +1,5 @@
-// Generated charts that are written as untidily as people write them, with mistakes. Each comes with
-// what its author meant, which is noted as the text is written, and never read back from it.
+// Generated charts that are written as untidily as people write them, with mistakes. Each comes
+// with what its author meant, which is noted as the text is written, and never read back from it.
 import random
 
 pub const event_names: List<Text> = ["hang up", "flash", "décroché", "timeout"]
@@ -52,8 +52,15 @@ pub fn draft_of(seed: u64, count: StateCount) -> Draft {
   }
 }
 
-// Writes what's inside `owner`, or with none, the whole chart. The lines come in any order, and each
-// has its own indent, of at least `least` columns.
+// Some events to send to a call.
+pub fn events_of(seed: u64, count: Size) -> List<Text> {
+  var dice = random.stream(seed, 1), events = List<Text>()
+  for _ in 0..count { events.push(event_names[dice.below(event_names.size)]) }
+  events
+}
+
+// Writes what's inside `owner`, or with none, the whole chart. The lines come in any order, and
+// each has its own indent, of at least `least` columns.
 fn Author.write_body(edit self, owner: Int?, least: Int) {
   var most = least + 4
   while if owner is none { @states.size < @names.size } else { not @one_in(6) } {
@@ -163,7 +170,10 @@ fn Author.new_actions(self, count: Size) -> List<Text> {
 
 // Returns the line's number. A blank line or a comment may come first, with any margin.
 fn Author.write(edit self, indent: Int, code: Str) -> Int {
-  if @one_in(6) { @lines.push(@margin(@dice.below(12)) + @pick(["", "// state Gone"])) }
+  if @one_in(6) {
+    @lines.push(@margin(@dice.below(12)) + @pick(["", "// state Gone"]))
+  }
+
   @lines.push(@margin(indent) + code + @pick(["", "", " ", " // on flash -> Gone / beep"]))
   @lines.size
 }

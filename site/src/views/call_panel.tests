@@ -1,5 +1,8 @@
 import test_tabs { css }
+import unicode
 import ./pages { last_step, open_with, position, small_chart }
+import ../rules/drafts
+import ../rules/model
 
 with test_tabs
 
@@ -14,6 +17,22 @@ test "the log has the exits, the transition's actions and the entries, in order"
   tab.click("Send timeout")
   expect last_step(tab)
     == ["timeout from Call", "exit Talking close path", "exit Call release", "enter Idle"]
+}
+
+test "the whole log of a call through an untidy draft is the model's" {
+  set_time_limit(120s)
+  (draft, events) = (drafts.draft_of(1, 8), drafts.events_of(1, 20))
+  tab = open_with(draft.text)
+  keys = tab.texts(css(".key span"))
+  for event in events {
+    button = "Send {keys.first_where(key => unicode.lower(key) == event) else event}"
+    if not tab.is_disabled(button) { tab.click(button) }
+  }
+
+  expected = model.model_after(draft.states, events)
+  expect expected.log.size >= 40
+  expect tab.texts(css(".effect")).map(line => line.lower_ascii()) == expected.log
+  expect position(tab).lower_ascii() == expected.stack.map(it => draft.states[it].name).join(" › ")
 }
 
 test "each button says what its event would do now" {
