@@ -3,7 +3,7 @@
 import random
 
 pub const event_names: List<Text> = ["hang up", "flash", "décroché", "timeout"]
-const blanks: List<Text> = [" ", " ", " ", "  ", "\t", "\u{a0}"]
+const blanks: List<Text> = [" ", " ", " ", "  ", "\t", "\u{a0}", "\u{202f}", "\u{3000}"]
 
 pub type StateCount = Int where 1 <= it <= 12
 pub type Outcome = goes_to(Int) | stays | mistaken
@@ -174,7 +174,9 @@ fn Author.write(edit self, indent: Int, code: Str) -> Int {
     @lines.push(@margin(@dice.below(12)) + @pick(["", "// state Gone"]))
   }
 
-  @lines.push(@margin(indent) + code + @pick(["", "", " ", " // on flash -> Gone / beep"]))
+  @lines.push(
+    @margin(indent) + code + @pick(["", "", " ", "{@pick(blanks)}// on flash -> Gone / beep"])
+  )
   @lines.size
 }
 
@@ -183,7 +185,7 @@ fn Author.margin(edit self, columns: Int) -> Text {
   while column < columns {
     tab_stop = (column / 4 + 1) * 4
     is_tab = tab_stop <= columns and @one_in(3)
-    margin += if is_tab { "\t" } else { " " }
+    margin += if is_tab { "\t" } else { @pick([" ", " ", "\u{a0}"]) }
     column = if is_tab { tab_stop } else { column + 1 }
   }
 

@@ -23,6 +23,12 @@ test "indentation says what's inside what, and a target may come later" {
     == [Transition { event: "flash", target: :state(2), actions: ["beep"], line: 3 }]
 }
 
+test "a margin that's pasted from a document counts for as much as it looks" {
+  reading = read("state A\n  state B\n  {each("\u{a0}", "\u{2003}", "\u{3000}")}on x -> A")
+  expect reading.chart.states.map(state => state.transitions.size) == [0, 1]
+  expect read("state A\n\u{feff}state B").chart.nesting.children(none) == [0, 1]
+}
+
 test "declared events come first, then the others by name, and then the timeout" {
   chart = read("events Flash\nstate A\n  after 1s -> A\n  ignore Wink, digit, flash, TIMEOUT").chart
   expect chart.events == ["Flash", "digit", "Wink", "timeout"]
@@ -31,6 +37,8 @@ test "declared events come first, then the others by name, and then the timeout"
 test "a conflict is found however its transitions are written" {
   lines = each(
     "on hang up -> A\n  on Hang  Up -> B",
+    "on hang up -> A\n  on hang\u{202f}up -> B",
+    "on disconnect -> A\n  on dis\u{ad}connect\u{200b} -> B",
     "on x -> A\n  on x -> A",
     "on x -> A\n  ignore y, x",
     "on x -> A\n  on x -> Nowhere",

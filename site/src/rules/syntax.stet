@@ -30,10 +30,9 @@ pub type Statement =
 pub data Line { margin: Text, statement: Statement, comment: Text }
 
 pub fn parse(line: Str) -> Line {
-  start = line.bytes.skip(0, ascii_set(" \t"))
   end = comment_start(line)
   Line {
-    margin: line.first_bytes(start),
+    margin: unicode.split_prefix_where(line, is_blank).0,
     statement: parse_statement(tidy(line.first_bytes(end))),
     comment: line.bytes[end..].utf8_lossy(),
   }
@@ -41,29 +40,44 @@ pub fn parse(line: Str) -> Line {
 
 pub fn Line.indent(self) -> Size {
   var columns: Size = 0
-  for byte in @margin.bytes {
-    columns += if byte == '\t' { tab_width - columns % tab_width } else { 1 }
+  for blank in @margin.chars {
+    columns += if blank == '\t' {
+      tab_width - columns % tab_width
+    } else {
+      unicode.char_width(blank)
+    }
   }
 
   columns
 }
 
-// Names that differ only in case or spacing are the same name, so "Hang  up" can't hide a conflict
-// with "hang up".
-pub fn name_key(name: Str) -> Text { unicode.name_key(tidy(name)) }
+// Names that differ only in case, spacing or invisible characters are the same name, so "Hang  up"
+// can't hide a conflict with "hang up".
+pub fn name_key(name: Str) -> Text {
+  var visible = ""
+  for letter in name.chars {
+    if not unicode.is_default_ignorable(letter) { visible.push_char(letter) }
+  }
+
+  unicode.name_key(tidy(visible))
+}
 
 // A transition's line is split at these signs, so it couldn't use a name that had one.
 pub fn has_sign(name: Str) -> Bool { name.has('/') or name.contains("->") }
 
 // Trims the text, and leaves one plain space between its words.
-pub fn tidy(text: Str) -> Text {
-  unicode.trim(text).replace("\u{a0}", " ").words().list().join(" ")
-}
+pub fn tidy(text: Str) -> Text { unicode.words(text).join(" ") }
+
+// These are what `tidy` takes for spaces. Text that's pasted from a document often has no-break
+// ones.
+fn is_blank(letter: Char) -> Bool { letter.is_space() or letter == '\u{feff}' }
 
 // A comment has to begin a word, which leaves "sip://host" alone.
 fn comment_start(line: Str) -> Size {
-  for at in 0..line.size {
-    if line.bytes[at..].starts_with("//") and (at == 0 or line[at - 1].is_space()) { return at }
+  var begins_word = true
+  for (at, letter) in unicode.char_indices(line) {
+    if begins_word and line.bytes[at..].starts_with("//") { return at }
+    begins_word = is_blank(letter)
   }
 
   line.size

@@ -29,6 +29,7 @@ test "a keyword is a whole word" {
 test "a comment begins a word" {
   expect parse("  state Idle // at rest")
     == Line { margin: "  ", statement: :state("Idle"), comment: "// at rest" }
+  expect statement("state Idle\u{a0}// at rest") == :state("Idle")
   expect statement("// state Idle") == :blank
   expect statement("entry call sip://desk") == :entry(["call sip://desk"])
 }
