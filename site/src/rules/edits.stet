@@ -1,7 +1,7 @@
-// Changes that the page makes to a chart's text. Each touches one line, and leaves the rest as the
-// author wrote it.
+// Changes that the page makes to a chart's text. Each adds or removes one transition, and leaves
+// every other line with the state that it belonged to.
 import ./chart { Transition }
-import ./syntax { Rule, name_key }
+import ./syntax { Line, Rule, name_key }
 
 pub data Insertion { text: Text, line: Size }
 
@@ -33,12 +33,28 @@ pub fn remove(text: Str, transition: Transition) -> Text {
   events = rule.events.filter(event => name_key(event) != name_key(transition.event))
   if events.is_empty() {
     _ = lines.remove(index)
+    outdent_hanging_lines(edit lines, index, line)
   } else {
     comment = if line.comment.is_empty() { "" } else { " {line.comment}" }
     lines[index] = line.margin + Rule { ..rule, events }.text() + comment
   }
 
   lines.join("\n")
+}
+
+// The line that was removed may have been what ended an inner state, which would now take in the
+// deeper lines that follow. So those get its margin. What's under them in turn needn't move.
+fn outdent_hanging_lines(edit lines: List<Text>, from: Size, removed: Line) {
+  var heading_indent: Size? = none
+  for index in from..lines.size {
+    line = syntax.parse(lines[index])
+    if line.statement is :blank { continue }
+    if line.indent() <= removed.indent() { return }
+    if heading_indent is some(indent) and line.indent() > indent { continue }
+    heading_indent = if line.statement is :state(_) | :unknown(_) { line.indent() } else { none }
+    code = lines[index].strip_prefix(line.margin) else panic("a line begins with its margin")
+    lines[index] = removed.margin + code
+  }
 }
 
 // The start of `after`, up to the end of the last place where it differs from `before`.

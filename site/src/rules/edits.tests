@@ -1,3 +1,5 @@
+import ./chart { Chart, State }
+import ./drafts { StateCount, draft_of }
 import ./reader
 import ./sketches { Signal, Sketches, text_of }
 
@@ -29,6 +31,12 @@ test "removing one of a line's events keeps the others, and the comment" {
     == "state A\n  ignore x, Y, z // noise"
 }
 
+test "removing the line that ended an inner state doesn't give it the lines below" {
+  text = "state A\n  state B\n  ignore x\n    ignore y\n    state C\n      exit go\n  exit stop"
+  expect remove(text, Transition { event: "x", target: :stay, line: 3 })
+    == "state A\n  state B\n  ignore y\n  state C\n      exit go\n  exit stop"
+}
+
 test "removing an event from a faulty line doesn't settle what the others do" {
   text = "state A\n  {each("on x, y", "ignore x, y -> A", "on x, y ->")}"
   after = reader.read(remove(text, Transition { event: "x", target: :broken, line: 2 })).chart
@@ -55,4 +63,41 @@ test "an inserted transition is the only change, and removing it restores the te
   }
 
   expect remove(inserted.text, added) == text
+}
+
+// An edit may move the lines, and change which spelling of an event comes first.
+fn meaning(state: State) -> State {
+  transitions = state.transitions.map(it => Transition { ..it, event: name_key(it.event), line: 0 })
+  State { ..state, transitions, line: 0 }
+}
+
+test "inserting a transition in an untidy draft changes nothing else" (
+  seed: u64,
+  count: StateCount,
+  pick: u8,
+) {
+  (text, state) = (draft_of(seed, count).text, pick % count)
+  before = reader.read(text).chart
+  inserted = insert(text, before.states[state].line, Rule { events: ["new"], is_ignore: true })
+  after = reader.read(inserted.text).chart
+  expect after.own(state, "new")
+    == [Transition { event: "new", target: :stay, line: inserted.line }]
+  var others = after.states.map(meaning)
+  others[state].transitions.retain(it => it.event != "new")
+  expect others == before.states.map(meaning) and after.nesting == before.nesting
+}
+
+test "removing a transition from an untidy draft changes nothing else" (
+  seed: u64,
+  count: StateCount,
+  pick: u8,
+) {
+  (text, state) = (draft_of(seed, count).text, pick % count)
+  before = reader.read(text).chart
+  for index, transition in before.states[state].transitions {
+    after = reader.read(remove(text, transition)).chart
+    var expected = before.states.map(meaning)
+    _ = expected[state].transitions.remove(index)
+    expect after.states.map(meaning) == expected and after.nesting == before.nesting
+  }
 }
