@@ -153,6 +153,7 @@ spec fn is_settled(nesting: Nesting, opening: Move, steps: [Step]) -> Bool {
 
 // Sends each event in turn to a new call.
 pub fn replay(chart: Chart, events: [Text]) -> List<Step> {
+  claim terminates
   claim result.size == if chart.states.is_empty() { 0 } else { events.size }
   claim if start(chart) is some(opening) {
     every at, taken in result {

@@ -32,6 +32,8 @@ type Reader {
   claim every it in @waiting { it.owner < @states.size }
 
 pub fn read(text: Str) -> Reading {
+  claim terminates
+
   var reader = Reader {}
   var unknown_indent: Size? = none
   for index, source in text.lines() {
