@@ -171,8 +171,8 @@ pub fn replay(chart: Chart, events: [Text]) -> List<Step> {
   var steps = List<Step>()
   proof counts_once(chart.nesting, opening.entries)
   for event in events {
+    // The opening settles the call, and each balanced step keeps it so.
     invariant is_settled(chart.nesting, opening, steps)
-    invariant every count in 0..steps.size { is_settled(chart.nesting, opening, steps[..count]) }
 
     next = step(chart, position(opening, steps), event)
     proof stays_settled(chart.nesting, opening, steps, next)
@@ -182,6 +182,7 @@ pub fn replay(chart: Chart, events: [Text]) -> List<Step> {
   steps
 }
 
+// A list that runs inward or outward has no state twice.
 proof fn counts_once(nesting: Nesting, states: [Size]) {
   require runs_inward(nesting, states) or runs_outward(nesting, states)
   claim every state: Size {
@@ -197,6 +198,7 @@ proof fn stays_settled(nesting: Nesting, opening: Move, steps: [Step], next: Ste
   require runs_outward(nesting, next.move.exits) and runs_inward(nesting, next.move.entries)
   claim is_settled(nesting, opening, steps + [next])
 
+  // `is_balanced` says which states are listed, and these turn that into counts.
   counts_once(nesting, next.move.exits)
   counts_once(nesting, next.move.entries)
 }

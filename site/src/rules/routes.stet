@@ -10,8 +10,6 @@ pub fn from_state(chart: Chart, from: Size) -> Map<Size, List<Text>> {
   routes[from] = []
   queue.push_back(from)
   while queue.pop_front() is some(leaf) {
-    invariant every waiting in queue { routes.has(waiting) }
-
     for event in chart.events {
       invariant routes.has(leaf) and every waiting in queue { routes.has(waiting) }
 

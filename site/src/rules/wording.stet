@@ -87,7 +87,7 @@ pub proof fn faults_log_nothing(chart: Chart, from: Size, event: Str) {
   }
 }
 
-// All that a call does meets the `require` lines here, so it can be put into words with no panic.
+// Every call meets what `effects`, `step_effects` and `excuse` require, so its log can't panic.
 pub proof fn any_call_can_be_logged(chart: Chart, events: List<Text>) {
   claim if call.start(chart) is some(opening) { opening.is_within(chart) }
   claim every step in call.replay(chart, events) {
@@ -95,6 +95,7 @@ pub proof fn any_call_can_be_logged(chart: Chart, events: List<Text>) {
   }
 }
 
+// The exits, then the transition's own actions, and then the entries.
 pub fn effects(chart: Chart, move: Move, actions: [Text]) -> List<Effect> {
   require move.is_within(chart)
   claim is_log_of(result, chart, move, actions)
