@@ -36,27 +36,35 @@ The spec leaves these open. This is what the page does today.
 
 - **Can several timers run at once?** No. A timeout is one event, so two in a state conflict even if their lengths differ, and an inner state's overrides its parent's even if it's longer. No clock runs, and you click the timeout like any other event.
 - **Does a parent's transition to a state inside it exit the parent?** No. But a transition to its own state, or to a parent, exits that and enters it again.
+- **Is it a mistake to indent lines under one that isn't a state?** No, they go to the state round both. So if `state` is left off `state Entry Point`, that's read as an entry action, and the parent gets its lines with no warning.
 
 ## The rules, and what's proved
 
-These are proved for every chart, by the claims in nesting.stet, chart.stet and call.stet, in site/src/rules.
+These are proved for every chart that has been read, by the claims in site/src/rules.
 
-- **An inner state's transition overrides its parent's.** An event goes to the innermost state round the call that has a transition for it, and is unhandled only if none has.
-- **Exits run from the inside out and entries from the outside in, each once.** Every state that the call leaves is exited, and every one that it comes into is entered. It never exits a state that it isn't in, or enters one that it's still in. A transition's target is always entered, and a parent that's round both of its ends isn't disturbed.
-- **Two transitions for one event in one state are a conflict, and neither is chosen.** Every such pair is found, even if inner states override it. When the event reaches a conflict, the call stays where it is, no action runs, and the parent's transition isn't used.
+- **An inner state's transition overrides its parent's** (chart.stet). An event goes to the innermost state round the call that has a transition for it, and is unhandled only if none has.
+- **Exits run from the inside out and entries from the outside in, each once** (call.stet). Every state that the call leaves is exited, and every one that it comes into is entered. A transition's target is always entered, and a parent that's round both of its ends isn't disturbed.
+- **That holds over a whole call** (call.stet). Each event makes one step, from where the last one ended. After any number of steps, each state that the call is in has been entered once more than it has been exited, and every other state just as often.
+- **The first state is the one that's entered** (call.stet). A call starts in the chart's first state, and goes into the first inside that, and so on. It goes down into a transition's target in the same way.
+- **A step's log has the exits, then the transition's actions, then the entries** (wording.stet). Each exit or entry has one line, with just that state's actions. A sound transition runs all of its actions. One that the reader has marked as mistaken runs nothing, and leaves the call where it is.
+- **Two transitions for one event in one state are reported, and neither is chosen** (chart.stet, problems.stet, call.stet). The list of problems has each conflict once, with its state, its event and all of its lines, even if inner states override it. It has no other conflicts, and has every mistake that the reader found. When the event reaches a conflict, the call stays where it is, no action runs, and the parent's transition isn't used.
+- **Any text gives a chart** (reader.stet), whose nesting covers just its states, and whose targets all exist. Reading a text and walking a call always end. Neither can panic, and nor can finding the problems or a route, wording a call's log, or writing the CSV. Running out of memory isn't covered.
 
-The proofs begin with a chart that has been read, and end with lists of states and conflicts. They're about calls that return, so they don't rule out a panic.
+**The proofs begin with the chart, and not the text.** That a line goes to the right state, that two spellings are one name, and that a mistake is noticed are only tested. The tests generate untidy drafts, with ragged margins, tabs, a parent's lines after its inner states, several events to a line, respelled names, timeouts, `ignore` lines, actions, comments and mistakes. Each is compared with what its author meant, and its table, conflicts and log with a plain model's.
 
-**Everything else is only tested.** Reading the text and walking a call are compared with a plain model, on generated charts. Inserting and removing lines, and placing boxes and wires, are tried on generated charts too. Page tests read back the table and its counts, the problems, the log's actions, the picture and the downloads, and try Undo, reloading and a second tab.
+**They end with lists, and not the screen.** Page tests read back the table and its counts, the problems, the log, the picture and the downloads, and try Undo, reloading and a second tab. That a view passes the rules a real state is checked at run time.
+
+**Everything else is only tested:** which states get a warning, which cells are gaps, a cell's words, that a route is the shortest, inserting and removing lines, and placing boxes and wires. The last two are tried on generated charts. No proof rules out a panic in them, or in state/ or views/.
 
 ## Other things that you'd notice
 
-- The first state in the text, or in a parent, is the one that's entered.
-- Case and extra spaces in a name don't matter. State names have to be unique in the whole chart.
+- A state has the lines below it, up to the first that's no deeper. A tab goes to the next multiple of four columns, and any kind of space counts, such as a no-break one.
+- Case, extra spaces and invisible characters in a name don't matter. State names have to be unique in the whole chart.
 - A transition with a mistake, such as an unknown target, runs nothing, but still overrides and conflicts. A line with an unknown first word is reported and left out, with whatever is indented under it.
 - An empty cell counts as unhandled unless it's a parent's, where no call rests, or is for the timeout.
 - A state that no call can reach or leave gets a warning, once the text has no mistakes.
 - Columns are in the order of any `events` lines, and then alphabetical, with the timeout last.
+- When a cell removes a line, any lines that were indented under it move out to its margin, so that they stay with their state.
 - When the text changes, the call's events are sent again from the start.
 - The chart shortens long text, and leaves out an ignored event unless it overrides or conflicts. Wires to one state join up. In a crowded chart others may share a track too, so point at a row to pick out its wire.
 - The browser keeps one text, which its tabs share. The call and Undo last until a reload, and a change from another tab clears Undo. Open takes a file of up to 250 KB.
