@@ -19,9 +19,17 @@ test "the log has the exits, the transition's actions and the entries, in order"
     == ["timeout from Call", "exit Talking close path", "exit Call release", "enter Idle"]
 }
 
+// A seed's draft changes whenever the generator does, so this looks for one with a long call.
+fn busy_seed() -> u64 {
+  List.filled_by(100, number => u64(number)).first_where(seed => {
+    model.model_after(drafts.draft_of(seed, 8).states, drafts.events_of(seed, 20)).log.size >= 40
+  }) else panic("many drafts take a call a long way")
+}
+
 test "the whole log of a call through an untidy draft is the model's" {
   set_time_limit(120s)
-  (draft, events) = (drafts.draft_of(1, 8), drafts.events_of(1, 20))
+  seed = busy_seed()
+  (draft, events) = (drafts.draft_of(seed, 8), drafts.events_of(seed, 20))
   tab = open_with(draft.text)
   keys = tab.texts(css(".key span"))
   for event in events {
@@ -30,7 +38,6 @@ test "the whole log of a call through an untidy draft is the model's" {
   }
 
   expected = model.model_after(draft.states, events)
-  expect expected.log.size >= 40
   expect tab.texts(css(".effect")).map(line => line.lower_ascii()) == expected.log
   expect position(tab).lower_ascii() == expected.stack.map(it => draft.states[it].name).join(" › ")
 }
