@@ -123,3 +123,14 @@ test "each line of an untidy draft goes to the state that it was meant for" (
 
   expect Set.of(chart.events.map(unicode.lower)).size == chart.events.size
 }
+
+test "a timeout with the table's own arrow isn't taken for one that stays" {
+  reading = read("state Ringing\n  after 30s → Idle / log\nstate Idle")
+  expect reading.mistakes.map(mistake => mistake.line) == [2]
+  expect reading.chart.reaction(0, timeout).is_faulty()
+}
+
+test "a long arrow doesn't hide a conflict" {
+  chart = read("state A\n  on flash -> A\n  on flash --> B\nstate B").chart
+  expect chart.events == ["flash"] and chart.reaction(0, "flash") is :conflict(0, [_, _])
+}
