@@ -5,6 +5,10 @@ import random
 pub const event_names: List<Text> = ["hang up", "flash", "décroché", "timeout"]
 const blanks: List<Text> = [" ", " ", " ", "  ", "\t", "\u{a0}", "\u{202f}", "\u{3000}"]
 
+// What people write for "->", out of habit, by a slip, or because a word processor has changed it.
+pub const other_arrows: List<Text> =
+  ["→", "-->", "--->", "=>", "==>", "- >", "–>", "—>", "⇒", "⟶", "➔", "🡪", "\u{f0e0}"]
+
 pub type StateCount = Int where 1 <= it <= 12
 pub type Outcome = goes_to(Int) | stays | mistaken
 
@@ -153,7 +157,8 @@ fn Author.new_effect(edit self) -> (Text, Outcome, List<Text>) {
   arrow = @pick([" -> ", "->"])
   match @dice.below(10) {
     0 => (tail, if actions.is_empty() { :mistaken } else { :stays }, actions)
-    1 => (arrow + @pick(["", "on hold", "Lost"]) + tail, :mistaken, actions)
+    1 if @one_in(2) => (arrow + @pick(["", "on hold", "Lost"]) + tail, :mistaken, actions)
+    1 => (arrow.replace("->", @pick(other_arrows)) + @names[0] + tail, :mistaken, actions)
     else => {
       target = @dice.below(@names.size)
       name = @names[target]

@@ -1,5 +1,5 @@
 import unicode
-import ./drafts { MeantRule, MeantState, StateCount, draft_of }
+import ./drafts { MeantRule, MeantState, StateCount, draft_of, other_arrows }
 
 fn mistaken_lines(text: Str) -> List<Size> { read(text).mistakes.map(mistake => mistake.line) }
 
@@ -133,4 +133,23 @@ test "a timeout with the table's own arrow isn't taken for one that stays" {
 test "a long arrow doesn't hide a conflict" {
   chart = read("state A\n  on flash -> A\n  on flash --> B\nstate B").chart
   expect chart.events == ["flash"] and chart.reaction(0, "flash") is :conflict(0, [_, _])
+}
+
+const line_openings: List<Text> = [
+  "on x", "on x, y", "after 1s", "after 1s T1", "on x / beep", "ignore x", "entry ring", "exit",
+  "events x", "state C",
+]
+
+test "wherever a line has an arrow, it either takes the call there or is reported" {
+  arrows = other_arrows + ["->"]
+  opening = line_openings[each(0..line_openings.size)]
+  line = "{opening} {arrows[each(0..arrows.size)]} B{each("", " / log")}"
+  reading = read("state A\n  {line}\nstate B")
+  transitions = reading.chart.states[0].transitions
+  expect transitions.all(it => it.event is "x" | "y" | "timeout")
+  if reading.mistakes.is_empty() {
+    expect transitions.first()?.target == :state(1)
+  } else {
+    expect reading.mistakes.all(it => it.line == 2) and transitions.all(it => it.target == :broken)
+  }
 }
