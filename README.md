@@ -61,6 +61,7 @@ These are proved for every chart that has been read, by the claims in site/src/r
 - A state has the lines below it, up to the first that's no deeper. A tab goes to the next multiple of four columns, and any kind of space counts, such as a no-break one.
 - Case, extra spaces and invisible characters in a name don't matter. State names have to be unique in the whole chart.
 - A transition with a mistake, such as an unknown target, runs nothing, but still overrides and conflicts. A line with an unknown first word is reported and left out, with whatever is indented under it.
+- The arrow is `->`. Any other, such as `→`, `-->` or `=>`, is a mistake, and so is an arrow in a name or an action.
 - An empty cell counts as unhandled unless it's a parent's, where no call rests, or is for the timeout.
 - A state that no call can reach or leave gets a warning, once the text has no mistakes.
 - Columns are in the order of any `events` lines, and then alphabetical, with the timeout last.

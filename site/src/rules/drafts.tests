@@ -6,8 +6,21 @@ pub const event_names: List<Text> = ["hang up", "flash", "décroché", "timeout"
 const blanks: List<Text> = [" ", " ", " ", "  ", "\t", "\u{a0}", "\u{202f}", "\u{3000}"]
 
 // What people write for "->", out of habit, by a slip, or because a word processor has changed it.
-pub const other_arrows: List<Text> =
-  ["→", "-->", "--->", "=>", "==>", "- >", "–>", "—>", "⇒", "⟶", "➔", "🡪", "\u{f0e0}"]
+pub const other_arrows: List<Text> = [
+  "→",
+  "-->",
+  "--->",
+  "=>",
+  "==>",
+  "- >",
+  "–>",
+  "—>",
+  "⇒",
+  "⟶",
+  "➔",
+  "🡪",
+  "\u{f0e0}",
+]
 
 pub type StateCount = Int where 1 <= it <= 12
 pub type Outcome = goes_to(Int) | stays | mistaken

@@ -38,7 +38,7 @@ test "removing the line that ended an inner state doesn't give it the lines belo
 }
 
 test "removing an event from a faulty line doesn't settle what the others do" {
-  text = "state A\n  {each("on x, y", "ignore x, y -> A", "on x, y ->")}"
+  text = "state A\n  {each("on x, y", "ignore x, y -> A", "on x, y ->", "on x, y → A")}"
   after = reader.read(remove(text, Transition { event: "x", target: :broken, line: 2 })).chart
   expect after.reaction(0, "y").is_faulty() and after.reaction(0, "x") is :unhandled
 }

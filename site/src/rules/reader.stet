@@ -56,10 +56,12 @@ fn Reader.add(edit self, statement: Statement, indent: Size, line: Size) {
     :state(name) => @add_state(name, indent, line)
     :entry(actions) => {
       owner = @find_owner(line) else return
+      @check_actions(actions, line)
       @states[owner].entry_actions.extend(actions)
     }
     :exit(actions) => {
       owner = @find_owner(line) else return
+      @check_actions(actions, line)
       @states[owner].exit_actions.extend(actions)
     }
     :events(names) => @declare_events(names, line)
@@ -75,7 +77,7 @@ fn Reader.add_state(edit self, name: Str, indent: Size, line: Size) {
   if name.is_empty() {
     @report(line, "Give the state a name.")
   } else if syntax.has_sign(name) {
-    @report(line, "A state's name can't have “/” or “->” in it.")
+    @report(line, "A state's name can't have “/” or an arrow in it.")
   } else if @states_by_key.get(name_key(name)) is some([first, ..]) {
     @report(line, "Line {@states[first].line} already has a state called “{name}”.")
   }
@@ -85,6 +87,12 @@ fn Reader.add_state(edit self, name: Str, indent: Size, line: Size) {
   @states_by_key.get_or_insert(name_key(name), []).push(state)
   @depths.push(@open.size)
   @open.push(OpenState { state, indent })
+}
+
+fn Reader.check_actions(edit self, actions: [Text], line: Size) {
+  if actions.any(syntax.has_arrow) {
+    @report(line, "An action can't have an arrow in it. Only “on” and “after” move a call.")
+  }
 }
 
 fn Reader.add_rule(edit self, rule: Rule, fault: Text?, line: Size) {
@@ -101,7 +109,7 @@ fn Reader.add_rule(edit self, rule: Rule, fault: Text?, line: Size) {
 
 fn Reader.declare_events(edit self, names: [Text], line: Size) {
   if names.any(syntax.has_sign) {
-    @report(line, "An event's name can't have “/” or “->” in it.")
+    @report(line, "An event's name can't have “/” or an arrow in it.")
   }
 
   events = @learn_events(names.filter(name => not syntax.has_sign(name)))

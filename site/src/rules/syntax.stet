@@ -7,11 +7,14 @@ import ./chart { timeout }
 const tab_width = 4
 const keyword_ends = ascii_set(" /:")
 const number_bytes = ascii_set("0123456789.")
+const plain_arrow = "->"
 
 // A line that begins with "on", "after" or "ignore". With no target, the call stays where it is.
+// `arrow` is as it was written, so that an edit doesn't mend it by accident.
 pub data Rule {
   events: List<Text>,
   delay: Text? = none,
+  arrow: Text = plain_arrow,
   target: Text? = none,
   actions: List<Text> = [],
   is_ignore: Bool = false,
@@ -63,7 +66,37 @@ pub fn name_key(name: Str) -> Text {
 }
 
 // A transition's line is split at these signs, so it couldn't use a name that had one.
-pub fn has_sign(name: Str) -> Bool { name.has('/') or name.contains("->") }
+pub fn has_sign(name: Str) -> Bool { name.has('/') or has_arrow(name) }
+
+pub fn has_arrow(text: Str) -> Bool { find_arrow(text) is not none }
+
+// Where the first arrow starts and ends. Only "->" is right, but another, such as "→" or "-->", has
+// to be found too. Otherwise it would become part of a name, and the line would look sound.
+fn find_arrow(text: Str) -> (Size, Size)? {
+  var shaft_start: Size? = none, previous = ' '
+  for (at, letter) in unicode.char_indices(text) {
+    if is_arrow_sign(letter) or (letter == '>' and shaft_start is not none) {
+      return (shaft_start else at, at + "{letter}".size)
+    }
+
+    if is_shaft(letter) {
+      if not is_shaft(previous) { shaft_start = at }
+    } else if letter != ' ' {
+      shaft_start = none
+    }
+
+    previous = letter
+  }
+
+  none
+}
+
+fn is_shaft(letter: Char) -> Bool { letter is '-' | '=' | '‐'..='―' | '−' }
+
+// The last three are what a word processor makes of "-->" and "==>".
+fn is_arrow_sign(letter: Char) -> Bool {
+  letter is '→' | '⇒' | '⟶' | '⟹' | '➔' | '➜'..='➞' | '🡪' | '\u{f0e0}' | '\u{f0e8}'
+}
 
 // Trims the text, and leaves one plain space between its words.
 pub fn tidy(text: Str) -> Text { unicode.words(text).join(" ") }
@@ -104,10 +137,15 @@ type Opening = on_event | after_delay | ignore
 
 fn parse_rule(opening: Opening, text: Str) -> Statement {
   (head, tail) = text.cut('/')
-  (trigger, after_arrow) = head.cut_text("->")
+  arrow = find_arrow(head)
+  trigger = head.first_bytes(arrow?.0 else head.size)
   var rule = Rule { events: split_list(trigger, ','), actions: parse_actions(tail else "") }
   rule.is_ignore = opening == :ignore
-  if after_arrow is some(name) { rule.target = Text(name.trim()) }
+  if arrow is some((start, end)) {
+    rule.arrow = head.bytes[start..end].utf8_lossy()
+    rule.target = tidy(head.bytes[end..].utf8_lossy())
+  }
+
   if opening == :after_delay {
     (rule.events, rule.delay) = ([timeout], Text(trigger.trim()))
   }
@@ -122,8 +160,9 @@ fn find_fault(rule: Rule) -> Text? {
     return "Give the timeout a length, such as 30s, 500ms or 2min."
   }
 
+  if rule.arrow != plain_arrow { return "Write the arrow as “->”, and not “{rule.arrow}”." }
   if rule.target == "" { return "Name a state after the arrow." }
-  if rule.actions.any(it => it.contains("->")) {
+  if rule.actions.any(it => has_arrow(it)) {
     return "An action can't have an arrow in it. The target goes before the “/”."
   }
 
@@ -154,7 +193,7 @@ fn Rule.does_nothing(self) -> Bool { @target is none and @actions.is_empty() }
 pub fn Rule.text(self) -> Text {
   keyword = if @is_ignore { "ignore" } else { "on" }
   var line = if @delay is some(delay) { "after {delay}" } else { "{keyword} {@events.join(", ")}" }
-  if @target is some(target) { line += " -> {target}" }
+  if @target is some(target) { line += " {@arrow} {target}" }
   if not @actions.is_empty() { line += " / {@actions.join("; ")}" }
   line
 }

@@ -53,6 +53,11 @@ test "a rule that's unfinished or muddled has a fault" {
   expect fault("after {each("", "30", "s", "-3s", "1.2.3s", "30 s", "soon")} -> Idle") is not none
 }
 
+test "a dash or a “>” that isn't part of an arrow may be in a name" {
+  event = each("off-hook", "line-", "-", "digits > 3", "digits >= 3", "n = 0", "<cr>")
+  expect statement("on {event} -> A") == :rule(Rule { events: [event], target: "A" }, none)
+}
+
 test "a rule is written as it was read" {
   line = each(
     "on flash -> Held",
