@@ -153,3 +153,7 @@ test "wherever a line has an arrow, it either takes the call there or is reporte
     expect reading.mistakes.all(it => it.line == 2) and transitions.all(it => it.target == :broken)
   }
 }
+
+test "an event that's listed after a timer's name isn't silently dropped" {
+  expect mistaken_lines("state A\n  after 15s T302, hang up -> A") == [2]
+}
