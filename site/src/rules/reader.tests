@@ -157,3 +157,11 @@ test "wherever a line has an arrow, it either takes the call there or is reporte
 test "an event that's listed after a timer's name isn't silently dropped" {
   expect mistaken_lines("state A\n  after 15s T302, hang up -> A") == [2]
 }
+
+test "whatever a list begins with, each event in it gets a transition, or the line is reported" {
+  first = each("on x", "on timeout", "ignore x", "after 1s", "after 1s T1", "after 1s Timer B")
+  comma = each(",", ", ", " , ", ", y, ")
+  reading = read("state A\n  {first}{comma}last{each("", " -> A", " / log", " -> A / log")}")
+  expect reading.chart.own(0, "last").size == 1
+    or reading.mistakes.any(mistake => mistake.line == 2)
+}
