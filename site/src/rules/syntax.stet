@@ -156,8 +156,14 @@ fn parse_rule(opening: Opening, text: Str) -> Statement {
 
 fn find_fault(rule: Rule) -> Text? {
   if rule.events.is_empty() { return "Name an event, as in “on answer -> Talking”." }
-  if rule.delay is some(delay) and not is_delay(delay) {
-    return "Give the timeout a length, such as 30s, 500ms or 2min."
+  if rule.delay is some(delay) {
+    if not is_delay(delay) {
+      return "Give the timeout a length, such as 30s, 500ms or 2min."
+    }
+
+    if delay.has(',') {
+      return "A timeout has a line to itself. Put other events on an “on” line."
+    }
   }
 
   if rule.arrow != plain_arrow { return "Write the arrow as “->”, and not “{rule.arrow}”." }
