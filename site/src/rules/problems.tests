@@ -27,3 +27,8 @@ test "only a leaf's empty cells are gaps, and not for the timeout" {
   expect is_gap(chart, 1, "z") and is_gap(chart, 2, "z") and is_gap(chart, 2, "y")
   expect count_gaps(chart) == 3
 }
+
+test "a state whose name reads as an exit action gets a warning if “state” is left off" {
+  text = "state Call\n  state Talking\n  Exit Pending\n    on clear -> Idle\nstate Idle\n  on lift -> Call"
+  expect find(reader.read(text)).map(it => (it.kind, it.lines)) == [(:warning, [3])]
+}
