@@ -1,3 +1,5 @@
+import ./sketches { Sketches, text_of }
+
 fn messages(text: Str) -> List<Text> { find(reader.read(text)).map(problem => problem.message) }
 
 test "a conflict is reported once, with all its lines, however many states inherit it" {
@@ -31,4 +33,16 @@ test "only a leaf's empty cells are gaps, and not for the timeout" {
 test "a state whose name reads as an exit action gets a warning if “state” is left off" {
   text = "state Call\n  state Talking\n  Exit Pending\n    on clear -> Idle\nstate Idle\n  on lift -> Call"
   expect find(reader.read(text)).map(it => (it.kind, it.lines)) == [(:warning, [3])]
+}
+
+test "leaving “state” off a state that has lines is reported there, whatever its name begins with" (
+  sketches: Sketches,
+) {
+  word = each("Entry", "Exit", "Events", "Ignore", "On", "After", "Busy")
+  for state, sketch in sketches {
+    if sketch.wishes.is_empty() { continue }
+    text = text_of(sketches).replace("state S{state}\n", "{word} Pending\n")
+    slip = text.lines().find_where(line => line.ends_with("Pending")) else panic("it was put in")
+    expect find(reader.read(text)).any(problem => problem.lines == [slip + 1])
+  }
 }
