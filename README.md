@@ -36,7 +36,6 @@ The spec leaves these open. This is what the page does today.
 
 - **Can several timers run at once?** No. A timeout is one event, so two in a state conflict even if their lengths differ, and an inner state's overrides its parent's even if it's longer. No clock runs, and you click the timeout like any other event.
 - **Does a parent's transition to a state inside it exit the parent?** No. But a transition to its own state, or to a parent, exits that and enters it again.
-- **Is it a mistake to indent lines under one that isn't a state?** No, they go to the state round both. So if `state` is left off `state Entry Point`, that's read as an entry action, and the parent gets its lines with no warning.
 
 ## The rules, and what's proved
 
@@ -59,6 +58,7 @@ These are proved for every chart that has been read, by the claims in site/src/r
 ## Other things that you'd notice
 
 - A state has the lines below it, up to the first that's no deeper. A tab goes to the next multiple of four columns, and any kind of space counts, such as a no-break one.
+- Lines that are indented under an `entry`, `exit`, `ignore` or `events` line go to the state round both. That line gets a warning, since it may be a name such as `Exit Pending` with `state` left off. With nothing under it, such a name can't be told from an action.
 - Case, extra spaces and invisible characters in a name don't matter. State names have to be unique in the whole chart.
 - A transition with a mistake, such as an unknown target, runs nothing, but still overrides and conflicts. A line with an unknown first word is reported and left out, with whatever is indented under it.
 - The arrow is `->`. Any other, such as `→`, `-->` or `=>`, is a mistake, and so is an arrow in a name or an action.

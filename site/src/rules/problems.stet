@@ -53,6 +53,14 @@ pub fn find(reading: Reading) -> List<Problem> {
     problems.push(Problem { kind: :mistake, lines: [mistake.line], message: mistake.message })
   }
 
+  for line in reading.doubtful_lines {
+    problems.push(Problem {
+      kind: :warning,
+      lines: [line],
+      message: "This line isn't a state, but has lines indented under it. Begin it with “state”, or line them up with it.",
+    })
+  }
+
   // One mistyped target can cut off half the chart, and the warnings would bury the cause.
   if reading.mistakes.is_empty() { problems.append(warnings(reading.chart)) }
   problems

@@ -35,6 +35,12 @@ test "a state whose name reads as an exit action gets a warning if “state” i
   expect find(reader.read(text)).map(it => (it.kind, it.lines)) == [(:warning, [3])]
 }
 
+test "lines that are level, or are under a transition, get no warning" {
+  expect messages(
+    "state A\n  entry ring\n    // a note\n  on x -> B\n    exit stop\nstate B\n  on x -> A"
+  ).is_empty()
+}
+
 test "leaving “state” off a state that has lines is reported there, whatever its name begins with" (
   sketches: Sketches,
 ) {

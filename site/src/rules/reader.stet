@@ -7,10 +7,15 @@ import ./nesting { Nesting }
 import ./syntax { Rule, Statement, name_key }
 
 pub data Mistake { line: Size, message: Text }
-pub data Reading { chart: Chart, mistakes: List<Mistake> }
+
+// A doubtful line was understood, but looks more like a state's name with “state” left off.
+pub data Reading { chart: Chart, mistakes: List<Mistake>, doubtful_lines: List<Size> }
 
 // A state that the next line could still belong to.
 data OpenState { state: Size, indent: Size }
+
+// A line that would be doubtful if the next one were indented under it.
+data PossibleName { line: Size, indent: Size }
 
 // A rule can name a state that's written further down, so it waits here until all have been read.
 data WaitingRule { owner: Size, rule: Rule, is_faulty: Bool, line: Size }
@@ -22,8 +27,10 @@ type Reader {
   events_by_key: Map<Text, Text> = Map(),
   declared_events: List<Text> = [],
   open: List<OpenState> = [],
+  possible_name: PossibleName? = none,
   waiting: List<WaitingRule> = [],
   mistakes: List<Mistake> = [],
+  doubtful_lines: List<Size> = [],
 }
   // Every state number that's kept is a real state's.
   claim @depths.size == @states.size and has_real_targets(@states)
@@ -50,6 +57,8 @@ pub fn read(text: Str) -> Reading {
 }
 
 fn Reader.add(edit self, statement: Statement, indent: Size, line: Size) {
+  if @possible_name is some(above) and indent > above.indent { @doubtful_lines.push(above.line) }
+  @possible_name = if statement.could_be_name() { PossibleName { line, indent } } else { none }
   @open.retain(it => it.indent < indent)
   match statement {
     :blank => {}
@@ -160,6 +169,7 @@ fn Reader.finish(edit self) -> Reading {
   Reading {
     chart: Chart(@states, Nesting(@depths), @events_in_order()),
     mistakes: @mistakes.sorted_by(mistake => mistake.line),
+    doubtful_lines: @doubtful_lines,
   }
 }
 
