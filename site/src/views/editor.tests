@@ -89,3 +89,13 @@ test "Undo can't erase what another tab has written" {
   tab.click("Undo")
   expect tab.value("Chart text") == "state Theirs"
 }
+
+test "Undo brings back what was being typed when a slip wiped the text" {
+  set_time_limit(120s)
+  tab = open_with("state A")
+  wait(2s)
+  for key in ["enter", "o", "n", "space", "ctrl+a", "n", "s"] { tab.press(key) }
+  expect tab.value("Chart text") == "ns"
+  tab.press("ctrl+z")
+  expect tab.value("Chart text") == "state A\non "
+}
