@@ -1,3 +1,4 @@
+import random
 import test_tabs { css, open_tab, wait }
 import ./pages { open_with, small_chart }
 
@@ -98,4 +99,28 @@ test "Undo brings back what was being typed when a slip wiped the text" {
   expect tab.value("Chart text") == "ns"
   tab.press("ctrl+z")
   expect tab.value("Chart text") == "state A\non "
+}
+
+test "whatever is typed or pasted over, and however soon, Undo can bring it back" {
+  set_time_limit(120s)
+  tab = open_with("state A")
+  var dice = random.new(1), overwritten = List<Text>()
+  for selection in ["ctrl+a", "shift+home"] {
+    for eraser in ["x", "backspace", "delete", "enter", "paste"] {
+      for digit in "{100 + dice.below(900)}".chars { tab.press("{digit}") }
+      if dice.below(4) == 0 { wait(2s) }
+      overwritten.push(tab.value("Chart text"))
+      tab.press(selection)
+      if eraser == "paste" { tab.paste("Chart text", "state B") } else { tab.press(eraser) }
+      expect not tab.value("Chart text").contains(overwritten[overwritten.size - 1])
+    }
+  }
+
+  var recovered = List<Text>()
+  while tab.is_enabled("Undo") {
+    tab.press("ctrl+z")
+    recovered.push(tab.value("Chart text"))
+  }
+
+  expect overwritten.filter(text => not recovered.has(text)) == []
 }
