@@ -51,8 +51,12 @@ pub fn redo_change() {
   if @history.redo(edit @text) { save() }
 }
 
+// A key that overwrites some text begins a new step, or Undo would skip what had just been typed.
 fn note_typing() {
-  if not wait_for_pause.running { @history.record(@previous_text) }
+  if not wait_for_pause.running or edits.overwrites(@previous_text, @text) {
+    @history.record(@previous_text)
+  }
+
   save()
   wait_for_pause()
 }
