@@ -76,3 +76,18 @@ test "the chart's file is of the newest text, with its names escaped" {
     and file.contains(">R&amp;D</text>")
     and file.contains("<path d=")
 }
+
+test "a chart that was replaced still comes back after hundreds of changes" {
+  set_time_limit(300s)
+  tab = open_with("// Mine")
+  open_bytes(tab, "blank.txt", "//")
+  tab.click("Replace")
+  tab.focus("Chart text")
+  for _ in 0..200 {
+    tab.press("x")
+    wait(1100ms)
+  }
+
+  for _ in 0..201 { tab.press("ctrl+z") }
+  expect tab.value("Chart text") == "// Mine"
+}
