@@ -21,7 +21,9 @@ pub var text = @saved.value
 
 // The field changes `text` before its handler runs, and Undo needs what was there before.
 var previous_text = @saved.value
-var history = undo.History<Text>.new(200)
+
+// No step is forgotten, since one may be the only copy of a chart that was replaced.
+var history = undo.History<Text>.new(i32.max_value())
 
 pub live can_undo = @history.can_undo()
 pub live can_redo = @history.can_redo()

@@ -82,7 +82,8 @@ action load(text: Text, title: Text) {
   is_own_work =
     not document.text.is_blank() and not Example.all.any(example => example.source == document.text)
   if is_own_work {
-    detail = "This page keeps one chart. Undo brings yours back, until you reload."
+    detail =
+      "This page keeps one chart. Undo brings yours back, until you reload or edit in another tab."
     if not await dialog.confirm("Replace your chart with “{title}”?", detail, accept: "Replace") {
       return
     }
