@@ -1,3 +1,4 @@
+import random
 import ../examples/examples
 import ../rules/reader
 import ../rules/sketches { Sketches, text_of }
@@ -59,4 +60,29 @@ test "in an example, wires for different states never run together" {
 
 test "a chart with no states has nothing to draw" {
   expect lay_out(reader.read("").chart).boxes.is_empty()
+}
+
+// The states are in groups of ten, and a quarter of the transitions go anywhere in the chart.
+fn large_chart(states: Int, transitions_each: Int) -> Text {
+  var dice = random.new(1), text = ""
+  for state in 0..states {
+    margin = if state % 10 == 0 { "" } else { "  " }
+    text += "{margin}state S{state}\n"
+    for event in 0..transitions_each {
+      target = if dice.below(4) == 0 {
+        dice.below(states)
+      } else {
+        state / 10 * 10 + dice.below(10)
+      }
+
+      text += "{margin}  on event {event} -> S{target}\n"
+    }
+  }
+
+  text
+}
+
+test "a chart of 600 states is laid out in seconds, and not minutes" {
+  set_time_limit(60s)
+  expect lay_out(reader.read(large_chart(600, 3)).chart).wires.size == 1800
 }
