@@ -23,6 +23,17 @@ fn run_together(a: Area, b: Area) -> Bool {
   min(across, down) == 0 and max(across, down) > 0
 }
 
+fn expect_sound(diagram: Diagram, wire: Wire, card: Area, row: Int, goal: Area) {
+  (start, end) = (wire.points[0], wire.points[wire.points.size - 1])
+  expect (start.x == card.left or start.x == card.right) and start.y == card.top + 4 + 2 * row
+  expect goal.distance(end) == 0
+  expect end.x == goal.left or end.x == goal.right or end.y == goal.top or end.y == goal.bottom
+  for segment in segments(wire) {
+    expect segment.width() == 0 or segment.height() == 0
+    expect not diagram.boxes.any(box => cuts_into(segment, box.card_area))
+  }
+}
+
 test "each transition has a wire from its row to its target's border, through no card" (
   sketches: Sketches,
 ) {
@@ -35,14 +46,7 @@ test "each transition has a wire from its row to its target's border, through no
         diagram.boxes[(wish.target else continue) % sketches.size].area,
       )
       wire = wires.pop() else panic("a wire is missing")
-      (start, end) = (wire.points[0], wire.points[wire.points.size - 1])
-      expect (start.x == card.left or start.x == card.right) and start.y == card.top + 4 + 2 * row
-      expect goal.distance(end) == 0
-      expect end.x == goal.left or end.x == goal.right or end.y == goal.top or end.y == goal.bottom
-      for segment in segments(wire) {
-        expect segment.width() == 0 or segment.height() == 0
-        expect not diagram.boxes.any(box => cuts_into(segment, box.card_area))
-      }
+      expect_sound(diagram, wire, card, row, goal)
     }
   }
 
@@ -85,4 +89,30 @@ fn large_chart(states: Int, transitions_each: Int) -> Text {
 test "a chart of 600 states is laid out in seconds, and not minutes" {
   set_time_limit(60s)
   expect lay_out(reader.read(large_chart(600, 3)).chart).wires.size == 1800
+}
+
+// The chart inside one more state, to which each of its states has a transition.
+fn wrapped(text: Str) -> Text {
+  lines = text.lines().map(line => {
+    (margin, name) = line.cut_text("state")
+    if name is none { "  {line}" } else { "  {line}\n    {margin}on reset -> All" }
+  })
+
+  "state All\n{lines.join("\n")}"
+}
+
+test "a chart that's dense, or wide, or all inside one target, has sound wires in seconds" {
+  set_time_limit(60s)
+  text = match each(0..3) {
+    0 => large_chart(100, 25)
+    1 => large_chart(1000, 2)
+    else => wrapped(large_chart(600, 1))
+  }
+
+  diagram = lay_out(reader.read(text).chart)
+  expect diagram.wires.size == text.lines().count(line => line.contains("->"))
+  for wire in diagram.wires {
+    card = diagram.boxes[wire.owner].card_area
+    expect_sound(diagram, wire, card, wire.row, diagram.boxes[wire.target].area)
+  }
 }
