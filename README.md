@@ -69,6 +69,7 @@ These are proved for every chart that has been read, by the claims in site/src/r
 - When a cell removes a line, any lines that were indented under it move out to its margin, so that they stay with their state.
 - When the text changes, the call's events are sent again from the start.
 - The chart shortens long text, and leaves out an ignored event unless it overrides or conflicts. Wires to one state join up. In a crowded chart others may share a track too, so point at a row to pick out its wire.
+- A large chart is slow. With 1,000 states, each edit takes about a second, and the picture about five. With the 3,000 or so that a file can have, it's about 7 and 15. The old picture is dimmed meanwhile.
 - One step of Undo is the typing between two pauses. Deleting or replacing more than a letter at once begins a new step.
 - The browser keeps one text, which its tabs share. The call and Undo last until a reload, and a change from another tab clears Undo. Open takes a file of up to 250 KB.
 

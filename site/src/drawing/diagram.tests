@@ -53,13 +53,17 @@ test "each transition has a wire from its row to its target's border, through no
   expect wires.is_empty()
 }
 
-test "in an example, wires for different states never run together" {
-  example = examples.Example.all[each(0..examples.Example.all.size)]
-  wires = lay_out(reader.read(example.source).chart).wires
+fn expect_apart(text: Str) {
+  wires = lay_out(reader.read(text).chart).wires
   for wire in wires {
     others = wires.filter(other => other.target != wire.target).flat_map(segments)
     expect not segments(wire).any(mine => others.any(other => run_together(mine, other)))
   }
+}
+
+test "in an example, wires for different states never run together" {
+  example = examples.Example.all[each(0..examples.Example.all.size)]
+  expect_apart(example.source)
 }
 
 test "a chart with no states has nothing to draw" {
@@ -84,6 +88,11 @@ fn large_chart(states: Int, transitions_each: Int) -> Text {
   }
 
   text
+}
+
+test "a chart of 480 wires isn't hurried so much that they run together" {
+  set_time_limit(60s)
+  expect_apart(large_chart(40, 12))
 }
 
 test "a chart of 600 states is laid out in seconds, and not minutes" {
