@@ -34,8 +34,10 @@ To run it, with Node 22.15 or later:
 
 The spec leaves these open. This is what the page does today.
 
-- **Can several timers run at once?** No. A timeout is one event, so two in a state conflict even if their lengths differ, and an inner state's overrides its parent's even if it's longer. No clock runs, and you click the timeout like any other event.
+- **Can several timers run at once?** No. A timeout is one event, so two in a state conflict even if their lengths differ, and an inner state's overrides its parent's even if it's longer. So a parent's timer can't be an overall limit on states that have their own. No clock runs, and you click the timeout like any other event.
 - **Does a parent's transition to a state inside it exit the parent?** No. But a transition to its own state, or to a parent, exits that and enters it again.
+- **Should a parent that no call can leave get a warning?** It gets none. So if `Connected` has no way out, but its inner states lead to each other, the page shows only its unhandled events. A warning would also fall on a parent that's meant to hold the whole call.
+- **Should an event that's missing from the `events` lines be a mistake?** It isn't. A misspelled event, or `on flash [busy]`, gets a column of its own, and doesn't override or conflict with `flash`.
 
 ## The rules, and what's proved
 
@@ -49,7 +51,7 @@ These are proved for every chart that has been read, by the claims in site/src/r
 - **Two transitions for one event in one state are reported, and neither is chosen** (chart.stet, problems.stet, call.stet). The list of problems has each conflict once, with its state, its event and all of its lines, even if inner states override it. It has no other conflicts, and has every mistake that the reader found. When the event reaches a conflict, the call stays where it is, no action runs, and the parent's transition isn't used.
 - **Any text gives a chart** (reader.stet), whose nesting covers just its states, and whose targets all exist. Reading a text and walking a call always end. Neither can panic, and nor can finding the problems or a route, wording a call's log, or writing the CSV. Running out of memory isn't covered.
 
-**The proofs begin with the chart, and not the text.** That a line goes to the right state, that two spellings are one name, and that a mistake is noticed are only tested. The tests generate untidy drafts, with ragged margins, tabs, a parent's lines after its inner states, several events to a line, respelled names, timeouts, `ignore` lines, actions, comments and mistakes. Each is compared with what its author meant, and its table, conflicts and log with a plain model's.
+**The proofs begin with the chart, and not the text.** That a line goes to the right state, that two spellings are one name, that each event gets a column and a button, and that a mistake is noticed are only tested. The tests generate untidy drafts, with ragged margins, tabs, a parent's lines after its inner states, several events to a line, respelled names, timeouts, `ignore` lines, actions, comments and mistakes. Each is compared with what its author meant, and its table, conflicts and log with a plain model's.
 
 **They end with lists, and not the screen.** Page tests read back the table and its counts, the problems, the log, the picture and the downloads, and try Undo, reloading and a second tab. That a view passes the rules a real state is checked at run time.
 
@@ -61,14 +63,15 @@ These are proved for every chart that has been read, by the claims in site/src/r
 - Lines that are indented under an `entry`, `exit`, `ignore` or `events` line go to the state round both. That line gets a warning, since it may be a name such as `Exit Pending` with `state` left off. With nothing under it, such a name can't be told from an action.
 - Case, extra spaces and invisible characters in a name don't matter. State names have to be unique in the whole chart.
 - A transition with a mistake, such as an unknown target, runs nothing, but still overrides and conflicts. A line with an unknown first word is reported and left out, with whatever is indented under it.
+- A comment's `//` has to begin a word, so that `sip://desk` isn't one. In `on flash -> Held// note`, what follows the first `/` is an action.
 - The arrow is `->`. Any other, such as `→`, `-->` or `=>`, is a mistake, and so is an arrow in a name or an action.
 - An `after` line can't list other events, so a comma in a timer's name is a mistake.
 - An empty cell counts as unhandled unless it's a parent's, where no call rests, or is for the timeout.
-- A state that no call can reach or leave gets a warning, once the text has no mistakes.
+- A state with none inside it gets a warning if no call can reach or leave it, once the text has no mistakes.
 - Columns are in the order of any `events` lines, and then alphabetical, with the timeout last.
 - When a cell removes a line, any lines that were indented under it move out to its margin, so that they stay with their state.
 - When the text changes, the call's events are sent again from the start.
-- The chart shortens long text, and leaves out an ignored event unless it overrides or conflicts. Wires to one state join up. In a crowded chart others may share a track too, so point at a row to pick out its wire.
+- The chart shortens long text, and leaves out an ignored event unless it overrides or conflicts. Wires to one state join up. In a crowded chart others may share a track too, so point at a row to pick out its wire. The SVG file can't do that.
 - A large chart is slow. With 1,000 states, each edit takes about a second, and the picture about five. With the 3,000 or so that a file can have, it's about 7 and 15. The old picture is dimmed meanwhile.
 - One step of Undo is the typing between two pauses. Deleting or replacing more than a letter at once begins a new step.
 - The browser keeps one text, which its tabs share. The call and Undo last until a reload, and a change from another tab clears Undo. Open takes a file of up to 250 KB.
