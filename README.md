@@ -64,7 +64,7 @@ These are proved for every chart that has been read, by the claims in site/src/r
 - Case, extra spaces and invisible characters in a name don't matter. State names have to be unique in the whole chart.
 - A transition with a mistake, such as an unknown target, runs nothing, but still overrides and conflicts. A line with an unknown first word is reported and left out, with whatever is indented under it.
 - A comment's `//` has to begin a word, so that `sip://desk` isn't one. In `on flash -> Held// note`, what follows the first `/` is an action.
-- The arrow is `->`. Any other, such as `→`, `-->` or `=>`, is a mistake, and so is an arrow in a name or an action.
+- The arrow is `->`. The common look-alikes, such as `→`, `-->` and `=>`, are mistakes, and so is an arrow in a name or an action.
 - An `after` line can't list other events, so a comma in a timer's name is a mistake.
 - An empty cell counts as unhandled unless it's a parent's, where no call rests, or is for the timeout.
 - A state with none inside it gets a warning if no call can reach or leave it, once the text has no mistakes.
