@@ -111,3 +111,26 @@ test "a long log keeps its newest step in view" {
   newest = tab.bounding_box(css(".call-log li:last-child"))
   expect log.overlaps(newest) and newest.y + newest.height <= log.y + log.height
 }
+
+const noted_chart = """
+  state Talking
+    on flash -> Held// park it
+  state Held//was -> Parked
+    entry play music// loop; softly
+    on flash -> Talking
+  """
+
+test "a note with no space before it is no part of the call" {
+  set_time_limit(120s)
+  tab = open_with(noted_chart)
+  tab.click("Send flash")
+  expect last_step(tab) == ["flash", "exit Talking", "enter Held play music"]
+  expect position(tab) == "Held" and tab.is_visible("No conflicts or mistakes")
+}
+
+test "an address runs whole, without the note that follows it" {
+  set_time_limit(120s)
+  tab = open_with(noted_chart + " / call sip://desk//2 // note")
+  for _ in 0..2 { tab.click("Send flash") }
+  expect last_step(tab) == ["flash", "exit Held", "do call sip://desk//2", "enter Talking"]
+}
