@@ -182,8 +182,14 @@ fn Author.new_effect(edit self) -> (Text, Outcome, List<Text>) {
 }
 
 // No two lines have the same action, so one that's given to the wrong state shows.
-fn Author.new_actions(self, count: Size) -> List<Text> {
-  List.filled_by(count, index => "Act {@lines.size}.{index}")
+fn Author.new_actions(edit self, count: Size) -> List<Text> {
+  var actions = List<Text>()
+  for index in 0..count {
+    verb = @pick(["Act", "Act", "Call sip://desk//2 for"])
+    actions.push("{verb} {@lines.size}.{index}")
+  }
+
+  actions
 }
 
 // Returns the line's number. A blank line or a comment may come first, with any margin.
@@ -192,9 +198,8 @@ fn Author.write(edit self, indent: Int, code: Str) -> Int {
     @lines.push(@margin(@dice.below(12)) + @pick(["", "// state Gone"]))
   }
 
-  @lines.push(
-    @margin(indent) + code + @pick(["", "", " ", "{@pick(blanks)}// on flash -> Gone / beep"])
-  )
+  comment = @pick(["", @pick(blanks)]) + "// on flash -> Gone / beep"
+  @lines.push(@margin(indent) + code + @pick(["", "", " ", comment]))
   @lines.size
 }
 

@@ -31,6 +31,16 @@ test "removing one of a line's events keeps the others, and the comment" {
     == "state A\n  ignore x, Y, z // noise"
 }
 
+test "a line that loses an event keeps its comment, and the rest of it runs as before" {
+  (effect, space) =
+    (each(" -> A", "/beep", " / call sip://desk;x//2 now", " ->A/ a;b"), each("", " "))
+  text = "state A\n  on x, y{effect}{space}// park it; softly"
+  changed = remove(text, Transition { event: "x", target: :stay, line: 2 })
+  expect syntax.parse(changed.lines()[1]).comment == "// park it; softly"
+  expect reader.read(changed).chart.states[0].transitions
+    == reader.read("state A\n  on y{effect}").chart.states[0].transitions
+}
+
 test "removing the line that ended an inner state doesn't give it the lines below" {
   text = "state A\n  state B\n  ignore x\n    ignore y\n    state C\n      exit go\n  exit stop"
   expect remove(text, Transition { event: "x", target: :stay, line: 3 })

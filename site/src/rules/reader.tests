@@ -165,3 +165,41 @@ test "whatever a list begins with, each event in it gets a transition, or the li
   expect reading.chart.own(0, "last").size == 1
     or reading.mistakes.any(mistake => mistake.line == 2)
 }
+
+const line_pieces: List<Text> = [
+  " ",
+  "\u{a0}",
+  "x",
+  "B",
+  "é",
+  ", y",
+  " -> ",
+  "→",
+  " / ",
+  "/x",
+  ";",
+  ":",
+  "sip://desk",
+  "://a//2",
+]
+
+type Pieces = List<u8> where it.size <= 6
+
+fn joined(pieces: [u8]) -> Text {
+  pieces.map(it => line_pieces[it % line_pieces.size]).join("")
+}
+
+test "a comment changes nothing, whatever it says and whatever line it's on" (
+  ending: Pieces,
+  note: Pieces,
+) {
+  for opening in line_openings + ["", "stat", "on x -> B", "exit dial sip://desk now"] {
+    code = opening + joined(ending)
+    last_word = code.replace("\u{a0}", " ").split(' ').list().last() else ""
+    plain = read("state A\n  {code}\n    on z -> B\nstate B")
+    for space in ["", " ", "\t", "\u{a0}"] {
+      if space.is_empty() and (last_word.contains("://") or last_word.ends_with(":")) { continue }
+      expect read("state A\n  {code}{space}//{joined(note)}\n    on z -> B\nstate B") == plain
+    }
+  }
+}
