@@ -36,6 +36,7 @@ The spec leaves these open. This is what the page does today.
 
 - **Can several timers run at once?** No. A timeout is one event, so two in a state conflict even if their lengths differ, and an inner state's overrides its parent's even if it's longer. So a parent's timer can't be an overall limit on states that have their own. No clock runs, and you click the timeout like any other event.
 - **Does a parent's transition to a state inside it exit the parent?** No. But a transition to its own state, or to a parent, exits that and enters it again.
+- **In `entry dial 9/// note`, is the first slash the action's or the comment's?** The comment's, so the action is `dial 9`. The text could be `dial 9` with `/// note`, or `dial 9/` with `// note`, and only one of them can be left unchanged by its comment. So an action that ends in `/` needs a space before a comment, as an address does.
 - **Should a parent that no call can leave get a warning?** It gets none. So if `Connected` has no way out, but its inner states lead to each other, the page shows only its unhandled events. A warning would also fall on a parent that's meant to hold the whole call.
 - **Should an event that's missing from the `events` lines be a mistake?** It isn't. A misspelled event, or `on flash [busy]`, gets a column of its own, and doesn't override or conflict with `flash`.
 
@@ -63,13 +64,13 @@ These are proved for every chart that has been read, by the claims in site/src/r
 - Lines that are indented under an `entry`, `exit`, `ignore` or `events` line go to the state round both. That line gets a warning, since it may be a name such as `Exit Pending` with `state` left off. With nothing under it, such a name can't be told from an action.
 - Case, extra spaces and invisible characters in a name don't matter. State names have to be unique in the whole chart.
 - A transition with a mistake, such as an unknown target, runs nothing, but still overrides and conflicts. A line with an unknown first word is reported and left out, with whatever is indented under it.
-- A comment's `//` has to begin a word, so that `sip://desk` isn't one. In `on flash -> Held// note`, what follows the first `/` is an action.
+- `//` begins a comment on any line, with or without a space before it. The one exception is an address: nothing from `://` to the next space begins one. The text's colors don't know that, so the end of a line with an address is gray, but runs.
 - The arrow is `->`. The common look-alikes, such as `→`, `-->` and `=>`, are mistakes, and so is an arrow in a name or an action.
 - An `after` line can't list other events, so a comma in a timer's name is a mistake.
 - An empty cell counts as unhandled unless it's a parent's, where no call rests, or is for the timeout.
 - A state with none inside it gets a warning if no call can reach or leave it, once the text has no mistakes.
 - Columns are in the order of any `events` lines, and then alphabetical, with the timeout last.
-- When a cell removes a line, any lines that were indented under it move out to its margin, so that they stay with their state.
+- When a cell takes one event out of a line, the line keeps its comment. When it removes the whole line, the comment goes too, and any lines that were indented under it move out to its margin, so that they stay with their state.
 - When the text changes, the call's events are sent again from the start.
 - The chart shortens long text, and leaves out an ignored event unless it overrides or conflicts. Wires to one state join up. In a crowded chart others may share a track too, so point at a row to pick out its wire. The SVG file can't do that.
 - A large chart is slow. With 1,000 states, each edit takes about a second, and the picture about five. With the 3,000 or so that a file can have, it's about 7 and 15. The old picture is dimmed meanwhile.

@@ -35,8 +35,13 @@ pub fn remove(text: Str, transition: Transition) -> Text {
     _ = lines.remove(index)
     outdent_hanging_lines(edit lines, index, line)
   } else {
+    // The actions stay as they were written. A new space after a ";" could end an address, and make
+    // a comment of what follows.
+    code = lines[index].strip_suffix(line.comment) else panic("a line ends with its comment")
+    written = syntax.tidy(code.cut('/').1 else "")
+    actions = if written.is_empty() { "" } else { " / {written}" }
     comment = if line.comment.is_empty() { "" } else { " {line.comment}" }
-    lines[index] = line.margin + Rule { ..rule, events }.text() + comment
+    lines[index] = line.margin + Rule { ..rule, events, actions: [] }.text() + actions + comment
   }
 
   lines.join("\n")

@@ -110,12 +110,13 @@ pub fn tidy(text: Str) -> Text { unicode.words(text).join(" ") }
 // ones.
 fn is_blank(letter: Char) -> Bool { letter.is_space() or letter == '\u{feff}' }
 
-// A comment has to begin a word, which leaves "sip://host" alone.
+// A comment begins at the first "//" that isn't in an address, which runs from "://" to a space.
 fn comment_start(line: Str) -> Size {
-  var begins_word = true
+  var is_in_address = false
   for (at, letter) in unicode.char_indices(line) {
-    if begins_word and line.bytes[at..].starts_with("//") { return at }
-    begins_word = is_blank(letter)
+    if is_blank(letter) { is_in_address = false }
+    if line.bytes[at..].starts_with("://") { is_in_address = true }
+    if not is_in_address and line.bytes[at..].starts_with("//") { return at }
   }
 
   line.size

@@ -26,12 +26,14 @@ test "a keyword is a whole word" {
   expect statement("states Idle") == :unknown("states")
 }
 
-test "a comment begins a word" {
+test "a comment begins at “//”, except in an address" {
   expect parse("  state Idle // at rest")
     == Line { margin: "  ", statement: :state("Idle"), comment: "// at rest" }
   expect statement("state Idle\u{a0}// at rest") == :state("Idle")
   expect statement("// state Idle") == :blank
   expect statement("entry call sip://desk") == :entry(["call sip://desk"])
+  expect statement("entry call sip://desk//2\u{a0}now//3") == :entry(["call sip://desk//2 now"])
+  expect statement("entry call{each("//sip://desk", "/// note")}") == :entry(["call"])
 }
 
 test "a tab goes to the next multiple of four columns, as the editor shows it" {
@@ -83,4 +85,5 @@ test "a rule that wouldn't be read back as it was meant is objected to" {
   expect Rule { events: ["x"], target: "Busy", actions: ["a/b"] }.objection() is none
   expect Rule { events: ["x"], target: "Busy/Idle" }.objection() is not none
   expect Rule { events: ["x"], actions: ["ring // twice"] }.objection() is not none
+  expect Rule { events: ["x"], actions: ["call sip://desk", "ring//twice"] }.objection() is not none
 }

@@ -23,7 +23,10 @@ const kinds_of_line: List<(Text, Text)> = [
     "events lift, answer",
     "Optional. It orders the table's columns, and can add events that nothing handles yet.",
   ),
-  ("// a note", "A comment."),
+  (
+    "// a note",
+    "A comment. It can end any line, with or without a space before it. In an address such as sip://desk, nothing from “://” to the next space begins one.",
+  ),
 ]
 
 pub view Notation(on.close) {
