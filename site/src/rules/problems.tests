@@ -52,3 +52,55 @@ test "leaving “state” off a state that has lines is reported there, whatever
     expect find(reader.read(text)).any(problem => problem.lines == [slip + 1])
   }
 }
+
+fn listed(text: Str) -> List<(Text, List<Size>)> {
+  find(reader.read(text)).map(problem => ("{problem.kind.label}: {problem.message}", problem.lines))
+}
+
+test "a parent whose way out is overridden everywhere traps the call" {
+  text = """
+    state Idle
+      on lift -> Connected
+    state Connected
+      on hang up -> Idle
+      state Talking
+        on flash -> Held
+        ignore hang up
+      state Held
+        on flash -> Talking
+        ignore hang up
+    """
+  expect listed(text) == [("Warning: No call can leave Connected.", [3])]
+  expect listed(text.replace("-> Held\n    ignore hang up", "-> Held")).is_empty()
+}
+
+test "a trap is reported once, and exiting a parent to enter it again is no way out" {
+  text = """
+    state Idle
+      on lift -> Off Hook
+    state Off Hook
+      state Dialing
+        on answer -> Connected
+      state Connected
+        on reset -> Connected
+        state Talking
+          on flash -> Held
+        state Held
+          on flash -> Talking
+    """
+  expect listed(text) == [("Warning: No call can leave Connected.", [6])]
+  expect listed(text.replace("state Off Hook\n", "state Off Hook\n  after 2h -> Idle\n")).is_empty()
+}
+
+test "a parent that holds the whole chart is no trap" {
+  text = """
+    state Line
+      state Talking
+        on flash -> Held
+      state Held
+        on flash -> Talking
+    """
+  expect listed(text).is_empty()
+  expect listed(text + "\nstate Spare")
+    == [("Warning: No call can leave Line.", [1]), ("Warning: No call can reach Spare.", [6])]
+}
