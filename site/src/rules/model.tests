@@ -7,7 +7,7 @@ import ./chart { Chart, Reaction }
 import ./drafts { MeantRule, MeantState, StateCount, draft_of, event_names }
 import ./problems
 import ./reader
-import ./sketches { Signal, Sketch, Sketches, depths_of, text_of }
+import ./sketches { Signal, Sketch, Sketches, busy_sketches, depths_of, text_of }
 import ./wording { Effect }
 
 pub data Model { states: List<MeantState>, stack: List<Int> = [], log: List<Text> = [] }
@@ -165,4 +165,80 @@ test "many drafts are deep, have conflicts, and take a call a long way" {
   }
 
   expect deep >= 25 and torn >= 25 and long >= 25
+}
+
+fn Model.is_in(self, state: Int, outer: Int) -> Bool {
+  state == outer or @ancestors(state).has(outer)
+}
+
+// The states that a call is in after each event that it could get, if it's now in these.
+fn Model.next_stacks(self, stack: [Int], events: [Text]) -> List<List<Int>> {
+  events.map(event => {
+    var model = Model { states: @states, stack }
+    model.send(event)
+    model.stack
+  })
+}
+
+// The warnings that a text with no mistakes should get about where a call can go.
+fn model_warnings(states: [MeantState], events: [Text]) -> List<Text> {
+  model = model_after(states, [])
+  var stacks: List<List<Int>> = [model.stack]
+  for _ in states {
+    for stack in copy stacks {
+      for next in model.next_stacks(stack, events) {
+        if not stacks.has(next) { stacks.push(next) }
+      }
+    }
+  }
+
+  numbers = List.filled_by(states.size, state => Int(state))
+  var traps = List<Int>(), found = List<Text>()
+  for state in reverse numbers {
+    inside = stacks.filter(stack => stack.has(state))
+    is_parent = states.any(it => it.parent == state)
+    if inside.is_empty() {
+      if not is_parent { found.push("No call can reach S{state}.") }
+      continue
+    }
+
+    if inside.any(stack => model.next_stacks(stack, events).any(next => not next.has(state))) {
+      continue
+    }
+
+    holds_all = numbers.all(other => model.is_in(other, state) or model.is_in(state, other))
+    if is_parent and (holds_all or traps.any(trap => model.is_in(trap, state))) { continue }
+    traps.push(state)
+    found.push("No call can leave S{state}.")
+  }
+
+  found.reversed()
+}
+
+const signal_names: List<Text> = Signal.all.map(signal => Text(signal.name))
+
+fn real_warnings(text: Str) -> List<Text> {
+  problems.find(reader.read(text)).filter(it => it.kind == :warning).map(it => it.message)
+}
+
+test "the states that no call can reach or leave are the model's" (sketches: Sketches) {
+  expect real_warnings(text_of(sketches)) == model_warnings(meant_by(sketches), signal_names)
+}
+
+// Few of the charts above have a call that gets far, so these have more transitions.
+test "busy charts have the model's warnings too, and many have a parent that traps the call" {
+  var trapping = 0
+  for seed in 0..500 {
+    sketches = busy_sketches(u64(seed))
+    states = meant_by(sketches)
+    expected = model_warnings(states, signal_names)
+    expect real_warnings(text_of(sketches)) == expected
+    if states.any(
+      it => it.parent is some(parent) and expected.has("No call can leave S{parent}.")
+    ) {
+      trapping += 1
+    }
+  }
+
+  expect trapping >= 25
 }

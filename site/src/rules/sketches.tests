@@ -1,4 +1,6 @@
 // Generated charts, for the tests that have to hold of any chart.
+import random
+
 pub type Signal = answer | flash | clear
 pub data Wish { signal: Signal, target: u8? }
 
@@ -28,4 +30,20 @@ pub fn text_of(sketches: [Sketch]) -> Text {
   }
 
   text
+}
+
+// A chart in which each state has two or three transitions, mostly to the states beside it.
+pub fn busy_sketches(seed: u64) -> List<Sketch> {
+  var dice = random.new(seed), sketches = List<Sketch>()
+  for state in 0..4 + dice.below(6) {
+    var wishes = List<Wish>()
+    for _ in 0..2 + dice.below(2) {
+      target = max(0, state - 1) + dice.below(3)
+      wishes.push(Wish { signal: Signal.all[dice.below(Signal.all.size)], target: u8(target) })
+    }
+
+    sketches.push(Sketch { climb: u8(dice.below(3)), wishes })
+  }
+
+  sketches
 }
