@@ -228,7 +228,7 @@ test "the states that no call can reach or leave are the model's" (sketches: Ske
 // Few of the charts above have a call that gets far, so these have more transitions.
 test "busy charts have the model's warnings too, and many have a parent that traps the call" {
   var trapping = 0
-  for seed in 0..500 {
+  for seed in 0..2000 {
     sketches = busy_sketches(u64(seed))
     states = meant_by(sketches)
     expected = model_warnings(states, signal_names)

@@ -3,8 +3,9 @@ must not panic
 
 import ./call
 import ./chart { Chart, Conflict, timeout }
+import ./nesting { Nesting }
 import ./reader { Reading }
-import ./routes
+import ./routes { Reach }
 
 pub table Kind | label: Str {
   conflict     | "Conflict"
@@ -83,14 +84,14 @@ fn warnings(chart: Chart) -> List<Problem> {
   claim every problem in result { problem.kind == :warning }
 
   opening = call.start(chart) else return []
-  reached = routes.from_state(chart, opening.to)
+  reach = routes.from_state(chart, opening.to)
+  traps = find_traps(chart.nesting, reach)
   var found = List<Problem>()
-  for leaf, state in chart.states {
-    if not chart.nesting.is_leaf(leaf) { continue }
-    message = if not reached.has(leaf) {
-      "No call can reach {state.name}."
-    } else if chart.events.all(event => call.step(chart, leaf, event).move.to == leaf) {
+  for number, state in chart.states {
+    message = if traps.has(number) {
       "No call can leave {state.name}."
+    } else if chart.nesting.is_leaf(number) and not reach.routes.has(number) {
+      "No call can reach {state.name}."
     } else {
       continue
     }
@@ -99,6 +100,30 @@ fn warnings(chart: Chart) -> List<Problem> {
   }
 
   found
+}
+
+// The innermost states that a call can get into and never out of.
+fn find_traps(nesting: Nesting, reach: Reach) -> Set<Size> {
+  var traps = Set<Size>()
+
+  // A state comes before those inside it, so going backward settles them first.
+  for state in reverse 0..nesting.size() {
+    if reach.left.has(state) or holds_whole_chart(nesting, state) { continue }
+    is_reached = reach.routes.any((leaf, _) => nesting.holds(state, leaf))
+    if is_reached and not traps.any(inner => nesting.holds(state, inner)) { traps.add(state) }
+  }
+
+  traps
+}
+
+// Whether this is a parent, and every other state is inside it or round it.
+fn holds_whole_chart(nesting: Nesting, state: Size) -> Bool {
+  if nesting.is_leaf(state) { return false }
+  for other in 0..nesting.size() {
+    if not (nesting.holds(state, other) or nesting.holds(other, state)) { return false }
+  }
+
+  true
 }
 
 // A gap is an event that could reach a resting call and find nothing to do. A call never rests in a

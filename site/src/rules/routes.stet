@@ -4,28 +4,35 @@ must not panic
 import ./call
 import ./chart { Chart }
 
-// The fewest events that take a call from `from` to each leaf that it can reach, nearest first.
-pub fn from_state(chart: Chart, from: Size) -> Map<Size, List<Text>> {
-  var routes = Map<Size, List<Text>>(), queue = Deque<Size>()
+// `routes` has the fewest events that take a call to each leaf that it can reach, nearest first.
+// `left` has every state, leaf or parent, that it can get out of on the way.
+pub data Reach { routes: Map<Size, List<Text>>, left: Set<Size> }
+
+pub fn from_state(chart: Chart, from: Size) -> Reach {
+  var routes = Map<Size, List<Text>>(), left = Set<Size>(), queue = Deque<Size>()
   routes[from] = []
   queue.push_back(from)
   while queue.pop_front() is some(leaf) {
     for event in chart.events {
       invariant routes.has(leaf) and every waiting in queue { routes.has(waiting) }
 
-      next = call.step(chart, leaf, event).move.to
-      if routes.has(next) { continue }
-      routes[next] = routes[leaf] + [event]
-      queue.push_back(next)
+      move = call.step(chart, leaf, event).move
+      for state in move.exits {
+        if not chart.nesting.holds(state, move.to) { left.add(state) }
+      }
+
+      if routes.has(move.to) { continue }
+      routes[move.to] = routes[leaf] + [event]
+      queue.push_back(move.to)
     }
   }
 
-  routes
+  Reach { routes, left }
 }
 
 // The fewest events that take a call from `from` into `state`.
 pub fn between(chart: Chart, from: Size, state: Size) -> List<Text>? {
-  for leaf, events in from_state(chart, from) {
+  for leaf, events in from_state(chart, from).routes {
     if chart.nesting.holds(state, leaf) { return events }
   }
 

@@ -59,5 +59,15 @@ pub view Notation(on.close) {
       </li>
       <li>"Two transitions for one event in one state are a conflict, and neither runs."</li>
     </ul>
+    <h3>"Warnings"</h3>
+    <ul>
+      <li>
+        "Once the text has no mistakes, a state gets a warning if no call can reach it or leave it."
+      </li>
+      <li>
+        "So does a parent that a call can get into and never out of, unless it holds the whole chart, or the trap is a state inside it. A transition that's overridden everywhere, is in a conflict, or comes straight back in is no way out."
+      </li>
+      <li>"A warning never changes what a call does."</li>
+    </ul>
   </dialog.Sheet>
 }
