@@ -1,6 +1,6 @@
 import random
 import test_tabs { css, open_tab, wait }
-import ./pages { open_with, small_chart }
+import ./pages { last_step, open_with, position, small_chart }
 
 with test_tabs
 
@@ -123,4 +123,38 @@ test "whatever is typed or pasted over, and however soon, Undo can bring it back
   }
 
   expect overwritten.filter(text => not recovered.has(text)) == []
+}
+
+const misspelled_chart = """
+  events flash, hang up
+  state Idle
+    on FLASH -> Call
+    ignore hangup
+    after 5s -> Call
+  state Call
+    on hang up -> Idle
+    state Held
+      on Hangup / ring back
+  """
+
+test "an event that isn't listed gets one warning with all its lines, and still runs" {
+  set_time_limit(120s)
+  tab = open_with(misspelled_chart)
+  expect tab.texts(css(".problem p")) == ["“hangup” isn't in any events line. Line 4 Line 9"]
+  expect tab.texts(css(".problem .badge")) == ["Warning"]
+  expect tab.texts(css("th")) == ["State", "flash", "hang up", "hangup", "timeout"]
+  tab.click("Send flash")
+  tab.click("Send hangup")
+  expect last_step(tab) == ["hangup", "do ring back"] and position(tab) == "Call › Held"
+  tab.click("Send hang up")
+  expect position(tab) == "Idle"
+  tab.type("Chart text", misspelled_chart.replace("events flash, hang up\n", ""))
+  expect tab.is_visible("No conflicts or mistakes")
+}
+
+test "an event that isn't listed gets its warning while there are mistakes too" {
+  set_time_limit(120s)
+  tab = open_with(misspelled_chart.replace("hang up -> Idle", "hang up -> Nowhere"))
+  expect tab.texts(css(".problem p"))
+    == ["No state is called “Nowhere”. Line 7", "“hangup” isn't in any events line. Line 4 Line 9"]
 }
