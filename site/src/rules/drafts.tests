@@ -42,14 +42,22 @@ pub data MeantState {
   rules: List<MeantRule> = [],
 }
 
-// The names in `states` are in lower case, however the text spells them.
-pub data Draft { text: Text, states: List<MeantState>, mistaken_lines: List<Int> }
+// The names are in lower case, however the text spells them. `stray_rules` are outside any state.
+pub data Draft {
+  text: Text,
+  states: List<MeantState>,
+  stray_rules: List<MeantRule>,
+  listed_events: List<Text>,
+  mistaken_lines: List<Int>,
+}
 
 type Author {
   dice: random.Rng,
   names: List<Text> = [],
   lines: List<Text> = [],
   states: List<MeantState> = [],
+  stray_rules: List<MeantRule> = [],
+  listed_events: List<Text> = [],
   mistaken_lines: List<Int> = [],
 }
 
@@ -65,6 +73,8 @@ pub fn draft_of(seed: u64, count: StateCount) -> Draft {
   Draft {
     text: author.lines.join(ending) + author.pick(["", ending]),
     states: author.states,
+    stray_rules: author.stray_rules,
+    listed_events: author.listed_events,
     mistaken_lines: author.mistaken_lines,
   }
 }
@@ -114,7 +124,9 @@ fn Author.write_mistyped_state(edit self, indent: Int) {
 fn Author.write_own_line(edit self, owner: Int?, indent: Int) {
   match @dice.below(8) {
     0 => {
-      _ = @write(indent, @respell("events {@pick(event_names)}"))
+      event = @pick(event_names)
+      _ = @write(indent, @respell("events {event}"))
+      @listed_events.push(event)
       return
     }
     1 => {
@@ -130,6 +142,8 @@ fn Author.write_own_line(edit self, owner: Int?, indent: Int) {
       if owner is some(state) {
         if rules[0].outcome == :mistaken { @mistaken_lines.push(@lines.size) }
         @states[state].rules.append(rules)
+      } else {
+        @stray_rules.append(rules)
       }
     }
   }

@@ -4,7 +4,7 @@
 import unicode
 import ./call
 import ./chart { Chart, Reaction }
-import ./drafts { MeantRule, MeantState, StateCount, draft_of, event_names }
+import ./drafts { Draft, MeantRule, MeantState, StateCount, draft_of, event_names }
 import ./problems
 import ./reader
 import ./sketches { Signal, Sketch, Sketches, busy_sketches, depths_of, text_of }
@@ -150,10 +150,36 @@ test "a draft's conflicts are all reported, however they're spelled" (
   expect found.map(problem => problem.lines).sorted() == expected.sorted()
 }
 
+// The warning and the lines of each event that a draft uses and doesn't list.
+fn unlisted_in(draft: Draft) -> List<(Text, List<Size>)> {
+  if draft.listed_events.is_empty() { return [] }
+  rules = draft.states.flat_map(state => state.rules) + draft.stray_rules
+  var found = List<(Text, List<Size>)>()
+  for event in event_names {
+    lines = rules.filter(rule => rule.event == event).map(rule => Size(rule.line))
+    if event == "timeout" or draft.listed_events.has(event) or lines.is_empty() { continue }
+    found.push(("“{event}” isn't in any events line.", lines.sorted()))
+  }
+
+  found
+}
+
+test "just the events that a draft uses and doesn't list get a warning, however they're spelled" (
+  seed: u64,
+  count: StateCount,
+) {
+  draft = draft_of(seed, count)
+  found = problems.find(reader.read(draft.text))
+    .filter(it => it.kind == :warning and it.message.ends_with("events line."))
+  expect found.map(it => (unicode.lower(it.message), it.lines)).sorted()
+    == unlisted_in(draft).sorted()
+}
+
 // The tests above would pass on drafts in which nothing ever happened.
-test "many drafts are deep, have conflicts, and take a call a long way" {
-  var deep = 0, torn = 0, long = 0
+test "many drafts are deep, have conflicts and unlisted events, and take a call a long way" {
+  var deep = 0, torn = 0, unlisted = 0, long = 0
   for seed in 0..100 {
+    if not unlisted_in(draft_of(u64(seed), 8)).is_empty() { unlisted += 1 }
     model = model_after(draft_of(u64(seed), 8).states, drafts.events_of(u64(seed), 20))
     states = List.filled_by(8, state => state)
     if states.any(state => model.ancestors(state).size >= 2) { deep += 1 }
@@ -164,7 +190,7 @@ test "many drafts are deep, have conflicts, and take a call a long way" {
     if model.log.count(line => line.starts_with("exit")) >= 10 { long += 1 }
   }
 
-  expect deep >= 25 and torn >= 25 and long >= 25
+  expect deep >= 25 and torn >= 25 and unlisted >= 25 and long >= 25
 }
 
 fn Model.is_in(self, state: Int, outer: Int) -> Bool {
