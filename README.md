@@ -37,7 +37,6 @@ The spec leaves these open. This is what the page does today.
 - **Can several timers run at once?** No. A timeout is one event, so two in a state conflict even if their lengths differ, and an inner state's overrides its parent's even if it's longer. So a parent's timer can't be an overall limit on states that have their own. No clock runs, and you click the timeout like any other event.
 - **Does a parent's transition to a state inside it exit the parent?** No. But a transition to its own state, or to a parent, exits that and enters it again.
 - **In `entry dial 9/// note`, is the first slash the action's or the comment's?** The comment's, so the action is `dial 9`. The text could be `dial 9` with `/// note`, or `dial 9/` with `// note`, and only one of them can be left unchanged by its comment. So an action that ends in `/` needs a space before a comment, as an address does.
-- **Should an event that's missing from the `events` lines be a mistake?** It isn't. A misspelled event, or `on flash [busy]`, gets a column of its own, and doesn't override or conflict with `flash`.
 
 ## The rules, and what's proved
 
@@ -69,6 +68,7 @@ These are proved for every chart that has been read, by the claims in site/src/r
 - An empty cell counts as unhandled unless it's a parent's, where no call rests, or is for the timeout.
 - A state with none inside it gets a warning if no call can reach or leave it, once the text has no mistakes.
 - So does a parent that a call can reach and can't leave, unless it holds the whole chart, or a state inside it already has a "No call can leave" warning. A way out has to end outside the parent, from a state that a call can reach. So a transition that's overridden everywhere or is in a conflict is none, and nor is one that exits the parent and enters it again.
+- If the `events` lines list any event, each other one that an `on` or `ignore` line uses gets one warning, with a link to each of those lines, even while the text has mistakes. The timeout needs no listing, and the lines under an unknown one don't count. The event keeps its column and its button, and its transitions run.
 - Columns are in the order of any `events` lines, and then alphabetical, with the timeout last.
 - When a cell takes one event out of a line, the line keeps its comment. When it removes the whole line, the comment goes too, and any lines that were indented under it move out to its margin, so that they stay with their state.
 - When the text changes, the call's events are sent again from the start.

@@ -62,6 +62,14 @@ pub fn find(reading: Reading) -> List<Problem> {
     })
   }
 
+  for event in reading.unlisted_events {
+    problems.push(Problem {
+      kind: :warning,
+      lines: event.lines,
+      message: "“{event.name}” isn't in any events line.",
+    })
+  }
+
   // One mistyped target can cut off half the chart, and the warnings would bury the cause.
   if reading.mistakes.is_empty() { problems.append(warnings(reading.chart)) }
   problems

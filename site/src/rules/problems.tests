@@ -53,7 +53,7 @@ test "leaving “state” off a state that has lines is reported there, whatever
   }
 }
 
-fn listed(text: Str) -> List<(Text, List<Size>)> {
+fn in_full(text: Str) -> List<(Text, List<Size>)> {
   find(reader.read(text)).map(problem => ("{problem.kind.label}: {problem.message}", problem.lines))
 }
 
@@ -70,8 +70,8 @@ test "a parent whose way out is overridden everywhere traps the call" {
         on flash -> Talking
         ignore hang up
     """
-  expect listed(text) == [("Warning: No call can leave Connected.", [3])]
-  expect listed(text.replace("-> Held\n    ignore hang up", "-> Held")).is_empty()
+  expect in_full(text) == [("Warning: No call can leave Connected.", [3])]
+  expect in_full(text.replace("-> Held\n    ignore hang up", "-> Held")).is_empty()
 }
 
 test "a trap is reported once, and exiting a parent to enter it again is no way out" {
@@ -88,8 +88,9 @@ test "a trap is reported once, and exiting a parent to enter it again is no way 
         state Held
           on flash -> Talking
     """
-  expect listed(text) == [("Warning: No call can leave Connected.", [6])]
-  expect listed(text.replace("state Off Hook\n", "state Off Hook\n  after 2h -> Idle\n")).is_empty()
+  expect in_full(text) == [("Warning: No call can leave Connected.", [6])]
+  expect in_full(text.replace("state Off Hook\n", "state Off Hook\n  after 2h -> Idle\n"))
+    .is_empty()
 }
 
 test "a parent that holds the whole chart is no trap" {
@@ -100,7 +101,14 @@ test "a parent that holds the whole chart is no trap" {
       state Held
         on flash -> Talking
     """
-  expect listed(text).is_empty()
-  expect listed(text + "\nstate Spare")
+  expect in_full(text).is_empty()
+  expect in_full(text + "\nstate Spare")
     == [("Warning: No call can leave Line.", [1]), ("Warning: No call can reach Spare.", [6])]
+}
+
+test "an events line counts wherever it is, and only if it lists something" {
+  chart = "state A\n  on x, X -> B\nstate B\n  on Timeout -> A\n"
+  expect in_full(chart + each("events", "events ,", "events// y", "events y\nevents X")).is_empty()
+  expect in_full(chart + each("events y", "events timeout", "  events y// , x"))
+    == [("Warning: “x” isn't in any events line.", [2])]
 }

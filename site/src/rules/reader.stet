@@ -8,8 +8,15 @@ import ./syntax { Rule, Statement, name_key }
 
 pub data Mistake { line: Size, message: Text }
 
+pub data UsedEvent { name: Text, lines: List<Size> = [] }
+
 // A doubtful line was understood, but looks more like a state's name with “state” left off.
-pub data Reading { chart: Chart, mistakes: List<Mistake>, doubtful_lines: List<Size> }
+pub data Reading {
+  chart: Chart,
+  mistakes: List<Mistake>,
+  doubtful_lines: List<Size>,
+  unlisted_events: List<UsedEvent>,
+}
 
 // A state that the next line could still belong to.
 data OpenState { state: Size, indent: Size }
@@ -26,6 +33,7 @@ type Reader {
   states_by_key: Map<Text, List<Size>> = Map(),
   events_by_key: Map<Text, Text> = Map(),
   declared_events: List<Text> = [],
+  used_by_key: Map<Text, UsedEvent> = Map(),
   open: List<OpenState> = [],
   possible_name: PossibleName? = none,
   waiting: List<WaitingRule> = [],
@@ -105,6 +113,7 @@ fn Reader.check_actions(edit self, actions: [Text], line: Size) {
 }
 
 fn Reader.add_rule(edit self, rule: Rule, fault: Text?, line: Size) {
+  for name in rule.events { @note_use(name, line) }
   owner = @find_owner(line) else return
   if fault is some(message) { @report(line, message) }
   events = @learn_events(rule.events)
@@ -114,6 +123,11 @@ fn Reader.add_rule(edit self, rule: Rule, fault: Text?, line: Size) {
     is_faulty: fault is not none,
     line,
   })
+}
+
+fn Reader.note_use(edit self, name: Str, line: Size) {
+  edit used = @used_by_key.get_or_insert(name_key(name), UsedEvent { name })
+  if used.lines.last() != line { used.lines.push(line) }
 }
 
 fn Reader.declare_events(edit self, names: [Text], line: Size) {
@@ -170,7 +184,15 @@ fn Reader.finish(edit self) -> Reading {
     chart: Chart(@states, Nesting(@depths), @events_in_order()),
     mistakes: @mistakes.sorted_by(mistake => mistake.line),
     doubtful_lines: @doubtful_lines,
+    unlisted_events: @unlisted_events(),
   }
+}
+
+// Listing events is optional, so none is missing from a text that lists none.
+fn Reader.unlisted_events(self) -> List<UsedEvent> {
+  if @declared_events.is_empty() { return [] }
+  listed = Set.of(@declared_events.map(name_key))
+  @used_by_key.filter((key, _) => key != timeout and not listed.has(key)).values()
 }
 
 // The order doesn't depend on where transitions are written, or inserting one would shuffle the

@@ -21,7 +21,7 @@ const kinds_of_line: List<(Text, Text)> = [
   ("ignore answer, digit", "Events that are meant to do nothing here."),
   (
     "events lift, answer",
-    "Optional. It orders the table's columns, and can add events that nothing handles yet.",
+    "Optional. It orders the table's columns, and can add events that nothing handles yet. Once any are listed, one that isn't gets a warning.",
   ),
   (
     "// a note",
@@ -66,6 +66,9 @@ pub view Notation(on.close) {
       </li>
       <li>
         "So does a parent that a call can get into and never out of, unless it holds the whole chart, or the trap is a state inside it. A transition that's overridden everywhere, is in a conflict, or comes straight back in is no way out."
+      </li>
+      <li>
+        "If the events lines list any event, each other one that an on or ignore line uses gets a warning, since it may be misspelled. The timeout needs no listing."
       </li>
       <li>"A warning never changes what a call does."</li>
     </ul>
