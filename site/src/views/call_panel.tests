@@ -1,4 +1,4 @@
-import test_tabs { css }
+import test_tabs { BoundingBox, BrowserTab, css, wait }
 import unicode
 import ./pages { last_step, open_with, position, small_chart }
 import ../rules/drafts
@@ -133,4 +133,42 @@ test "an address runs whole, without the note that follows it" {
   tab = open_with(noted_chart + " / call sip://desk//2 // note")
   for _ in 0..2 { tab.click("Send flash") }
   expect last_step(tab) == ["flash", "exit Held", "do call sip://desk//2", "enter Talking"]
+}
+
+fn is_inside(inner: BoundingBox, outer: BoundingBox) -> Bool {
+  outer.x <= inner.x
+    and inner.x + inner.width <= outer.x + outer.width
+    and outer.y <= inner.y
+    and inner.y + inner.height <= outer.y + outer.height
+}
+
+fn expect_whole_names(tab: BrowserTab, names: [Text]) {
+  expect tab.texts(css(".key span")) == names
+  expect not tab.overflows_horizontally(css(".controls, .key, .key span"))
+  keys = tab.bounding_boxes(css(".key"))
+  for index, name in tab.bounding_boxes(css(".key span")) { expect is_inside(name, keys[index]) }
+  expect is_inside(tab.bounding_box(css(".call-log li")), tab.bounding_box(css(".call-log")))
+  expect is_inside(
+    tab.bounding_box(css(".call-log")),
+    tab.bounding_box(css(".panel:has(.call-log)")),
+  )
+}
+
+test "ordinary event names show whole on their buttons, with the log still in view" {
+  set_time_limit(120s)
+  names: List<Text> = [
+    "SETUP ACKNOWLEDGE",
+    "RELEASE COMPLETE",
+    "RELEASE REQUEST",
+    "DISCONNECT",
+    "CONGESTION CONTROL START",
+  ]
+  tab = open_with("events {names.join(", ")}\nstate Null")
+  for (width, height) in [(1500, 900), (1280, 720)] {
+    tab.resize(width, height)
+    wait(200ms)
+    expect_whole_names(tab, names)
+    controls = tab.bounding_box(css(".controls"))
+    expect tab.bounding_boxes(css(".key")).all(key => is_inside(key, controls))
+  }
 }
