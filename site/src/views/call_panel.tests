@@ -172,3 +172,31 @@ test "ordinary event names show whole on their buttons, with the log still in vi
     expect tab.bounding_boxes(css(".key")).all(key => is_inside(key, controls))
   }
 }
+
+test "a name of any length shows whole, however wide its letters, and with or without spaces" {
+  set_time_limit(120s)
+  var names = List<Text>()
+  for letters in ["W", "i", "呼", "MW-", "Wait ", "RELEASE_"] {
+    for length in [1, 7, 11, 16, 21, 24, 61] {
+      names.push(letters.repeat(length).chars.list()[..length].map(it => "{it}").join(""))
+    }
+  }
+
+  names = Set.of(names.map(name => Text(name.trim()))).keys()
+  tab = open_with("events {names.join(", ")}\nstate Null")
+  for (width, height) in [(1500, 900), (1280, 720), (360, 740)] {
+    tab.resize(width, height)
+    wait(200ms)
+    expect_whole_names(tab, names)
+  }
+}
+
+test "the buttons stay where they are as the call moves, whatever they say that they'd do" {
+  set_time_limit(120s)
+  tab = open_with(
+    "state A\n  on go -> B\n  ignore RELEASE COMPLETE, x\nstate B\n  on go, x / play the long announcement"
+  )
+  before = tab.bounding_boxes(css(".key"))
+  tab.click("Send go")
+  expect position(tab) == "B" and tab.bounding_boxes(css(".key")) == before
+}
