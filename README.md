@@ -72,6 +72,7 @@ These are proved for every chart that has been read, by the claims in site/src/r
 - Columns are in the order of any `events` lines, and then alphabetical, with the timeout last.
 - When a cell takes one event out of a line, the line keeps its comment. When it removes the whole line, the comment goes too, and any lines that were indented under it move out to its margin, so that they stay with their state.
 - When the text changes, the call's events are sent again from the start.
+- A button in the Call panel shows its event's whole name, on several lines if it has to.
 - The chart shortens long text, and leaves out an ignored event unless it overrides or conflicts. Wires to one state join up. In a crowded chart others may share a track too, so point at a row to pick out its wire. The SVG file can't do that.
 - A large chart is slow. With 1,000 states, each edit takes about a second, and the picture about five. With the 3,000 or so that a file can have, it's about 7 and 15. The old picture is dimmed meanwhile.
 - One step of Undo is the typing between two pauses. Deleting or replacing more than a letter at once begins a new step.

@@ -2,7 +2,7 @@
   display: grid;
   flex: none;
   gap: 0.5rem;
-  max-height: 55%;
+  max-height: 60%;
   overflow: auto;
   padding: 0.625rem 0.875rem;
   border-bottom: 1px solid var(--border);
@@ -31,30 +31,36 @@
 }
 
 .keys {
-  display: grid;
-  grid-template-columns: repeat(auto-fill, minmax(5rem, 1fr));
+  display: flex;
+  flex-wrap: wrap;
   gap: 0.3125rem;
 }
 
 .key {
   display: block;
+  flex: 1 1 5rem;
   height: auto;
+  min-width: fit-content;
   padding: 0.25rem 0.375rem;
   font-size: 0.8125rem;
   line-height: 1.25;
   text-align: start;
 }
 
-.key > * {
-  display: block;
+.key > * { display: block; }
+
+.key span {
+  font-weight: 600;
+  overflow-wrap: anywhere;
+  white-space: normal;
+}
+
+/* Only the name sets a button's width, so the buttons stay put as the call moves. */
+.key small {
+  contain: inline-size;
   overflow: hidden;
   text-overflow: ellipsis;
   white-space: nowrap;
-}
-
-.key span { font-weight: 600; }
-
-.key small {
   color: var(--tone, var(--muted-foreground));
   font-size: 0.6875rem;
   font-weight: 400;
