@@ -48,6 +48,8 @@ These are proved for every chart that has been read, by the claims in site/src/r
 - **The first state is the one that's entered** (call.stet). A call starts in the chart's first state, and goes into the first inside that, and so on. It goes down into a transition's target in the same way.
 - **A step's log has the exits, then the transition's actions, then the entries** (wording.stet). Each exit or entry has one line, with just that state's actions. A sound transition runs all of its actions. One that the reader has marked as mistaken runs nothing, and leaves the call where it is.
 - **Two transitions for one event in one state are reported, and neither is chosen** (chart.stet, problems.stet, call.stet). The list of problems has each conflict once, with its state, its event and all of its lines, even if inner states override it. It has no other conflicts, and has every mistake that the reader found. When the event reaches a conflict, the call stays where it is, no action runs, and the parent's transition isn't used.
+- **A state is never said to trap the call if a call can get out of it** (problems.stet, routes.stet). If a parent or any other state gets "No call can leave", no run of clicks on the events' buttons, however long, takes a call from inside it to outside it. That every trap gets a warning, and just one, is only tested.
+- **Each event that the reader finds unlisted gets a warning, with the lines that it found** (problems.stet), even while there are mistakes. Finding them is only tested.
 - **Any text gives a chart** (reader.stet), whose nesting covers just its states, and whose targets all exist. Reading a text and walking a call always end. Neither can panic, and nor can finding the problems or a route, wording a call's log, or writing the CSV. Running out of memory isn't covered.
 
 **The proofs begin with the chart, and not the text.** That a line goes to the right state, that two spellings are one name, that each event gets a column and a button, and that a mistake is noticed are only tested. The tests generate untidy drafts, with ragged margins, tabs, a parent's lines after its inner states, several events to a line, respelled names, timeouts, `ignore` lines, actions, comments and mistakes. Each is compared with what its author meant, and its table, conflicts and log with a plain model's.

@@ -48,6 +48,14 @@ pub fn find(reading: Reading) -> List<Problem> {
     }
   }
 
+  claim every event in reading.unlisted_events {
+    any problem in result {
+      problem.kind == :warning
+        and problem.lines == event.lines
+        and problem.message == "“{event.name}” isn't in any events line."
+    }
+  }
+
   var problems = List<Problem>()
   for conflict in reading.chart.conflicts() { problems.push(describe(reading.chart, conflict)) }
   for mistake in reading.mistakes {
@@ -88,12 +96,37 @@ fn describe(chart: Chart, conflict: Conflict) -> Problem {
   }
 }
 
+// Whatever buttons are clicked, no step of the call goes from inside this state to outside it.
+spec fn is_never_left(chart: Chart, state: Size) -> Bool {
+  every events: List<Text> {
+    if events.all(event => chart.events.has(event)) {
+      every step in call.replay(chart, events) {
+        if chart.nesting.holds(state, step.from) { chart.nesting.holds(state, step.move.to) }
+      }
+    }
+  }
+}
+
 fn warnings(chart: Chart) -> List<Problem> {
   claim every problem in result { problem.kind == :warning }
+
+  // A state is never said to trap the call if a call can get out of it.
+  claim every problem in result {
+    any number, state in chart.states {
+      problem.lines == [state.line]
+        and (problem.message == "No call can reach {state.name}."
+          or (problem.message == "No call can leave {state.name}."
+            and is_never_left(chart, number)))
+    }
+  }
 
   opening = call.start(chart) else return []
   reach = routes.from_state(chart, opening.to)
   traps = find_traps(chart.nesting, reach)
+  prove every trap in traps { is_never_left(chart, trap) } by {
+    stays_in(chart, opening, reach, trap)
+  }
+
   var found = List<Problem>()
   for number, state in chart.states {
     message = if traps.has(number) {
@@ -108,6 +141,37 @@ fn warnings(chart: Chart) -> List<Problem> {
   }
 
   found
+}
+
+proof fn stays_in(chart: Chart, opening: call.Move, reach: Reach, state: Size) {
+  require call.start(chart) == opening and reach.is_complete(chart, opening.to)
+  require not reach.left.has(state)
+  claim is_never_left(chart, state)
+
+  prove every events: List<Text> {
+    if events.all(event => chart.events.has(event)) {
+      every step in call.replay(chart, events) { reach.routes.has(step.from) }
+    }
+  } by {
+    stays_in_reach(chart, opening, reach, events, events.size)
+  }
+}
+
+proof fn stays_in_reach(
+  chart: Chart,
+  opening: call.Move,
+  reach: Reach,
+  events: List<Text>,
+  count: Size,
+) {
+  require call.start(chart) == opening and reach.is_complete(chart, opening.to)
+  require events.all(event => chart.events.has(event)) and count <= events.size
+  claim every at in 0..count {
+    step = call.replay(chart, events)[at]
+    reach.routes.has(step.from) and reach.routes.has(step.move.to)
+  }
+
+  if count > 0 { stays_in_reach(chart, opening, reach, events, count - 1) }
 }
 
 // The innermost states that a call can get into and never out of.

@@ -8,17 +8,63 @@ import ./chart { Chart }
 // `left` has every state, leaf or parent, that it can get out of on the way.
 pub data Reach { routes: Map<Size, List<Text>>, left: Set<Size> }
 
+// Whether the leaf that this event takes a call to is noted, and so is each state that it leaves.
+spec fn notes_step(
+  routes: Map<Size, List<Text>>,
+  left: Set<Size>,
+  chart: Chart,
+  leaf: Size,
+  event: Str,
+) -> Bool {
+  to = call.step(chart, leaf, event).move.to
+  routes.has(to) and every state: Size {
+    if chart.nesting.holds(state, leaf) and not chart.nesting.holds(state, to) { left.has(state) }
+  }
+}
+
+pub spec fn Reach.is_complete(self, chart: Chart, from: Size) -> Bool {
+  @routes.has(from) and every leaf, _ in @routes {
+    every event in chart.events { notes_step(@routes, @left, chart, leaf, event) }
+  }
+}
+
 pub fn from_state(chart: Chart, from: Size) -> Reach {
+  claim result.is_complete(chart, from)
+
   var routes = Map<Size, List<Text>>(), left = Set<Size>(), queue = Deque<Size>()
   routes[from] = []
   queue.push_back(from)
   while queue.pop_front() is some(leaf) {
-    for event in chart.events {
-      invariant routes.has(leaf) and every waiting in queue { routes.has(waiting) }
+    invariant routes.has(from) and every waiting in queue { routes.has(waiting) }
+    invariant every known, _ in routes {
+      queue.has(known)
+        or every event in chart.events { notes_step(routes, left, chart, known, event) }
+    }
+
+    for done, event in chart.events {
+      invariant routes.has(from)
+        and routes.has(leaf)
+        and every waiting in queue { routes.has(waiting) }
+      invariant every sent in chart.events[..done] { notes_step(routes, left, chart, leaf, sent) }
+      invariant every known, _ in routes {
+        known == leaf
+          or queue.has(known)
+          or every sent in chart.events { notes_step(routes, left, chart, known, sent) }
+      }
 
       move = call.step(chart, leaf, event).move
-      for state in move.exits {
+      spec before = left
+      for at, state in move.exits {
+        invariant every it in before { left.has(it) }
+        invariant every it in move.exits[..at] { chart.nesting.holds(it, move.to) or left.has(it) }
+
         if not chart.nesting.holds(state, move.to) { left.add(state) }
+      }
+
+      prove every state: Size {
+        if chart.nesting.holds(state, leaf) and not chart.nesting.holds(state, move.to) {
+          left.has(state)
+        }
       }
 
       if routes.has(move.to) { continue }
