@@ -1,7 +1,7 @@
 // Everything that a chart's author should hear about.
 must not panic
 
-import ./call
+import ./call { Move }
 import ./chart { Chart, Conflict, timeout }
 import ./nesting { Nesting }
 import ./reader { Reading }
@@ -78,7 +78,7 @@ pub fn find(reading: Reading) -> List<Problem> {
     })
   }
 
-  // One mistyped target can cut off half the chart, and the warnings would bury the cause.
+  // One mistyped target can cut off half the chart, and these warnings would bury the cause.
   if reading.mistakes.is_empty() { problems.append(warnings(reading.chart)) }
   problems
 }
@@ -143,7 +143,8 @@ fn warnings(chart: Chart) -> List<Problem> {
   found
 }
 
-proof fn stays_in(chart: Chart, opening: call.Move, reach: Reach, state: Size) {
+// A call only ever rests where the search has been, so the search has seen all its ways out.
+proof fn stays_in(chart: Chart, opening: Move, reach: Reach, state: Size) {
   require call.start(chart) == opening and reach.is_complete(chart, opening.to)
   require not reach.left.has(state)
   claim is_never_left(chart, state)
@@ -157,9 +158,10 @@ proof fn stays_in(chart: Chart, opening: call.Move, reach: Reach, state: Size) {
   }
 }
 
+// Each step begins where the last one ended, so this goes by induction on the steps.
 proof fn stays_in_reach(
   chart: Chart,
-  opening: call.Move,
+  opening: Move,
   reach: Reach,
   events: List<Text>,
   count: Size,

@@ -1,7 +1,7 @@
 // Which states a call can get to, and by what events.
 must not panic
 
-import ./call
+import ./call { Move }
 import ./chart { Chart }
 
 // `routes` has the fewest events that take a call to each leaf that it can reach, nearest first.
@@ -22,6 +22,7 @@ spec fn notes_step(
   }
 }
 
+// Whether the search has missed no step that a call could take.
 pub spec fn Reach.is_complete(self, chart: Chart, from: Size) -> Bool {
   @routes.has(from) and every leaf, _ in @routes {
     every event in chart.events { notes_step(@routes, @left, chart, leaf, event) }
@@ -35,6 +36,7 @@ pub fn from_state(chart: Chart, from: Size) -> Reach {
   routes[from] = []
   queue.push_back(from)
   while queue.pop_front() is some(leaf) {
+    // Each leaf that has been found is either waiting, or has had every event tried.
     invariant routes.has(from) and every waiting in queue { routes.has(waiting) }
     invariant every known, _ in routes {
       queue.has(known)
@@ -53,14 +55,7 @@ pub fn from_state(chart: Chart, from: Size) -> Reach {
       }
 
       move = call.step(chart, leaf, event).move
-      spec before = left
-      for at, state in move.exits {
-        invariant every it in before { left.has(it) }
-        invariant every it in move.exits[..at] { chart.nesting.holds(it, move.to) or left.has(it) }
-
-        if not chart.nesting.holds(state, move.to) { left.add(state) }
-      }
-
+      note_left(edit left, chart, move)
       prove every state: Size {
         if chart.nesting.holds(state, leaf) and not chart.nesting.holds(state, move.to) {
           left.has(state)
@@ -74,6 +69,19 @@ pub fn from_state(chart: Chart, from: Size) -> Reach {
   }
 
   Reach { routes, left }
+}
+
+// A state that's exited and entered again hasn't been left.
+fn note_left(edit left: Set<Size>, chart: Chart, move: Move) {
+  claim every state: Size {
+    left.has(state)
+      == ((old left).has(state)
+        or (move.exits.has(state) and not chart.nesting.holds(state, move.to)))
+  }
+
+  for state in move.exits {
+    if not chart.nesting.holds(state, move.to) { left.add(state) }
+  }
 }
 
 // The fewest events that take a call from `from` into `state`.
