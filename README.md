@@ -32,11 +32,10 @@ To run it, with Node 22.15 or later:
 
 ## Open questions
 
-The spec leaves these open. This is what the page does today.
+This is what the page does today, until its owner says otherwise.
 
-- **Can several timers run at once?** No. A timeout is one event, so two in a state conflict even if their lengths differ, and an inner state's overrides its parent's even if it's longer. So a parent's timer can't be an overall limit on states that have their own. No clock runs, and you click the timeout like any other event.
-- **Does a parent's transition to a state inside it exit the parent?** No. But a transition to its own state, or to a parent, exits that and enters it again.
 - **In `entry dial 9/// note`, is the first slash the action's or the comment's?** The comment's, so the action is `dial 9`. The text could be `dial 9` with `/// note`, or `dial 9/` with `// note`, and only one of them can be left unchanged by its comment. So an action that ends in `/` needs a space before a comment, as an address does.
+- **Should a comment stay when a cell removes its whole line?** It goes with the line, since it was about that transition. Undo brings both back.
 
 ## The rules, and what's proved
 
@@ -52,9 +51,9 @@ These are proved for every chart that has been read, by the claims in site/src/r
 - **Each event that the reader finds unlisted gets a warning, with the lines that it found** (problems.stet), even while there are mistakes. Finding them is only tested.
 - **Any text gives a chart** (reader.stet), whose nesting covers just its states, and whose targets all exist. Reading a text and walking a call always end. Neither can panic, and nor can finding the problems or a route, wording a call's log, or writing the CSV. Running out of memory isn't covered.
 
-**The proofs begin with the chart, and not the text.** That a line goes to the right state, that two spellings are one name, that each event gets a column and a button, and that a mistake is noticed are only tested. The tests generate untidy drafts, with ragged margins, tabs, a parent's lines after its inner states, several events to a line, respelled names, timeouts, `ignore` lines, actions, comments and mistakes. Each is compared with what its author meant, and its table, conflicts and log with a plain model's.
+**The proofs begin with the chart, and not the text.** That a line goes to the right state, that a comment changes nothing, that two spellings are one name, that each event gets a column and a button, and that a mistake is noticed are only tested. The tests generate untidy drafts, with ragged margins, tabs, a parent's lines after its inner states, several events to a line, respelled names, timeouts, `ignore` lines, actions, comments and mistakes. Each is compared with what its author meant, and its table, conflicts, unlisted events and log with a plain model's.
 
-**They end with lists, and not the screen.** Page tests read back the table and its counts, the problems, the log, the picture and the downloads, and try Undo, reloading and a second tab. That a view passes the rules a real state is checked at run time.
+**They end with lists, and not the screen.** Page tests read back the table and its counts, the problems, the log, the picture and the downloads, measure the events' buttons, and try Undo, reloading and a second tab. That a view passes the rules a real state is checked at run time.
 
 **Everything else is only tested:** which states get a warning, which cells are gaps, a cell's words, that a route is the shortest, inserting and removing lines, and placing boxes and wires. The last two are tried on generated charts. No proof rules out a panic in them, or in state/ or views/.
 
@@ -64,18 +63,23 @@ These are proved for every chart that has been read, by the claims in site/src/r
 - Lines that are indented under an `entry`, `exit`, `ignore` or `events` line go to the state round both. That line gets a warning, since it may be a name such as `Exit Pending` with `state` left off. With nothing under it, such a name can't be told from an action.
 - Case, extra spaces and invisible characters in a name don't matter. State names have to be unique in the whole chart.
 - A transition with a mistake, such as an unknown target, runs nothing, but still overrides and conflicts. A line with an unknown first word is reported and left out, with whatever is indented under it.
-- `//` begins a comment on any line, with or without a space before it. The one exception is an address: nothing from `://` to the next space begins one. The text's colors don't know that, so the end of a line with an address is gray, but runs.
+- `//` begins a comment on any line, with or without a space before it. The one exception is an address: nothing from `://` to the next space begins one.
+- The text's colors are borrowed from JSON. So an address with the rest of its line, and whatever follows a `/*`, is gray, and runs all the same.
 - The arrow is `->`. The common look-alikes, such as `→`, `-->` and `=>`, are mistakes, and so is an arrow in a name or an action.
+- A parent's transition to a state inside it doesn't exit the parent. A transition to its own state, or to a parent, exits that and enters it again.
+- One timer runs at a time. A timeout is one event, so two in a state conflict even if their lengths differ, and an inner state's overrides its parent's even if it's longer. So a parent's timer can't be an overall limit on states that have their own. No clock runs, and you click the timeout like any other event.
 - An `after` line can't list other events, so a comma in a timer's name is a mistake.
 - An empty cell counts as unhandled unless it's a parent's, where no call rests, or is for the timeout.
 - A state with none inside it gets a warning if no call can reach or leave it, once the text has no mistakes.
 - So does a parent that a call can reach and can't leave, unless it holds the whole chart, or a state inside it already has a "No call can leave" warning. A way out has to end outside the parent, from a state that a call can reach. So a transition that's overridden everywhere or is in a conflict is none, and nor is one that exits the parent and enters it again.
 - If the `events` lines list any event, each other one that an `on` or `ignore` line uses gets one warning, with a link to each of those lines, even while the text has mistakes. The timeout needs no listing, and the lines under an unknown one don't count. The event keeps its column and its button, and its transitions run.
+- A warning never changes what a call does.
 - Columns are in the order of any `events` lines, and then alphabetical, with the timeout last.
-- When a cell takes one event out of a line, the line keeps its comment. When it removes the whole line, the comment goes too, and any lines that were indented under it move out to its margin, so that they stay with their state.
+- When a cell takes one event out of a line, the line keeps its comment. When it removes the whole line, any lines that were indented under it move out to its margin, so that they stay with their state.
 - When the text changes, the call's events are sent again from the start.
 - A button in the Call panel shows its event's whole name, on several lines if it has to.
-- The chart shortens long text, and leaves out an ignored event unless it overrides or conflicts. Wires to one state join up. In a crowded chart others may share a track too, so point at a row to pick out its wire. The SVG file can't do that.
+- The chart shortens long text, and leaves out an ignored event unless it overrides or conflicts. Wires to one state join up.
+- In a crowded chart, other wires may share a track too, also in the SVG file. On the page, point at a row to pick out its wire.
 - A large chart is slow. With 1,000 states, each edit takes about a second, and the picture about five. With the 3,000 or so that a file can have, it's about 7 and 15. The old picture is dimmed meanwhile.
 - One step of Undo is the typing between two pauses. Deleting or replacing more than a letter at once begins a new step.
 - The browser keeps one text, which its tabs share. The call and Undo last until a reload, and a change from another tab clears Undo. Open takes a file of up to 250 KB.
