@@ -17,9 +17,10 @@ Type a telephone call's states as text, and get a chart of nested boxes and a ta
       state On Hold
         on flash -> Talking
         on hang up / ring back    // This overrides Connected's.
-        after 30s -> Idle
+        after 30s recall -> Idle
 
-- **Walk a call** by clicking events, in the Call panel or in the chart. The log lists each exit and entry action. Click a state's name to get there by the fewest events.
+- **Walk a call** by clicking events, in the Call panel or in the chart. The log lists each exit and entry action. Click a state's name to get there by the fewest clicks.
+- **Wait** for a length of time, or click a running timer, to see what the timers do. The panel has the call's clock.
 - **Click an empty cell** to insert a transition, an inherited one to override it, or a conflict to remove one of its lines.
 - **Download** the text, the chart as SVG, or the table as CSV. **Help** has the whole notation.
 
@@ -34,8 +35,22 @@ To run it, with Node 22.15 or later:
 
 This is what the page does today, until its owner says otherwise.
 
-- **In `entry dial 9/// note`, is the first slash the action's or the comment's?** The comment's, so the action is `dial 9`. The text could be `dial 9` with `/// note`, or `dial 9/` with `// note`, and only one of them can be left unchanged by its comment. So an action that ends in `/` needs a space before a comment, as an address does.
-- **Should a comment stay when a cell removes its whole line?** It goes with the line, since it was about that transition. Undo brings both back.
+- **What does an old click do once an edit has made its event a timer, or its timer an event?** A click on an event that's now a timer waits for that timer, since nothing else may send its event. A click on a timer that's now a plain event does nothing, since no such timer is running.
+- **Is a click that now does nothing a step for Step back?** No. Step back takes it away along with the event or the wait before it, so that it always undoes something.
+- **Does a listed “timeout” still come last?** No. Like any listed timer, it goes where its `events` line puts it.
+
+## Timers and the clock
+
+- `after 4s T303` is a transition for the event “T303”, and with no name it's for “timeout”. “timeout” and every name on an `after` line are timers throughout the chart. They override and conflict like other events, and need no listing.
+- A length is a number and then `ms`, `s`, `m`, `min` or `h`. It has to be whole milliseconds, up to 1000h, both in the text and in "Wait for".
+- An `after` line's timer starts whenever its state is entered, stops when that's exited, and doesn't repeat. Running out sends its event, so an inner `on T303` or `ignore T303` changes what happens, but not when.
+- While the call is in an inner state with an `after` line of the same name, the parent's timer is overridden. It counts down, as far as 0s, but can't run out. A line with a mistake or a conflict starts no timer, but still overrides.
+- The clock starts at 0s. Events take no time, and timers run out only in a wait. Each one that's due by the wait's end runs out at its own time. Ties go to the innermost state, and then to the earlier line.
+- Clicking a running timer's button, or its row in the chart, waits until it runs out, stops or is overridden. Another that's due at that same time is left at 0s. The row of an inner `on` or `ignore` line that would get its event does the same.
+- Any wait ends once 1,000 timers have run out, with the clock at the last, and the log says so.
+- Step back undoes one event or one whole wait. When the text changes, the clicks are made again from the start, under the new lengths. One on a timer that isn't running does nothing.
+- Clicking a state's name makes the fewest clicks on events and on the next timer due. **The search gives up after 50,000 positions,** where a position is a state with the time left on each timer. Then it says so, and the call stays.
+- Once the text has no mistakes, an `on` line for a timer gets a warning, unless its state or one round it has an `after` line of that name. It never runs for that timer, so it's no way in or out. Otherwise the warnings about reaching and leaving disregard lengths, and count any started timer that isn't overridden.
 
 ## The rules, and what's proved
 
@@ -63,20 +78,18 @@ These are proved for every chart that has been read, by the claims in site/src/r
 - Lines that are indented under an `entry`, `exit`, `ignore` or `events` line go to the state round both. That line gets a warning, since it may be a name such as `Exit Pending` with `state` left off. With nothing under it, such a name can't be told from an action.
 - Case, extra spaces and invisible characters in a name don't matter. State names have to be unique in the whole chart.
 - A transition with a mistake, such as an unknown target, runs nothing, but still overrides and conflicts. A line with an unknown first word is reported and left out, with whatever is indented under it.
-- `//` begins a comment on any line, with or without a space before it. The one exception is an address: nothing from `://` to the next space begins one.
+- `//` begins a comment on any line, with or without a space before it. The one exception is an address: nothing from `://` to the next space begins one. In `entry dial 9/// note` the action is `dial 9`, so an action that ends in `/` needs a space before a comment, as an address does.
 - The text's colors are borrowed from JSON. So an address with the rest of its line, and whatever follows a `/*`, is gray, and runs all the same.
 - The arrow is `->`. The common look-alikes, such as `→`, `-->` and `=>`, are mistakes, and so is an arrow in a name or an action.
 - A parent's transition to a state inside it doesn't exit the parent. A transition to its own state, or to a parent, exits that and enters it again.
-- One timer runs at a time. A timeout is one event, so two in a state conflict even if their lengths differ, and an inner state's overrides its parent's even if it's longer. So a parent's timer can't be an overall limit on states that have their own. No clock runs, and you click the timeout like any other event.
 - An `after` line can't list other events, so a comma in a timer's name is a mistake.
-- An empty cell counts as unhandled unless it's a parent's, where no call rests, or is for the timeout.
+- An empty cell counts as unhandled unless it's a parent's, where no call rests, or is for a timer.
 - A state with none inside it gets a warning if no call can reach or leave it, once the text has no mistakes.
 - So does a parent that a call can reach and can't leave, unless it holds the whole chart, or a state inside it already has a "No call can leave" warning. A way out has to end outside the parent, from a state that a call can reach. So a transition that's overridden everywhere or is in a conflict is none, and nor is one that exits the parent and enters it again.
-- If the `events` lines list any event, each other one that an `on` or `ignore` line uses gets one warning, with a link to each of those lines, even while the text has mistakes. The timeout needs no listing, and the lines under an unknown one don't count. The event keeps its column and its button, and its transitions run.
+- If the `events` lines list any event, each other one that an `on` or `ignore` line uses gets one warning, with a link to each of those lines, even while the text has mistakes. Timers need no listing, and the lines under an unknown one don't count. The event keeps its column and its button, and its transitions run.
 - A warning never changes what a call does.
-- Columns are in the order of any `events` lines, and then alphabetical, with the timeout last.
-- When a cell takes one event out of a line, the line keeps its comment. When it removes the whole line, any lines that were indented under it move out to its margin, so that they stay with their state.
-- When the text changes, the call's events are sent again from the start.
+- Columns are in the order of any `events` lines, and then alphabetical. Unlisted timers come last, alphabetically, ending with “timeout”.
+- When a cell takes one event out of a line, the line keeps its comment. When it removes the whole line, the comment goes too, and Undo brings both back. Any lines that were indented under it move out to its margin, so that they stay with their state.
 - A button in the Call panel shows its event's whole name, on several lines if it has to.
 - The chart shortens long text, and leaves out an ignored event unless it overrides or conflicts. Wires to one state join up.
 - In a crowded chart, other wires may share a track too, also in the SVG file. On the page, point at a row to pick out its wire.
