@@ -3,10 +3,10 @@ must not panic
 
 import unicode
 import ./chart { timeout }
+import ./lengths
 
 const tab_width = 4
 const keyword_ends = ascii_set(" /:")
-const number_bytes = ascii_set("0123456789.")
 const plain_arrow = "->"
 
 // A line that begins with "on", "after" or "ignore". With no target, the call stays where it is.
@@ -163,10 +163,7 @@ fn parse_rule(opening: Opening, text: Str) -> Statement {
 fn find_fault(rule: Rule) -> Text? {
   if rule.events.is_empty() { return "Name an event, as in “on answer -> Talking”." }
   if rule.delay is some(delay) {
-    if not is_delay(delay) {
-      return "Give the timeout a length, such as 30s, 500ms or 2min."
-    }
-
+    _ = lengths.parse(delay.cut(' ').0) catch bad { return bad.reason("the timeout") }
     if delay.has(',') {
       return "A timeout has a line to itself. Put other events on an “on” line."
     }
@@ -183,14 +180,6 @@ fn find_fault(rule: Rule) -> Text? {
     (false, true) => "Say what happens, with “-> State” or “/ action”."
     else => none
   }
-}
-
-// A length of time may be followed by the timer's name, as in "15s T302".
-fn is_delay(text: Str) -> Bool {
-  length = text.cut(' ').0
-  digits = length.first_bytes(length.bytes.skip(0, number_bytes))
-  digits.to_float() is not none
-    and length.strip_prefix(digits) is some("ms" | "s" | "m" | "min" | "h")
 }
 
 pub fn parse_actions(text: Str) -> List<Text> { split_list(text, ';') }

@@ -55,6 +55,12 @@ test "a rule that's unfinished or muddled has a fault" {
   expect fault("after {each("", "30", "s", "-3s", "1.2.3s", "30 s", "soon")} -> Idle") is not none
 }
 
+test "a length has to be whole milliseconds, up to 1000h" {
+  expect fault("after 0.5ms recall -> Idle") == "A length has to be a whole number of milliseconds."
+  expect fault("after 1001h recall -> Idle") == "A length can't be more than 1000h."
+  expect fault("after {each("0s", "1ms", "1000h")} recall -> Idle") is none
+}
+
 test "a dash or a “>” that isn't part of an arrow may be in a name" {
   event = each("off-hook", "line-", "-", "digits > 3", "digits >= 3", "n = 0", "<cr>")
   expect statement("on {event} -> A") == :rule(Rule { events: [event], target: "A" }, none)

@@ -1,0 +1,29 @@
+test "a length is read exactly, in any unit" {
+  expect parse(each("90000ms", "90s", "1.5m", "1.5min", "0.025h", "090.000s", "90.s")) == 90_000
+  expect parse(each(".1s", "0.1s")) == 100 and parse("1.001s") == 1001 and parse("0s") == 0
+  expect parse("0.0000025h") == 9 and parse("0.00005min") == 3
+  expect parse("{"0".repeat(40)}1.{"0".repeat(40)}s") == 1000
+  expect parse(each("1000h", "60000min", "3600000000ms")) == 3_600_000_000
+}
+
+test "anything else is refused, with the reason" {
+  expect parse(
+    each("", "soon", "-1s", "+1s", "30", "s", ".s", "1.2.3s", "30 s", "1e3s", "1min 5s")
+  ) fails BadLength.unreadable
+  expect parse(
+    each("0.5ms", "1.0005s", "0.0000001h", "0.00000025h", "1.{"0".repeat(40)}1s")
+  ) fails BadLength.too_fine
+  expect parse(
+    each("1001h", "3600000001ms", "1000.0000025h", "{"9".repeat(each(18, 40))}h")
+  ) fails BadLength.too_long
+}
+
+test "a time is written without the parts that are zero" {
+  expect write(3_724_500) == "1h 2min 4.5s" and write(3_660_000) == "1h 1min"
+  expect write(3_600_001) == "1h 0.001s" and write(130_000) == "2min 10s"
+  expect write(0) == "0s" and write(50) == "0.05s" and write(7_200_000_000) == "2000h"
+}
+
+test "the parts of a written time add up to it" (time: Length) {
+  expect write(time).words().list().sum(part => parse(part)) == time
+}
