@@ -4,6 +4,7 @@
 // labels, and no label can land on another.
 import ./grid { Extent, cell_pixels }
 import ../rules/chart { Chart, Transition }
+import ../rules/syntax
 
 pub const title_height = 3
 pub const row_height = 2
@@ -26,7 +27,12 @@ pub fn card_for(chart: Chart, state: Size) -> Card {
       continue
     }
 
-    label = if transition.delay is some(delay) { "after {delay}" } else { transition.event }
+    label = if transition.delay is some(delay) {
+      syntax.after_words(delay, transition.event)
+    } else {
+      transition.event
+    }
+
     detail = if transition.is_ignore() { " ignored" } else { detail_for(transition.actions) }
     rows.push(Row { label: shorten(label), detail, transition, is_faulty })
   }

@@ -7,6 +7,7 @@ fn words(text: Str, state: Size) -> List<Text> {
 test "a card lists a state's actions and then its transitions" {
   expect words("state A\n  after 3s -> A / beep\n  exit b\n  entry a; c", 0)
     == ["entry / a; c", "exit / b", "after 3s / beep"]
+  expect words("state A\n  after 32s Timer B -> A", 0) == ["after 32s Timer B"]
 }
 
 test "an ignored event is only shown if it overrides or conflicts" {

@@ -3,14 +3,14 @@ must not panic
 
 import ./nesting { Nesting }
 
-// A timer running out is an event like any other, and has this name.
+// A timer that runs out sends the event of its own name. This is the name of one that's given none.
 pub const timeout = "timeout"
 
 // A transition that's written wrongly is kept, as `broken`. If it were dropped, a slip of the
 // keyboard would hand its event to the parent, or settle a conflict.
 pub type Target = state(Size) | stay | broken
 
-// `delay` is a timeout's length, as it was written. Lines count from 1.
+// `delay` is the length on an `after` line, as it was written. Lines count from 1.
 pub data Transition {
   event: Text,
   target: Target,
@@ -31,6 +31,7 @@ pub type Chart {
   pub readonly states: List<State>,
   pub readonly nesting: Nesting,
   pub readonly events: List<Text>,
+  timer_names: Set<Text>,
 }
   // The states and the nesting go by the same numbers, and every target is one of them.
   claim @nesting.size() == @states.size
@@ -74,11 +75,15 @@ pub fn Chart.new(
   take states: List<State>,
   take nesting: Nesting,
   take events: List<Text>,
+  take timer_names: Set<Text> = Set(),
 ) -> Chart {
   proved require nesting.size() == states.size and has_real_targets(states)
 
-  Chart { states, nesting, events }
+  Chart { states, nesting, events, timer_names }
 }
+
+// A name that's on any `after` line is a timer throughout the chart.
+pub fn Chart.is_timer(self, event: Str) -> Bool { event == timeout or @timer_names.has(event) }
 
 pub fn Chart.name(self, state: Size) -> Str {
   require state < @states.size

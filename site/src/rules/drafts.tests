@@ -2,7 +2,7 @@
 // with what its author meant, which is noted as the text is written, and never read back from it.
 import random
 
-pub const event_names: List<Text> = ["hang up", "flash", "décroché", "timeout"]
+pub const event_names: List<Text> = ["hang up", "flash", "décroché", "timer b", "timeout"]
 const blanks: List<Text> = [" ", " ", " ", "  ", "\t", "\u{a0}", "\u{202f}", "\u{3000}"]
 
 // What people write for "->", out of habit, by a slip, or because a word processor has changed it.
@@ -167,8 +167,10 @@ fn Author.write_rule(edit self, indent: Int) -> List<MeantRule> {
 
   var trigger = @respell("on {events.join(@pick([",", ", "]))}")
   if @one_in(6) {
-    length = @pick(["30s", "500ms", "1.5min", "15s T302", "soon"])
-    (trigger, events, delay) = ("{@respell("after ")}{length}", ["timeout"], length)
+    length = @pick(["30s", "500ms", "1.5min", "15s", "soon"])
+    name = @pick(["", "", "timeout", "timer b", "timer b", @pick(event_names)])
+    trigger = @respell("after ") + length + @respell(" {name}")
+    (events, delay) = ([if name.is_empty() { Text("timeout") } else { name }], length)
   }
 
   (effect, meant, actions) = @new_effect()

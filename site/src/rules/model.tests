@@ -157,7 +157,8 @@ fn unlisted_in(draft: Draft) -> List<(Text, List<Size>)> {
   var found = List<(Text, List<Size>)>()
   for event in event_names {
     lines = rules.filter(rule => rule.event == event).map(rule => Size(rule.line))
-    if event == "timeout" or draft.listed_events.has(event) or lines.is_empty() { continue }
+    is_timer = event == "timeout" or rules.any(it => it.event == event and it.delay is not none)
+    if is_timer or draft.listed_events.has(event) or lines.is_empty() { continue }
     found.push(("“{event}” isn't in any events line.", lines.sorted()))
   }
 

@@ -2,7 +2,7 @@
 must not panic
 
 import ./call { Move }
-import ./chart { Chart, Conflict, timeout }
+import ./chart { Chart, Conflict }
 import ./nesting { Nesting }
 import ./reader { Reading }
 import ./routes { Reach }
@@ -201,9 +201,11 @@ fn holds_whole_chart(nesting: Nesting, state: Size) -> Bool {
 }
 
 // A gap is an event that could reach a resting call and find nothing to do. A call never rests in a
-// parent, and a state with no timer gets no timeout, so those empty cells aren't gaps.
+// parent, and a timer that isn't running sends nothing, so those empty cells aren't gaps.
 pub fn is_gap(chart: Chart, state: Size, event: Str) -> Bool {
-  chart.nesting.is_leaf(state) and event != timeout and chart.reaction(state, event) is :unhandled
+  chart.nesting.is_leaf(state)
+    and not chart.is_timer(event)
+    and chart.reaction(state, event) is :unhandled
 }
 
 pub fn count_gaps(chart: Chart) -> Int {

@@ -34,6 +34,7 @@ type Reader {
   events_by_key: Map<Text, Text> = Map(),
   declared_events: List<Text> = [],
   used_by_key: Map<Text, UsedEvent> = Map(),
+  timer_keys: Set<Text> = Set.of([Text(timeout)]),
   open: List<OpenState> = [],
   possible_name: PossibleName? = none,
   waiting: List<WaitingRule> = [],
@@ -113,7 +114,11 @@ fn Reader.check_actions(edit self, actions: [Text], line: Size) {
 }
 
 fn Reader.add_rule(edit self, rule: Rule, fault: Text?, line: Size) {
-  for name in rule.events { @note_use(name, line) }
+  for name in rule.events {
+    @note_use(name, line)
+    if rule.delay is not none { @timer_keys.add(name_key(name)) }
+  }
+
   owner = @find_owner(line) else return
   if fault is some(message) { @report(line, message) }
   events = @learn_events(rule.events)
@@ -180,8 +185,9 @@ fn Reader.finish(edit self) -> Reading {
     }
   }
 
+  timer_names = Set.of(@events_by_key.filter((key, _) => @timer_keys.has(key)).values())
   Reading {
-    chart: Chart(@states, Nesting(@depths), @events_in_order()),
+    chart: Chart(@states, Nesting(@depths), @events_in_order(), timer_names),
     mistakes: @mistakes.sorted_by(mistake => mistake.line),
     doubtful_lines: @doubtful_lines,
     unlisted_events: @unlisted_events(),
@@ -192,16 +198,17 @@ fn Reader.finish(edit self) -> Reading {
 fn Reader.unlisted_events(self) -> List<UsedEvent> {
   if @declared_events.is_empty() { return [] }
   listed = Set.of(@declared_events.map(name_key))
-  @used_by_key.filter((key, _) => key != timeout and not listed.has(key)).values()
+  @used_by_key.filter((key, _) => not @timer_keys.has(key) and not listed.has(key)).values()
 }
 
 // The order doesn't depend on where transitions are written, or inserting one would shuffle the
 // table's columns.
 fn Reader.events_in_order(self) -> List<Text> {
   declared = @declared_events
-  @events_by_key.values().sorted_by(
-    event => (event == timeout, declared.find(event) else declared.size, name_key(event))
-  )
+  @events_by_key.values().sorted_by(event => {
+    key = name_key(event)
+    (declared.find(event) else declared.size, @timer_keys.has(key), event == timeout, key)
+  })
 }
 
 fn Reader.report(edit self, line: Size, take message: Text) {

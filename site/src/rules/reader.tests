@@ -34,6 +34,20 @@ test "declared events come first, then the others by name, and then the timeout"
   expect chart.events == ["Flash", "digit", "Wink", "timeout"]
 }
 
+test "unlisted timers come last, by name and ending with the timeout, and listed ones don't" {
+  text = "state A\n  after 1s -> A\n  after 2s Zed -> A\n  on guard, x -> A\n  state B\n    after 3s GUARD / log"
+  expect read(text).chart.events == ["x", "guard", "Zed", "timeout"]
+  expect read("events timeout, zed, y\n{text}").chart.events
+    == ["timeout", "zed", "y", "x", "guard"]
+}
+
+test "a name on any “after” line is a timer throughout the chart, even if that line has a mistake" {
+  line = each("  after 1s t1 -> A", "  after soon T1 -> A", "  after 1s T1, y -> A", "after 1s T1")
+  reading = read("events x\nstate A\n  on T1, x -> A\nstate B\n{line}")
+  expect reading.chart.events == ["x", "T1"] and reading.unlisted_events.is_empty()
+  expect reading.chart.is_timer("T1") and not reading.chart.is_timer("x")
+}
+
 test "a conflict is found however its transitions are written" {
   lines = each(
     "on hang up -> A\n  on Hang  Up -> B",
@@ -45,6 +59,10 @@ test "a conflict is found however its transitions are written" {
     "on x -> A\n  state Inner\n  on x",
     "after 1s -> A\n  after 2s -> B",
     "after 1s -> A\n  on timeout -> B",
+    "after 1s -> A\n  after 2s TimeOut -> B",
+    "after 1s -> A\n  after 2s \u{200b} -> B",
+    "after 1s Timer B -> A\n  after 2s timer  b -> B",
+    "after 1s T1 -> A\n  ignore t1",
   )
   chart = read("state A\n  {lines}\nstate B").chart
   expect chart.conflicts().size == 1
@@ -146,7 +164,7 @@ test "wherever a line has an arrow, it either takes the call there or is reporte
   line = "{opening} {arrows[each(0..arrows.size)]} B{each("", " / log")}"
   reading = read("state A\n  {line}\nstate B")
   transitions = reading.chart.states[0].transitions
-  expect transitions.all(it => it.event is "x" | "y" | "timeout")
+  expect transitions.all(it => it.event is "x" | "y" | "T1" | "timeout")
   if reading.mistakes.is_empty() {
     expect transitions.first()?.target == :state(1)
   } else {

@@ -10,6 +10,7 @@ const keyword_ends = ascii_set(" /:")
 const plain_arrow = "->"
 
 // A line that begins with "on", "after" or "ignore". With no target, the call stays where it is.
+// An "after" line has a `delay`, and its one event is its timer.
 // `arrow` is as it was written, so that an edit doesn't mend it by accident.
 pub data Rule {
   events: List<Text>,
@@ -153,20 +154,20 @@ fn parse_rule(opening: Opening, text: Str) -> Statement {
   }
 
   if opening == :after_delay {
-    (rule.events, rule.delay) = ([timeout], Text(trigger.trim()))
+    (length, name) = trigger.cut(',').0.trim().cut(' ')
+    timer = if name is some(given) and not name_key(given).is_empty() { given } else { timeout }
+    (rule.events, rule.delay) = ([Text(timer)], Text(length))
   }
 
-  fault = find_fault(rule)
+  fault = find_fault(rule, has_list: trigger.has(','))
   :rule(rule, fault)
 }
 
-fn find_fault(rule: Rule) -> Text? {
+fn find_fault(rule: Rule, has_list: Bool) -> Text? {
   if rule.events.is_empty() { return "Name an event, as in “on answer -> Talking”." }
-  if rule.delay is some(delay) {
-    _ = lengths.parse(delay.cut(' ').0) catch bad { return bad.reason("the timeout") }
-    if delay.has(',') {
-      return "A timeout has a line to itself. Put other events on an “on” line."
-    }
+  if rule.delay_fault() is some(fault) { return fault }
+  if rule.delay is not none and has_list {
+    return "A timeout has a line to itself. Put other events on an “on” line."
   }
 
   if rule.arrow != plain_arrow { return "Write the arrow as “->”, and not “{rule.arrow}”." }
@@ -182,6 +183,11 @@ fn find_fault(rule: Rule) -> Text? {
   }
 }
 
+fn Rule.delay_fault(self) -> Text? {
+  _ = lengths.parse(try @delay) catch bad { return bad.reason("the timeout") }
+  none
+}
+
 pub fn parse_actions(text: Str) -> List<Text> { split_list(text, ';') }
 
 fn split_list(text: Str, separator: Ascii) -> List<Text> {
@@ -193,14 +199,22 @@ fn Rule.does_nothing(self) -> Bool { @target is none and @actions.is_empty() }
 // The rule as a line of text, with no margin.
 pub fn Rule.text(self) -> Text {
   keyword = if @is_ignore { "ignore" } else { "on" }
-  var line = if @delay is some(delay) { "after {delay}" } else { "{keyword} {@events.join(", ")}" }
+  names = @events.join(", ")
+  var line = if @delay is some(delay) { after_words(delay, names) } else { "{keyword} {names}" }
   if @target is some(target) { line += " {@arrow} {target}" }
   if not @actions.is_empty() { line += " / {@actions.join("; ")}" }
   line
 }
 
+// How an "after" line begins.
+pub fn after_words(delay: Str, timer: Str) -> Text {
+  if timer == timeout { "after {delay}" } else { "after {delay} {timer}" }
+}
+
 // Why this rule can't be put in a text, if it can't.
 pub fn Rule.objection(self) -> Text? {
+  // Words after the length would be read back as a part of the timer's name.
+  if @delay_fault() is some(fault) { return fault }
   match parse(@text()).statement {
     :rule(_, some(fault)) => fault
     :rule(rule, none) if rule == self => none

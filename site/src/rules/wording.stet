@@ -2,7 +2,7 @@
 must not panic
 
 import ./call { Move, Step }
-import ./chart { Chart, Reaction, Transition, timeout }
+import ./chart { Chart, Reaction, Transition }
 
 pub type Phase = exit | do | enter
 
@@ -14,7 +14,7 @@ pub fn outcome(chart: Chart, reaction: Reaction, event: Str) -> Text {
   require if reaction is :handled(_, transition) { chart.has_target(transition) }
 
   match reaction {
-    :unhandled => if event == timeout { "no timer" } else { "unhandled" }
+    :unhandled => if chart.is_timer(event) { "no timer" } else { "unhandled" }
     :conflict(_, _) => "conflict"
     :handled(_, transition) => summary(chart, transition)
   }
@@ -126,7 +126,7 @@ pub fn excuse(chart: Chart, step: Step) -> Text? {
   require step.from < chart.states.size
 
   match step.reaction {
-    :unhandled if step.event == timeout => "No timer runs in {chart.name(step.from)}."
+    :unhandled if chart.is_timer(step.event) => "No timer runs in {chart.name(step.from)}."
     :unhandled => "Unhandled in {chart.name(step.from)}, so nothing ran."
     :conflict(_, rivals) =>
       "Lines {rivals.map(it => "{it.line}").join(" and ")} conflict, so nothing ran."

@@ -1,7 +1,6 @@
 // Where the call is, the events to send it, and all that it has done so far.
 import icons { Icon }
 import ../rules/call { Step }
-import ../rules/chart { timeout }
 import ../rules/problems
 import ../rules/wording { Effect }
 import ../state/document
@@ -50,7 +49,7 @@ view EventKey(leaf: Size, name: Str) {
     class.faulty={@reaction.is_faulty()}
     aria-label="Send {name}"
     aria-describedby="outcome-{name}"
-    disabled={name == timeout and @reaction is :unhandled}
+    disabled={document.chart.is_timer(name) and @reaction is :unhandled}
     on.click={walk.send(name)}
   >
     <span>{name}</span>

@@ -1,7 +1,7 @@
 // Explains one cell of the table, and offers to change it.
 import widgets/dialog
 import widgets/toasts
-import ../rules/chart { Reaction, Transition, timeout }
+import ../rules/chart { Reaction, Transition }
 import ../rules/edits
 import ../rules/syntax { Rule }
 import ../rules/wording
@@ -59,7 +59,8 @@ fn explain(reaction: Reaction, state: Size, event: Str) -> Text {
   match reaction {
     :unhandled if not document.chart.nesting.is_leaf(state) =>
       "A transition here covers every state inside {here} that has none of its own."
-    :unhandled if event == timeout => "No timer runs in {here}, so a call can wait there forever."
+    :unhandled if document.chart.is_timer(event) =>
+      "No “{event}” timer runs in {here}. An “after” line would start one."
     :unhandled => "Nothing handles this event in {here}. Say what it should do, or ignore it."
     :conflict(owner, rivals) => "{document.chart.name(owner)} has {rivals.size} transitions for this event. None runs until just one is left."
     :handled(owner, _) if owner != state => "This is inherited from {document.chart.name(owner)}. A transition in {here} would override it."
@@ -117,7 +118,7 @@ view InsertForm(state: Size, name: Str) {
         }
       </select>
     </label>
-    if name == timeout {
+    if document.chart.is_timer(name) {
       <label>"After" <input autocomplete="off" value={edit @delay}/></label>
     }
     <label>
@@ -137,6 +138,6 @@ fn make_rule(event: Str, target: Str, typed_actions: Str, delay: Str) -> Rule {
   var rule = Rule { events: [event], actions: syntax.parse_actions(typed_actions) }
   rule.is_ignore = target.is_empty() and rule.actions.is_empty()
   if not target.is_empty() { rule.target = Text(target) }
-  if event == timeout and not rule.is_ignore { rule.delay = syntax.tidy(delay) }
+  if document.chart.is_timer(event) and not rule.is_ignore { rule.delay = syntax.tidy(delay) }
   rule
 }

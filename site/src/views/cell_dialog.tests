@@ -1,5 +1,5 @@
 import test_tabs { BrowserTab, css, open_tab, role }
-import ./pages { open_with, position, small_chart, table_row }
+import ./pages { credit_chart, open_with, position, small_chart, table_row }
 
 with test_tabs
 
@@ -43,6 +43,19 @@ test "an inherited timeout can be overridden, once it has a proper length" {
   tab.press_in("After", "enter")
   expect table_row(tab, "Held")[3] == "5s → Talking"
     and table_row(tab, "Talking")[3] == "30s → Idle"
+}
+
+test "a timer's empty cell inserts an “after” line with its name" {
+  set_time_limit(120s)
+  tab = open_with(credit_chart)
+  tab.click("recall in Talking: no timer. Insert a transition")
+  tab.type("Go to", "Idle")
+  tab.type("After", "0.5ms")
+  expect tab.is_disabled("Insert this line")
+  tab.type("After", "20s")
+  tab.click("Insert this line")
+  expect tab.value("Chart text")
+    == credit_chart.replace("-> Held\n", "-> Held\n    after 20s recall -> Idle\n")
 }
 
 test "a conflict shows both lines, and is settled by removing one" {

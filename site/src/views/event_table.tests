@@ -1,5 +1,5 @@
 import test_tabs { css }
-import ./pages { open_with, small_chart, table_row }
+import ./pages { credit_chart, open_with, small_chart, table_row }
 
 with test_tabs
 
@@ -32,4 +32,20 @@ test "rows with nothing to mend can be hidden" {
   expect tab.is_visible("No row has an unhandled event, a conflict or a mistake.")
   tab.click("Only rows to mend")
   expect table_row(tab, "A") == ["ignore"]
+}
+
+test "each timer has a column, also in the CSV, whose empty cells aren't unhandled" {
+  set_time_limit(120s)
+  tab = open_with(credit_chart)
+  expect tab.texts(css("th")) == ["State", "dial", "hold", "retrieve", "credit", "recall"]
+  expect tab.is_visible("No conflicts or mistakes")
+  expect tab.texts(css(".tally")) == ["6 unhandled", "0 conflicts"]
+  expect table_row(tab, "Held") == ["", "", "→ Talking", "1min → Idle", "45s → Talking"]
+  expect tab.is_visible("credit in Held: 1min → Idle / warn, from Call")
+  tab.click("Download")
+  tab.click("Table, as CSV")
+  expect tab.downloads()[0].text().lines()[..2] == [
+    "State,dial,hold,retrieve,credit,recall",
+    "Idle,→ Call,unhandled,unhandled,no timer,no timer",
+  ]
 }

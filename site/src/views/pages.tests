@@ -22,6 +22,20 @@ pub const small_chart = """
       ignore answer
   """
 
+// Call's credit goes on running while Held's recall does.
+pub const credit_chart = """
+  state Idle
+    on dial -> Call
+  state Call
+    exit stop billing
+    after 1min credit -> Idle / warn
+    state Talking
+      on hold -> Held
+    state Held
+      on retrieve -> Talking
+      after 45s recall -> Talking / ring
+  """
+
 pub fn open_with(text: Str) -> BrowserTab {
   tab = open_tab("/")
   tab.type("Chart text", "")
