@@ -1,6 +1,7 @@
 // A chart of states, and what an event does in each of them.
 must not panic
 
+import ./lengths { Length }
 import ./nesting { Nesting }
 
 // A timer that runs out sends the event of its own name. This is the name of one that's given none.
@@ -10,12 +11,14 @@ pub const timeout = "timeout"
 // keyboard would hand its event to the parent, or settle a conflict.
 pub type Target = state(Size) | stay | broken
 
-// `delay` is the length on an `after` line, as it was written. Lines count from 1.
+// An `after` line has a `delay`, as it was written, and a `length` if that could be read. Lines
+// count from 1.
 pub data Transition {
   event: Text,
   target: Target,
   actions: List<Text> = [],
   delay: Text? = none,
+  length: Length? = none,
   line: Size = 0,
 }
 
@@ -100,6 +103,12 @@ pub fn Chart.own(self, state: Size, event: Str) -> List<Transition> {
   require state < @states.size
 
   @states[state].transitions.filter(transition => transition.event == event)
+}
+
+pub fn Chart.has_after_line(self, state: Size, timer: Str) -> Bool {
+  require state < @states.size
+
+  @states[state].transitions.any(it => it.delay is not none and it.event == timer)
 }
 
 pub spec fn Chart.written(self, state: Int, event: Str) -> Int {

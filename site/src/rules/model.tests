@@ -8,6 +8,7 @@ import ./drafts { Draft, MeantRule, MeantState, StateCount, draft_of, event_name
 import ./problems
 import ./reader
 import ./sketches { Signal, Sketch, Sketches, busy_sketches, depths_of, text_of }
+import ./timed_charts { timed_chart, timed_events }
 import ./wording { Effect }
 
 pub data Model { states: List<MeantState>, stack: List<Int> = [], log: List<Text> = [] }
@@ -24,6 +25,22 @@ fn Model.rules(self, state: Int, event: Str) -> List<MeantRule> {
 fn Model.decider(self, state: Int, event: Str) -> Int? {
   if @rules(state, event).is_empty() { @decider(try @states[state].parent, event) } else { state }
 }
+
+fn Model.has_after(self, state: Int, event: Str) -> Bool {
+  @rules(state, event).any(rule => rule.delay is not none)
+}
+
+fn Model.is_timer(self, event: Str) -> Bool {
+  event == "timeout"
+    or @states.any(it => it.rules.any(rule => rule.event == event and rule.delay is not none))
+}
+
+fn Model.starts_timer(self, state: Int, event: Str) -> Bool {
+  @rules(state, event) is [rule] and rule.delay is not none and rule.outcome != :mistaken
+}
+
+// The state whose `after` line overrides any others of this name, where the call is now.
+fn Model.timer_owner(self, event: Str) -> Int? { @stack.last_where(it => @has_after(it, event)) }
 
 fn Model.note(edit self, words: Str, actions: [Text]) {
   @log.push("{words} {actions.join("; ")}".trim().lower_ascii())
@@ -202,7 +219,8 @@ fn Model.is_in(self, state: Int, outer: Int) -> Bool {
 fn Model.next_stacks(self, stack: [Int], events: [Text]) -> List<List<Int>> {
   events.map(event => {
     var model = Model { states: @states, stack }
-    model.send(event)
+    is_started = model.timer_owner(event) is some(owner) and model.starts_timer(owner, event)
+    if is_started or not model.is_timer(event) { model.send(event) }
     model.stack
   })
 }
@@ -268,4 +286,33 @@ test "busy charts have the model's warnings too, and many have a parent that tra
   }
 
   expect trapping >= 25
+}
+
+fn unreached_lines(states: [MeantState]) -> List<Text> {
+  model = Model { states }
+  var found = List<Text>()
+  for number, state in states {
+    for rule in state.rules {
+      is_ignore = rule.outcome == :stays and rule.actions.is_empty()
+      is_reached =
+        (model.ancestors(number) + [Int(number)]).any(it => model.has_after(it, rule.event))
+      if model.is_timer(rule.event) and not is_ignore and not is_reached {
+        found.push("No “{rule.event}” timer reaches S{number}.")
+      }
+    }
+  }
+
+  found
+}
+
+test "charts with timers have the model's warnings, and many have a line that no timer reaches" {
+  var unreached = 0
+  for seed in 0..1000 {
+    chart = timed_chart(u64(seed), has_mistakes: false)
+    lines = unreached_lines(chart.states)
+    expect real_warnings(chart.text) == lines + model_warnings(chart.states, timed_events)
+    if not lines.is_empty() { unreached += 1 }
+  }
+
+  expect unreached >= 100
 }

@@ -79,7 +79,11 @@ pub fn find(reading: Reading) -> List<Problem> {
   }
 
   // One mistyped target can cut off half the chart, and these warnings would bury the cause.
-  if reading.mistakes.is_empty() { problems.append(warnings(reading.chart)) }
+  if reading.mistakes.is_empty() {
+    problems.append(timer_warnings(reading.chart))
+    problems.append(warnings(reading.chart))
+  }
+
   problems
 }
 
@@ -94,6 +98,25 @@ fn describe(chart: Chart, conflict: Conflict) -> Problem {
     lines,
     message: "{name} has {lines.size} transitions for “{conflict.event}”.",
   }
+}
+
+// A timer that's started further in has a transition there, which overrides the `on` line.
+fn timer_warnings(chart: Chart) -> List<Problem> {
+  claim every problem in result { problem.kind == :warning }
+
+  var found = List<Problem>()
+  for number, state in chart.states {
+    for transition in state.transitions {
+      name = transition.event
+      is_on_line = transition.delay is none and not transition.is_ignore()
+      if not (is_on_line and chart.is_timer(name)) { continue }
+      if chart.nesting.path(number).any(outer => chart.has_after_line(outer, name)) { continue }
+      message = "No “{name}” timer reaches {state.name}."
+      found.push(Problem { kind: :warning, lines: [transition.line], message })
+    }
+  }
+
+  found
 }
 
 // Whatever buttons are clicked, no step of the call goes from inside this state to outside it.

@@ -107,8 +107,55 @@ test "a parent that holds the whole chart is no trap" {
 }
 
 test "an events line counts wherever it is, and only if it lists something" {
-  chart = "state A\n  on x, X -> B\nstate B\n  on Timeout -> A\n"
+  chart = "state A\n  on x, X -> B\nstate B\n  after 1s Timeout -> A\n"
   expect in_full(chart + each("events", "events ,", "events// y", "events y\nevents X")).is_empty()
   expect in_full(chart + each("events y", "events timeout", "  events y// , x"))
     == [("Warning: “x” isn't in any events line.", [2])]
+}
+
+test "timers of different names don't conflict, and a conflict of one name is no way out" {
+  text = """
+    state Releasing
+      after 4s T308 / resend
+      after 8s give up -> Null
+    state Null
+      on setup -> Releasing
+    """
+  expect messages(text).is_empty()
+  expect messages(text.replace("give up", "t308")) == [
+    "Releasing has 2 transitions for “T308”.",
+    "No call can leave Releasing.",
+    "No call can reach Null.",
+  ]
+}
+
+test "an “on” line that no timer reaches gets a warning, and is no way out" {
+  text = """
+    state Call
+      after 10s guard -> Idle
+      state Talking
+        on hold -> Held
+      state Held
+        on guard / beep
+        on retrieve -> Talking
+    state Idle
+      on guard -> Call
+    """
+  expect in_full(text)
+    == [("Warning: No “guard” timer reaches Idle.", [9]), ("Warning: No call can leave Idle.", [8])]
+  expect messages(text + "\n  on dial -> Typo") == ["No state is called “Typo”."]
+  expect messages(text.replace("on guard -> Call", "ignore guard")) == ["No call can leave Idle."]
+  expect messages(text.replace("on guard -> Call", "on dial, guard -> Call"))
+    == ["No “guard” timer reaches Idle."]
+}
+
+test "“on timeout” needs a timer too, but no listing" {
+  expect messages("events x\nstate A\n  on x -> B\nstate B\n  on Timeout -> A")
+    == ["No “timeout” timer reaches B.", "No call can leave B."]
+}
+
+test "a timer is a way out whatever its length, unless it's overridden" {
+  text = "state A\n  after 9s slow -> B\n  state C\n    after 1s -> A\nstate B\n  on x -> A"
+  expect messages(text).is_empty()
+  expect messages(text.replace("1s", "1s slow")) == ["No call can leave C.", "No call can reach B."]
 }

@@ -3,6 +3,7 @@
 must not panic
 
 import ./chart { Chart, State, Target, Transition, has_real_targets, timeout }
+import ./lengths
 import ./nesting { Nesting }
 import ./syntax { Rule, Statement, name_key }
 
@@ -179,8 +180,15 @@ fn Reader.find_target(edit self, waiting: WaitingRule) -> Target {
 fn Reader.finish(edit self) -> Reading {
   for waiting in copy @waiting {
     (rule, line, target) = (waiting.rule, waiting.line, @find_target(waiting))
+    (actions, delay) = (rule.actions, rule.delay)
+    length = if delay is some(text) {
+      some(lengths.parse(text)) catch _ { none }
+    } else {
+      none
+    }
+
     for event in rule.events {
-      transition = Transition { event, target, actions: rule.actions, delay: rule.delay, line }
+      transition = Transition { event, target, actions, delay, length, line }
       @states[waiting.owner].transitions.push(transition)
     }
   }

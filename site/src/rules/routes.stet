@@ -3,6 +3,7 @@ must not panic
 
 import ./call { Move }
 import ./chart { Chart }
+import ./timers { possible_events }
 
 // `routes` has the fewest events that take a call to each leaf that it can reach, nearest first.
 // `left` has every state, leaf or parent, that it can get out of on the way.
@@ -25,7 +26,7 @@ spec fn notes_step(
 // Whether the search has missed no step that a call could take.
 pub spec fn Reach.is_complete(self, chart: Chart, from: Size) -> Bool {
   @routes.has(from) and every leaf, _ in @routes {
-    every event in chart.events { notes_step(@routes, @left, chart, leaf, event) }
+    every event in possible_events(chart, leaf) { notes_step(@routes, @left, chart, leaf, event) }
   }
 }
 
@@ -39,19 +40,21 @@ pub fn from_state(chart: Chart, from: Size) -> Reach {
     // Each leaf that has been found is either waiting, or has had every event tried.
     invariant routes.has(from) and every waiting in queue { routes.has(waiting) }
     invariant every known, _ in routes {
-      queue.has(known)
-        or every event in chart.events { notes_step(routes, left, chart, known, event) }
+      queue.has(known) or every event in possible_events(chart, known) {
+        notes_step(routes, left, chart, known, event)
+      }
     }
 
-    for done, event in chart.events {
+    events = possible_events(chart, leaf)
+    for done, event in events {
       invariant routes.has(from)
         and routes.has(leaf)
         and every waiting in queue { routes.has(waiting) }
-      invariant every sent in chart.events[..done] { notes_step(routes, left, chart, leaf, sent) }
+      invariant every sent in events[..done] { notes_step(routes, left, chart, leaf, sent) }
       invariant every known, _ in routes {
-        known == leaf
-          or queue.has(known)
-          or every sent in chart.events { notes_step(routes, left, chart, known, sent) }
+        known == leaf or queue.has(known) or every sent in possible_events(chart, known) {
+          notes_step(routes, left, chart, known, sent)
+        }
       }
 
       move = call.step(chart, leaf, event).move

@@ -1,0 +1,62 @@
+// Generated charts that are full of short timers, which share names and often tie.
+import random
+import ./drafts { MeantRule, MeantState, Outcome }
+
+pub const timed_events: List<Text> = ["go", "back", "guard", "retry", "timeout"]
+
+pub data TimedChart { text: Text, states: List<MeantState> }
+
+// State number 3 is called S3.
+pub fn timed_chart(seed: u64, has_mistakes: Bool = true) -> TimedChart {
+  var dice = random.new(seed), lines: List<Text> = ["events {timed_events.join(", ")}"]
+  var states = List<MeantState>(), open = List<Int>()
+  count = 2 + dice.below(6)
+  for state in 0..count {
+    open.truncate(max(0, open.size - dice.below(3)))
+    margin = "  ".repeat(open.size)
+    lines.push("{margin}state S{state}")
+    var meant = MeantState { name: "s{state}", parent: open.last(), line: lines.size }
+    for _ in 0..1 + dice.below(4) {
+      rule = MeantRule { ..new_rule(edit dice, count, has_mistakes), line: lines.size + 1 }
+      if meant.rules.any(it => it.event == rule.event) and dice.below(4) > 0 { continue }
+      lines.push("{margin}  {line_of(rule)}")
+      meant.rules.push(rule)
+    }
+
+    states.push(meant)
+    open.push(state)
+  }
+
+  TimedChart { text: lines.join("\n"), states }
+}
+
+fn new_rule(edit dice: random.Rng, count: Int, has_mistakes: Bool) -> MeantRule {
+  number = dice.below(timed_events.size)
+  is_after = number >= 2 and dice.below(4) > 0
+  delays: List<Text> = ["0s", "500ms", "1s", "1s", "1s", "2s", "2s", "3s", "3s", "5s"]
+  outcome: Outcome = match dice.below(10) {
+    0 if has_mistakes => :mistaken
+    1..=3 => :stays
+    else => :goes_to(dice.below(count))
+  }
+
+  is_ignore = outcome == :stays and not is_after and dice.below(2) == 0
+  MeantRule {
+    event: timed_events[number],
+    outcome,
+    actions: if is_ignore { [] } else { ["act {dice.below(1000)}"] },
+    delay: if is_after { delays[dice.below(delays.size)] } else { none },
+  }
+}
+
+fn line_of(rule: MeantRule) -> Text {
+  action = rule.actions.first() else return "ignore {rule.event}"
+  opening = if rule.delay is some(delay) { "after {delay}" } else { "on" }
+  target = match rule.outcome {
+    :goes_to(state) => " -> S{state}"
+    :stays => ""
+    :mistaken => " -> Typo"
+  }
+
+  "{opening} {rule.event}{target} / {action}"
+}
