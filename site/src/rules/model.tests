@@ -4,14 +4,36 @@
 import unicode
 import ./call
 import ./chart { Chart, Reaction }
+import ./clock { Click }
 import ./drafts { Draft, MeantRule, MeantState, StateCount, draft_of, event_names }
 import ./problems
 import ./reader
 import ./sketches { Signal, Sketch, Sketches, busy_sketches, depths_of, text_of }
-import ./timed_charts { timed_chart, timed_events }
+import ./timed_charts { clicks_of, timed_chart, timed_events }
 import ./wording { Effect }
 
-pub data Model { states: List<MeantState>, stack: List<Int> = [], log: List<Text> = [] }
+data Countdown { state: Int, event: Text, line: Int, left: Int, number: Int }
+
+// `times` has each step's event and time. `started` counts the timers, to give each a number.
+pub data Model {
+  states: List<MeantState>,
+  stack: List<Int> = [],
+  log: List<Text> = [],
+  clock: Int = 0,
+  times: List<(Text, Int)> = [],
+  countdowns: List<Countdown> = [],
+  started: Int = 0,
+  cuts: Int = 0,
+}
+
+// The model's clock ticks, and every length in these tests is a whole number of ticks.
+const tick = 500
+
+table milliseconds(delay: Str) -> Int {
+  "500ms"  => 500
+  "1.5min" => 90_000
+  else     => (delay.trim_suffix("s").to_int() else panic("it's in seconds")) * 1000
+}
 
 fn Model.ancestors(self, state: Int) -> List<Int> {
   parent = @states[state].parent else return []
@@ -51,12 +73,26 @@ fn Model.enter(edit self, target: Int) {
     if @stack.has(state) { continue }
     @stack.push(state)
     @note("enter {@states[state].name}", @states[state].entry_actions)
+    for rule in copy @states[state].rules {
+      if rule.delay is some(delay) and @starts_timer(state, rule.event) {
+        @started += 1
+        left = milliseconds(delay)
+        @countdowns.push(Countdown {
+          state,
+          event: rule.event,
+          line: rule.line,
+          left,
+          number: @started,
+        })
+      }
+    }
   }
 
   if @states.find_where(it => it.parent == target) is some(first) { @enter(first) }
 }
 
 fn Model.send(edit self, event: Str) {
+  @times.push((event, @clock))
   owner = @decider(@stack[@stack.size - 1], event) else return
   [rule] = @rules(owner, event) else return
   if rule.outcome == :mistaken { return }
@@ -65,11 +101,55 @@ fn Model.send(edit self, event: Str) {
     while @stack != shared {
       state = @stack.pop() else panic("the stack begins with these")
       @note("exit {@states[state].name}", @states[state].exit_actions)
+      @countdowns.retain(it => it.state != state)
     }
   }
 
   if not rule.actions.is_empty() { @note("do", rule.actions) }
   if rule.outcome is :goes_to(target) { @enter(target) }
+}
+
+fn Model.unhindered(self) -> List<Countdown> {
+  @countdowns.filter(it => @timer_owner(it.event) == it.state)
+}
+
+// Goes on until the clock says `end`, or the countdown with the `awaited` number is over.
+fn Model.wait(edit self, end: Int?, awaited: Int?) {
+  var count = 0
+  while count < 1000 {
+    if awaited is not none and not @unhindered().any(it => it.number == awaited) { return }
+    ready = @unhindered().filter(it => it.left == 0)
+    if ready.sorted_by(it => (-@ancestors(it.state).size, it.line)) is [first, ..] {
+      @countdowns.retain(it => it.number != first.number)
+      @send(first.event)
+      count += 1
+    } else if @clock == end {
+      return
+    } else {
+      @clock += tick
+      for edit it in @countdowns { it.left = max(0, it.left - tick) }
+    }
+  }
+
+  @cuts += 1
+}
+
+fn Model.click(edit self, click: Click) {
+  match click {
+    :wait(length) => @wait(end: @clock + length, awaited: none)
+    :event(name) if not @is_timer(name) => @send(name)
+    :event(name) | :timer(name) => {
+      countdown = @unhindered().first_where(it => it.event == name) else return
+      @wait(end: none, awaited: countdown.number)
+    }
+  }
+}
+
+pub fn model_after_clicks(states: [MeantState], clicks: [Click]) -> Model {
+  var model = Model { states }
+  model.enter(0)
+  for click in clicks { model.click(click) }
+  model
 }
 
 pub fn model_after(states: [MeantState], events: [Text]) -> Model {
@@ -315,4 +395,32 @@ test "charts with timers have the model's warnings, and many have a line that no
   }
 
   expect unreached >= 100
+}
+
+test "a call with timers has the model's steps, times, log and time left" (seed: u64) {
+  (timed, clicks) = (timed_chart(seed), clicks_of(seed, 12))
+  (model, chart) = (model_after_clicks(timed.states, clicks), reader.read(timed.text).chart)
+  walked = clock.replay(chart, clicks) else panic("the chart has a state")
+  expect walked.steps.map(it => (it.step.event, Int(it.time))) == model.times
+  expect walked.position.now == model.clock and walked.cut_short.size == model.cuts
+  later = walked.steps.flat_map(it => wording.step_effects(chart, it.step))
+  expect (wording.effects(chart, walked.opening, []) + later).map(log_line) == model.log
+  for event in timed_events {
+    expect walked.position.timer_named(chart, event).map(it => Int(walked.position.time_left(it)))
+      == model.unhindered().first_where(it => it.event == event)?.left
+  }
+}
+
+test "many calls have timers that run out, are overridden, tie, or reach a wait's limit" {
+  var busy = 0, overridden = 0, tied = 0, cut = 0
+  for seed in 0..300 {
+    model = model_after_clicks(timed_chart(u64(seed)).states, clicks_of(u64(seed), 12))
+    times = model.times.filter(it => model.is_timer(it.0)).map(it => it.1)
+    if times.size >= 5 { busy += 1 }
+    if model.unhindered().size < model.countdowns.size { overridden += 1 }
+    if Set.of(times).size < times.size { tied += 1 }
+    if model.cuts > 0 { cut += 1 }
+  }
+
+  expect busy >= 75 and overridden >= 20 and tied >= 40 and cut >= 5
 }

@@ -1,5 +1,6 @@
 // Generated charts that are full of short timers, which share names and often tie.
 import random
+import ./clock { Click }
 import ./drafts { MeantRule, MeantState, Outcome }
 
 pub const timed_events: List<Text> = ["go", "back", "guard", "retry", "timeout"]
@@ -16,7 +17,7 @@ pub fn timed_chart(seed: u64, has_mistakes: Bool = true) -> TimedChart {
     margin = "  ".repeat(open.size)
     lines.push("{margin}state S{state}")
     var meant = MeantState { name: "s{state}", parent: open.last(), line: lines.size }
-    for _ in 0..1 + dice.below(4) {
+    for _ in 0..2 + dice.below(4) {
       rule = MeantRule { ..new_rule(edit dice, count, has_mistakes), line: lines.size + 1 }
       if meant.rules.any(it => it.event == rule.event) and dice.below(4) > 0 { continue }
       lines.push("{margin}  {line_of(rule)}")
@@ -30,10 +31,23 @@ pub fn timed_chart(seed: u64, has_mistakes: Bool = true) -> TimedChart {
   TimedChart { text: lines.join("\n"), states }
 }
 
+pub fn clicks_of(seed: u64, count: Size) -> List<Click> {
+  var dice = random.stream(seed, 1), clicks = List<Click>()
+  for _ in 0..count {
+    clicks.push(match dice.below(5) {
+      0 | 1 => :wait(500 * dice.below(12))
+      2 => :timer(timed_events[2 + dice.below(3)])
+      else => :event(timed_events[dice.below(2)])
+    })
+  }
+
+  clicks
+}
+
 fn new_rule(edit dice: random.Rng, count: Int, has_mistakes: Bool) -> MeantRule {
   number = dice.below(timed_events.size)
   is_after = number >= 2 and dice.below(4) > 0
-  delays: List<Text> = ["0s", "500ms", "1s", "1s", "1s", "2s", "2s", "3s", "3s", "5s"]
+  delays: List<Text> = ["0s", "500ms", "1s", "1s", "1s", "1s", "2s", "2s", "2s", "5s"]
   outcome: Outcome = match dice.below(10) {
     0 if has_mistakes => :mistaken
     1..=3 => :stays
