@@ -8,6 +8,7 @@ import ./clock { Click }
 import ./drafts { Draft, MeantRule, MeantState, StateCount, draft_of, event_names }
 import ./problems
 import ./reader
+import ./search
 import ./sketches { Signal, Sketch, Sketches, busy_sketches, depths_of, text_of }
 import ./timed_charts { clicks_of, timed_chart, timed_events }
 import ./wording { Effect }
@@ -423,4 +424,43 @@ test "many calls have timers that run out, are overridden, tie, or reach a wait'
   }
 
   expect busy >= 75 and overridden >= 20 and tied >= 40 and cut >= 5
+}
+
+// The calls that one more click makes of this one, on an event or on the next timer due.
+fn Model.one_click_on(self) -> List<Model> {
+  next = @unhindered().min_by(it => (it.left, -@ancestors(it.state).size, it.line))
+  events = timed_events.filter(event => not @is_timer(event) or event == next?.event)
+  events.map(event => {
+    var model = Model { ..self, log: [], times: [] }
+    model.click(:event(event))
+    model
+  })
+}
+
+// Tries every run of up to four clicks.
+fn model_distance(from: Model, state: Int) -> Int? {
+  var models: List<Model> = [from]
+  for clicks in 0..=4 {
+    if models.any(it => it.stack.has(state)) { return clicks }
+    if clicks < 4 { models = models.flat_map(it => it.one_click_on()) }
+  }
+
+  none
+}
+
+test "the clicks that are found lead to the state, and the model needs no fewer" (seed: u64) {
+  (timed, before) = (timed_chart(seed), clicks_of(seed, 2))
+  (model, chart) = (model_after_clicks(timed.states, before), reader.read(timed.text).chart)
+  walked = clock.replay(chart, before) else panic("the chart has a state")
+  for state in 0..chart.states.size {
+    found = search.fewest_clicks(chart, walked.position, state) catch _ {
+      expect model_distance(model, state) is none
+      continue
+    }
+
+    expect model_distance(model, state)
+      == if found.size <= 4 { some(Int(found.size)) } else { none }
+    arrived = model_after_clicks(timed.states, before + found)
+    expect arrived.stack.has(state) and arrived.times.size == model.times.size + found.size
+  }
 }

@@ -154,7 +154,7 @@ fn warnings(chart: Chart) -> List<Problem> {
   for number, state in chart.states {
     message = if traps.has(number) {
       "No call can leave {state.name}."
-    } else if chart.nesting.is_leaf(number) and not reach.routes.has(number) {
+    } else if chart.nesting.is_leaf(number) and not reach.leaves.has(number) {
       "No call can reach {state.name}."
     } else {
       continue
@@ -174,7 +174,7 @@ proof fn stays_in(chart: Chart, opening: Move, reach: Reach, state: Size) {
 
   prove every events: List<Text> {
     if events.all(event => chart.events.has(event)) {
-      every step in call.replay(chart, events) { reach.routes.has(step.from) }
+      every step in call.replay(chart, events) { reach.leaves.has(step.from) }
     }
   } by {
     stays_in_reach(chart, opening, reach, events, events.size)
@@ -193,7 +193,7 @@ proof fn stays_in_reach(
   require events.all(event => chart.events.has(event)) and count <= events.size
   claim every at in 0..count {
     step = call.replay(chart, events)[at]
-    reach.routes.has(step.from) and reach.routes.has(step.move.to)
+    reach.leaves.has(step.from) and reach.leaves.has(step.move.to)
   }
 
   if count > 0 { stays_in_reach(chart, opening, reach, events, count - 1) }
@@ -206,7 +206,7 @@ fn find_traps(nesting: Nesting, reach: Reach) -> Set<Size> {
   // A state comes before those inside it, so going backward settles them first.
   for state in reverse 0..nesting.size() {
     if reach.left.has(state) or holds_whole_chart(nesting, state) { continue }
-    is_reached = reach.routes.any((leaf, _) => nesting.holds(state, leaf))
+    is_reached = reach.gets_into(nesting, state)
     if is_reached and not traps.any(inner => nesting.holds(state, inner)) { traps.add(state) }
   }
 

@@ -1,59 +1,60 @@
-// Which states a call can get to, and by what events.
+// Which states a call could get to, whatever the lengths of its timers.
 must not panic
 
 import ./call { Move }
 import ./chart { Chart }
+import ./nesting { Nesting }
 import ./timers { possible_events }
 
-// `routes` has the fewest events that take a call to each leaf that it can reach, nearest first.
-// `left` has every state, leaf or parent, that it can get out of on the way.
-pub data Reach { routes: Map<Size, List<Text>>, left: Set<Size> }
+// `leaves` has each leaf that a call can reach, and `left` has every state, leaf or parent, that it
+// can get out of on the way.
+pub data Reach { leaves: Set<Size>, left: Set<Size> }
 
 // Whether the leaf that this event takes a call to is noted, and so is each state that it leaves.
 spec fn notes_step(
-  routes: Map<Size, List<Text>>,
+  leaves: Set<Size>,
   left: Set<Size>,
   chart: Chart,
   leaf: Size,
   event: Str,
 ) -> Bool {
   to = call.step(chart, leaf, event).move.to
-  routes.has(to) and every state: Size {
+  leaves.has(to) and every state: Size {
     if chart.nesting.holds(state, leaf) and not chart.nesting.holds(state, to) { left.has(state) }
   }
 }
 
 // Whether the search has missed no step that a call could take.
 pub spec fn Reach.is_complete(self, chart: Chart, from: Size) -> Bool {
-  @routes.has(from) and every leaf, _ in @routes {
-    every event in possible_events(chart, leaf) { notes_step(@routes, @left, chart, leaf, event) }
+  @leaves.has(from) and every leaf in @leaves {
+    every event in possible_events(chart, leaf) { notes_step(@leaves, @left, chart, leaf, event) }
   }
 }
 
 pub fn from_state(chart: Chart, from: Size) -> Reach {
   claim result.is_complete(chart, from)
 
-  var routes = Map<Size, List<Text>>(), left = Set<Size>(), queue = Deque<Size>()
-  routes[from] = []
+  var leaves = Set<Size>(), left = Set<Size>(), queue = Deque<Size>()
+  leaves.add(from)
   queue.push_back(from)
   while queue.pop_front() is some(leaf) {
     // Each leaf that has been found is either waiting, or has had every event tried.
-    invariant routes.has(from) and every waiting in queue { routes.has(waiting) }
-    invariant every known, _ in routes {
+    invariant leaves.has(from) and every waiting in queue { leaves.has(waiting) }
+    invariant every known in leaves {
       queue.has(known) or every event in possible_events(chart, known) {
-        notes_step(routes, left, chart, known, event)
+        notes_step(leaves, left, chart, known, event)
       }
     }
 
     events = possible_events(chart, leaf)
     for done, event in events {
-      invariant routes.has(from)
-        and routes.has(leaf)
-        and every waiting in queue { routes.has(waiting) }
-      invariant every sent in events[..done] { notes_step(routes, left, chart, leaf, sent) }
-      invariant every known, _ in routes {
+      invariant leaves.has(from)
+        and leaves.has(leaf)
+        and every waiting in queue { leaves.has(waiting) }
+      invariant every sent in events[..done] { notes_step(leaves, left, chart, leaf, sent) }
+      invariant every known in leaves {
         known == leaf or queue.has(known) or every sent in possible_events(chart, known) {
-          notes_step(routes, left, chart, known, sent)
+          notes_step(leaves, left, chart, known, sent)
         }
       }
 
@@ -65,13 +66,13 @@ pub fn from_state(chart: Chart, from: Size) -> Reach {
         }
       }
 
-      if routes.has(move.to) { continue }
-      routes[move.to] = routes[leaf] + [event]
+      if leaves.has(move.to) { continue }
+      leaves.add(move.to)
       queue.push_back(move.to)
     }
   }
 
-  Reach { routes, left }
+  Reach { leaves, left }
 }
 
 // A state that's exited and entered again hasn't been left.
@@ -87,11 +88,6 @@ fn note_left(edit left: Set<Size>, chart: Chart, move: Move) {
   }
 }
 
-// The fewest events that take a call from `from` into `state`.
-pub fn between(chart: Chart, from: Size, state: Size) -> List<Text>? {
-  for leaf, events in from_state(chart, from).routes {
-    if chart.nesting.holds(state, leaf) { return events }
-  }
-
-  none
+pub fn Reach.gets_into(self, nesting: Nesting, state: Size) -> Bool {
+  @leaves.any(leaf => nesting.holds(state, leaf))
 }

@@ -5,7 +5,8 @@
 import widgets/toasts
 
 import ../rules/call
-import ../rules/routes
+import ../rules/clock { Click }
+import ../rules/search
 import ../rules/syntax { name_key }
 import ./document
 
@@ -32,13 +33,18 @@ pub fn decider(event: Str) -> Size? { document.chart.reaction(try @current, even
 
 pub fn send(event: Str) { @sent.push(event) }
 
-// Sends the fewest events that get the call from where it is into this state.
+// Makes the fewest clicks that get the call from where it is into this state.
 pub fn go_to(state: Size) {
-  (chart, leaf) = (document.chart, @current else return)
-  if routes.between(chart, leaf, state) is some(events) {
-    @sent.extend(events)
-  } else {
-    toasts.show("No events lead from {chart.name(leaf)} to {chart.name(state)}.", kind: :warning)
+  chart = document.chart
+  walked = clock.replay(chart, @sent.map(event => Click.event(as_spelled_now(event)))) else return
+  way = "from {chart.name(walked.position.leaf)} to {chart.name(state)}"
+  found = search.fewest_clicks(chart, walked.position, state) catch why {
+    toasts.show(why.reason(way), kind: :warning)
+    return
+  }
+
+  for click in found {
+    if click is :event(name) | :timer(name) { send(name) }
   }
 }
 
