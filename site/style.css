@@ -30,7 +30,7 @@ h1, h2, h3, p {
 
 .one-column {
   display: grid;
-  grid-template: min(90vw, 30rem) 26rem 24rem 80svh / 100%;
+  grid-template: min(90vw, 30rem) 29rem 24rem 80svh / 100%;
   gap: 1px;
   overflow: auto;
   background: var(--border);

@@ -1,4 +1,4 @@
-// How a call moves through a chart.
+// How one event moves a call through a chart.
 must not panic
 
 import ./chart { Chart, Reaction, Transition }
@@ -15,13 +15,13 @@ pub fn Move.is_within(self, chart: Chart) -> Bool {
 }
 
 // No state surrounds itself, so these two also say that none is listed twice.
-spec fn runs_inward(nesting: Nesting, states: [Size]) -> Bool {
+pub spec fn runs_inward(nesting: Nesting, states: [Size]) -> Bool {
   every later in 0..states.size {
     every earlier in 0..later { nesting.surrounds(states[earlier], states[later]) }
   }
 }
 
-spec fn runs_outward(nesting: Nesting, states: [Size]) -> Bool {
+pub spec fn runs_outward(nesting: Nesting, states: [Size]) -> Bool {
   every later in 0..states.size {
     every earlier in 0..later { nesting.surrounds(states[later], states[earlier]) }
   }
@@ -29,7 +29,7 @@ spec fn runs_outward(nesting: Nesting, states: [Size]) -> Bool {
 
 // Whatever an entry action seizes, the exit action gets one chance to release. A call never exits a
 // state that it isn't in, enters one that it's still in, or crosses a border without the action.
-spec fn is_balanced(nesting: Nesting, from: Size, move: Move) -> Bool {
+pub spec fn is_balanced(nesting: Nesting, from: Size, move: Move) -> Bool {
   every state: Size {
     (exits, enters) = (move.exits.has(state), move.entries.has(state))
     match (nesting.holds(state, from), nesting.holds(state, move.to)) {
@@ -124,81 +124,4 @@ fn crossed(nesting: Nesting, leaf: Size, owner: Size, target: Size) -> List<Size
   }
 
   nesting.path(leaf).filter(state => not is_kept(nesting, state, owner, target))
-}
-
-// Where a call rests once it has taken these steps.
-spec fn rests_in(opening: Move, steps: [Step]) -> Size {
-  if steps.size == 0 { opening.to } else { steps[steps.size - 1].move.to }
-}
-
-pub fn position(opening: Move, steps: [Step]) -> Size {
-  claim result == rests_in(opening, steps)
-
-  steps.last()?.move.to else opening.to
-}
-
-// How many more times the call has entered this state than it has exited it.
-spec fn exits_owed(opening: Move, steps: [Step], state: Size) -> Int {
-  opening.entries.count_of(state)
-    + steps.sum(it => it.move.entries.count_of(state) - it.move.exits.count_of(state))
-}
-
-// The call owes one exit to each state that it's in, and none to any other.
-spec fn is_settled(nesting: Nesting, opening: Move, steps: [Step]) -> Bool {
-  every state: Size {
-    is_in = nesting.holds(state, rests_in(opening, steps))
-    exits_owed(opening, steps, state) == if is_in { 1 } else { 0 }
-  }
-}
-
-// Sends each event in turn to a new call.
-pub fn replay(chart: Chart, events: [Text]) -> List<Step> {
-  claim terminates
-  claim result.size == if chart.states.is_empty() { 0 } else { events.size }
-  claim if start(chart) is some(opening) {
-    every at, taken in result {
-      taken == step(chart, rests_in(opening, result[..at]), events[at])
-    }
-  }
-
-  // However long the call has gone on, nothing has been seized twice, released twice or left
-  // seized.
-  claim if start(chart) is some(opening) {
-    every count in 0..=result.size { is_settled(chart.nesting, opening, result[..count]) }
-  }
-
-  opening = start(chart) else return []
-  var steps = List<Step>()
-  proof counts_once(chart.nesting, opening.entries)
-  for event in events {
-    // The opening settles the call, and each balanced step keeps it so.
-    invariant is_settled(chart.nesting, opening, steps)
-
-    next = step(chart, position(opening, steps), event)
-    proof stays_settled(chart.nesting, opening, steps, next)
-    steps.push(next)
-  }
-
-  steps
-}
-
-// A list that runs inward or outward has no state twice.
-proof fn counts_once(nesting: Nesting, states: [Size]) {
-  require runs_inward(nesting, states) or runs_outward(nesting, states)
-  claim every state: Size {
-    states.count_of(state) == if states.has(state) { 1 } else { 0 }
-  }
-
-  if states.size > 0 { counts_once(nesting, states[..states.size - 1]) }
-}
-
-proof fn stays_settled(nesting: Nesting, opening: Move, steps: [Step], next: Step) {
-  require is_settled(nesting, opening, steps)
-  require is_balanced(nesting, rests_in(opening, steps), next.move)
-  require runs_outward(nesting, next.move.exits) and runs_inward(nesting, next.move.entries)
-  claim is_settled(nesting, opening, steps + [next])
-
-  // `is_balanced` says which states are listed, and these turn that into counts.
-  counts_once(nesting, next.move.exits)
-  counts_once(nesting, next.move.entries)
 }

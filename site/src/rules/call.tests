@@ -1,4 +1,5 @@
 import ./chart { State, Target, Transition }
+import ./clock
 
 // State 1 holds 2 and 5, 2 holds 3 and 4, and 5 holds 6.
 const depths: List<Size> = [0, 0, 1, 2, 2, 1, 2]
@@ -45,6 +46,7 @@ test "a conflict or a broken transition leaves the call where it is" {
 }
 
 test "each step of a replay starts where the last one ended" {
-  steps = replay(chart_with([(0, :state(1)), (2, :state(5))]), ["go", "stop", "go"])
-  expect steps.map(it => (it.from, it.move.to)) == [(0, 3), (3, 3), (3, 6)]
+  chart = chart_with([(0, :state(1)), (2, :state(5))])
+  walked = clock.replay(chart, [:event("go"), :event("stop"), :event("go")]) else panic("it starts")
+  expect walked.steps.map(it => (it.step.from, it.step.move.to)) == [(0, 3), (3, 3), (3, 6)]
 }

@@ -3,6 +3,7 @@ must not panic
 
 import ./call { Move }
 import ./chart { Chart }
+import ./laws
 import ./lengths { Length, Time }
 import ./position { Position, TimedStep }
 import ./timers { Timer }
@@ -25,6 +26,22 @@ pub data Call {
 // Makes each click in turn on a new call.
 pub fn replay(chart: Chart, clicks: [Click]) -> Call? {
   claim terminates
+  claim result?.opening == call.start(chart)
+  claim if result is some(walked) { laws.is_chain(chart, walked.opening, walked.steps) }
+
+  // Each click on an event makes one step, and only timers make the others.
+  claim if result is some(walked) {
+    walked.steps.filter(it => it.timer is none).map(it => Click.event(it.step.event))
+      == clicks.filter(it => it is :event(name) and not chart.is_timer(name))
+  }
+
+  // However long the call has gone on, nothing has been seized twice, released twice or left
+  // seized.
+  claim if result is some(walked) {
+    every count in 0..=walked.steps.size {
+      laws.is_settled(chart.nesting, walked.opening, walked.steps[..count])
+    }
+  }
 
   opening = try call.start(chart)
   var walked = Call { opening, position: Position(chart, opening) }

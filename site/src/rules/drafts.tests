@@ -166,11 +166,11 @@ fn Author.write_rule(edit self, indent: Int) -> List<MeantRule> {
   }
 
   var trigger = @respell("on {events.join(@pick([",", ", "]))}")
-  if @one_in(6) {
+  // An "on" line for a timer seldom runs, so most of a timer's lines are "after" lines.
+  if (events[0] is "timer b" | "timeout" and not @one_in(4)) or @one_in(30) {
     length = @pick(["30s", "500ms", "1.5min", "15s", "soon"])
-    name = @pick(["", "", "timeout", "timer b", "timer b", @pick(event_names)])
-    trigger = @respell("after ") + length + @respell(" {name}")
-    (events, delay) = ([if name.is_empty() { Text("timeout") } else { name }], length)
+    name = if events[0] == "timeout" and not @one_in(4) { "" } else { @respell(" {events[0]}") }
+    (trigger, events, delay) = ("{@respell("after ")}{length}{name}", [events[0]], length)
   }
 
   (effect, meant, actions) = @new_effect()

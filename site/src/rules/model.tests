@@ -2,9 +2,8 @@
 // states that the call is in. It works from what the author meant, and shares no code with the
 // page.
 import unicode
-import ./call
 import ./chart { Chart, Reaction }
-import ./clock { Click }
+import ./clock { Call, Click }
 import ./drafts { Draft, MeantRule, MeantState, StateCount, draft_of, event_names }
 import ./problems
 import ./reader
@@ -18,6 +17,7 @@ data Countdown { state: Int, event: Text, line: Int, left: Int, number: Int }
 // `times` has each step's event and time. `started` counts the timers, to give each a number.
 pub data Model {
   states: List<MeantState>,
+  strays: List<MeantRule> = [],
   stack: List<Int> = [],
   log: List<Text> = [],
   clock: Int = 0,
@@ -54,8 +54,8 @@ fn Model.has_after(self, state: Int, event: Str) -> Bool {
 }
 
 fn Model.is_timer(self, event: Str) -> Bool {
-  event == "timeout"
-    or @states.any(it => it.rules.any(rule => rule.event == event and rule.delay is not none))
+  rules = @states.flat_map(it => it.rules) + @strays
+  event == "timeout" or rules.any(rule => rule.event == event and rule.delay is not none)
 }
 
 fn Model.starts_timer(self, state: Int, event: Str) -> Bool {
@@ -146,18 +146,19 @@ fn Model.click(edit self, click: Click) {
   }
 }
 
-pub fn model_after_clicks(states: [MeantState], clicks: [Click]) -> Model {
-  var model = Model { states }
+pub fn model_after_clicks(
+  states: [MeantState],
+  clicks: [Click],
+  strays: [MeantRule] = [],
+) -> Model {
+  var model = Model { states, strays }
   model.enter(0)
   for click in clicks { model.click(click) }
   model
 }
 
-pub fn model_after(states: [MeantState], events: [Text]) -> Model {
-  var model = Model { states }
-  model.enter(0)
-  for event in events { model.send(event) }
-  model
+pub fn model_after(states: [MeantState], events: [Text], strays: [MeantRule] = []) -> Model {
+  model_after_clicks(states, events.map(event => Click.event(event)), strays)
 }
 
 fn as_spelled(chart: Chart, event: Str) -> Text {
@@ -169,12 +170,15 @@ fn log_line(effect: Effect) -> Text {
   "{effect.phase.name}{state} {effect.actions.join("; ")}".trim().lower_ascii()
 }
 
+fn log_of(chart: Chart, walked: Call) -> List<Text> {
+  later = walked.steps.flat_map(it => wording.step_effects(chart, it.step))
+  (wording.effects(chart, walked.opening, []) + later).map(log_line)
+}
+
 fn real_log(text: Str, events: [Text]) -> List<Text> {
   chart = reader.read(text).chart
-  opening = call.start(chart) else panic("the chart has a state")
-  steps = call.replay(chart, events.map(event => as_spelled(chart, event)))
-  later = steps.flat_map(step => wording.step_effects(chart, step))
-  (wording.effects(chart, opening, []) + later).map(log_line)
+  clicks = events.map(event => Click.event(as_spelled(chart, event)))
+  log_of(chart, clock.replay(chart, clicks) else panic("the chart has a state"))
 }
 
 fn meant_by(sketches: [Sketch]) -> List<MeantState> {
@@ -205,8 +209,8 @@ test "a call runs the same exits and entries as the model" (
 }
 
 test "a call through an untidy draft has the model's log" (seed: u64, count: StateCount) {
-  (draft, events) = (draft_of(seed, count), drafts.events_of(seed, 20))
-  expect real_log(draft.text, events) == model_after(draft.states, events).log
+  (draft, events) = (draft_of(seed, count), drafts.events_of(seed, 40))
+  expect real_log(draft.text, events) == model_after(draft.states, events, draft.stray_rules).log
 }
 
 fn lines_of(reaction: Reaction) -> List<Int> {
@@ -278,8 +282,9 @@ test "just the events that a draft uses and doesn't list get a warning, however 
 test "many drafts are deep, have conflicts and unlisted events, and take a call a long way" {
   var deep = 0, torn = 0, unlisted = 0, long = 0
   for seed in 0..100 {
-    if not unlisted_in(draft_of(u64(seed), 8)).is_empty() { unlisted += 1 }
-    model = model_after(draft_of(u64(seed), 8).states, drafts.events_of(u64(seed), 20))
+    draft = draft_of(u64(seed), 8)
+    if not unlisted_in(draft).is_empty() { unlisted += 1 }
+    model = model_after(draft.states, drafts.events_of(u64(seed), 40), draft.stray_rules)
     states = List.filled_by(8, state => state)
     if states.any(state => model.ancestors(state).size >= 2) { deep += 1 }
     if states.any(state => event_names.any(event => model.rules(state, event).size > 1)) {
@@ -404,8 +409,7 @@ test "a call with timers has the model's steps, times, log and time left" (seed:
   walked = clock.replay(chart, clicks) else panic("the chart has a state")
   expect walked.steps.map(it => (it.step.event, Int(it.time))) == model.times
   expect walked.position.now == model.clock and walked.cut_short.size == model.cuts
-  later = walked.steps.flat_map(it => wording.step_effects(chart, it.step))
-  expect (wording.effects(chart, walked.opening, []) + later).map(log_line) == model.log
+  expect log_of(chart, walked) == model.log
   for event in timed_events {
     expect walked.position.timer_named(chart, event).map(it => Int(walked.position.time_left(it)))
       == model.unhindered().first_where(it => it.event == event)?.left

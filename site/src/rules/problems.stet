@@ -3,6 +3,7 @@ must not panic
 
 import ./call { Move }
 import ./chart { Chart, Conflict }
+import ./clock { Click }
 import ./nesting { Nesting }
 import ./reader { Reading }
 import ./routes { Reach }
@@ -119,14 +120,23 @@ fn timer_warnings(chart: Chart) -> List<Problem> {
   found
 }
 
-// Whatever buttons are clicked, no step of the call goes from inside this state to outside it.
+// Whatever buttons are clicked and however long the waits, no step of the call goes from inside
+// this state to outside it.
 spec fn is_never_left(chart: Chart, state: Size) -> Bool {
-  every events: List<Text> {
-    if events.all(event => chart.events.has(event)) {
-      every step in call.replay(chart, events) {
-        if chart.nesting.holds(state, step.from) { chart.nesting.holds(state, step.move.to) }
+  every clicks: List<Click> {
+    if are_on_buttons(chart, clicks) and clock.replay(chart, clicks) is some(walked) {
+      every taken in walked.steps {
+        if chart.nesting.holds(state, taken.step.from) {
+          chart.nesting.holds(state, taken.step.move.to)
+        }
       }
     }
+  }
+}
+
+spec fn are_on_buttons(chart: Chart, clicks: [Click]) -> Bool {
+  every click in clicks {
+    if click is :event(name) { chart.events.has(name) }
   }
 }
 
@@ -172,31 +182,11 @@ proof fn stays_in(chart: Chart, opening: Move, reach: Reach, state: Size) {
   require not reach.left.has(state)
   claim is_never_left(chart, state)
 
-  prove every events: List<Text> {
-    if events.all(event => chart.events.has(event)) {
-      every step in call.replay(chart, events) { reach.leaves.has(step.from) }
+  prove every clicks: List<Click> {
+    if are_on_buttons(chart, clicks) and clock.replay(chart, clicks) is some(walked) {
+      every taken in walked.steps { reach.leaves.has(taken.step.from) }
     }
-  } by {
-    stays_in_reach(chart, opening, reach, events, events.size)
   }
-}
-
-// Each step begins where the last one ended, so this goes by induction on the steps.
-proof fn stays_in_reach(
-  chart: Chart,
-  opening: Move,
-  reach: Reach,
-  events: List<Text>,
-  count: Size,
-) {
-  require call.start(chart) == opening and reach.is_complete(chart, opening.to)
-  require events.all(event => chart.events.has(event)) and count <= events.size
-  claim every at in 0..count {
-    step = call.replay(chart, events)[at]
-    reach.leaves.has(step.from) and reach.leaves.has(step.move.to)
-  }
-
-  if count > 0 { stays_in_reach(chart, opening, reach, events, count - 1) }
 }
 
 // The innermost states that a call can get into and never out of.

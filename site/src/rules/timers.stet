@@ -23,8 +23,8 @@ pub fn started_by(chart: Chart, state: Size) -> List<Timer> {
   timers
 }
 
-// Whether a call in `leaf` is in an inner state with an `after` line of the same name, even one that
-// starts no timer.
+// Whether a call in `leaf` is in an inner state with an `after` line of the same name, even one
+// that starts no timer.
 pub fn Timer.is_overridden(self, chart: Chart, leaf: Size) -> Bool {
   for inner in @state + 1..=leaf {
     if chart.nesting.holds(inner, leaf) and chart.has_after_line(inner, @name) { return true }

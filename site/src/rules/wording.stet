@@ -3,6 +3,8 @@ must not panic
 
 import ./call { Move, Step }
 import ./chart { Chart, Reaction, Transition }
+import ./clock { Click }
+import ./lengths { Time }
 
 pub type Phase = exit | do | enter
 
@@ -16,7 +18,22 @@ pub fn outcome(chart: Chart, reaction: Reaction, event: Str) -> Text {
   match reaction {
     :unhandled => if chart.is_timer(event) { "no timer" } else { "unhandled" }
     :conflict(_, _) => "conflict"
+    :handled(_, transition) if transition.delay is some(delay) and transition.target != :broken =>
+      "{delay} {summary(chart, transition)}"
     :handled(_, transition) => summary(chart, transition)
+  }
+}
+
+// What an event's button says. A running timer's has the time left in place of its length.
+pub fn button_outcome(chart: Chart, reaction: Reaction, event: Str, left: Time?) -> Text {
+  require if reaction is :handled(_, transition) { chart.has_target(transition) }
+
+  match (reaction, left) {
+    (:handled(_, transition), some(time)) =>
+      "{lengths.write(time)} left · {summary(chart, transition)}"
+    (_, some(time)) => "{lengths.write(time)} left · {outcome(chart, reaction, event)}"
+    (:handled(_, _), none) if chart.is_timer(event) and not reaction.is_faulty() => "not running"
+    else => outcome(chart, reaction, event)
   }
 }
 
@@ -42,14 +59,12 @@ pub fn full_name(chart: Chart, state: Size) -> Text {
 fn summary(chart: Chart, transition: Transition) -> Text {
   require chart.has_target(transition)
 
-  words = match transition.target {
+  match transition.target {
     :state(target) => "→ {chart.name(target)}"
-    :broken => return "mistake"
+    :broken => "mistake"
     :stay if transition.is_ignore() => "ignore"
     :stay => "/ {transition.actions.join("; ")}"
   }
-
-  if transition.delay is some(delay) { "{delay} {words}" } else { words }
 }
 
 // The log has a line for each exit, then one for the transition's actions if it has any, and then
@@ -88,10 +103,11 @@ pub proof fn faults_log_nothing(chart: Chart, from: Size, event: Str) {
 }
 
 // Every call meets what `effects`, `step_effects` and `excuse` require, so its log can't panic.
-pub proof fn any_call_can_be_logged(chart: Chart, events: List<Text>) {
-  claim if call.start(chart) is some(opening) { opening.is_within(chart) }
-  claim every step in call.replay(chart, events) {
-    step.move.is_within(chart) and step.from < chart.states.size
+pub proof fn any_call_can_be_logged(chart: Chart, clicks: List<Click>) {
+  claim if clock.replay(chart, clicks) is some(walked) {
+    walked.opening.is_within(chart) and every taken in walked.steps {
+      taken.step.move.is_within(chart) and taken.step.from < chart.states.size
+    }
   }
 }
 
@@ -126,7 +142,6 @@ pub fn excuse(chart: Chart, step: Step) -> Text? {
   require step.from < chart.states.size
 
   match step.reaction {
-    :unhandled if chart.is_timer(step.event) => "No timer runs in {chart.name(step.from)}."
     :unhandled => "Unhandled in {chart.name(step.from)}, so nothing ran."
     :conflict(_, rivals) =>
       "Lines {rivals.map(it => "{it.line}").join(" and ")} conflict, so nothing ran."

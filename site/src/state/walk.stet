@@ -1,20 +1,25 @@
 // The call that's being walked through the chart.
 //
-// Only its events are kept. They're sent again whenever the text changes, so the call can never be
+// Only its clicks are kept. They're made again whenever the text changes, so the call can never be
 // in a state that has been deleted, and mending a gap shows at once what the call would have done.
 import widgets/toasts
 
-import ../rules/call
-import ../rules/clock { Click }
+import ../rules/clock { Call, Click }
+import ../rules/lengths { Length, Time }
+import ../rules/position { Running }
 import ../rules/search
 import ../rules/syntax { name_key }
 import ./document
 
-var sent = List<Text>()
+var clicks = List<Click>()
 
-pub live opening = call.start(document.chart)
-pub live steps = call.replay(document.chart, @sent.map(event => as_spelled_now(event)))
-pub live current: Size? = @opening.map(move => call.position(move, @steps))
+live spellings = Map.of(document.chart.events, event => (name_key(event), event))
+
+pub live call: Call? = clock.replay(document.chart, @clicks.map(click => as_spelled_now(click)))
+pub live current: Size? = @call?.position.leaf
+pub live step_count: Size = @call?.steps.size else 0
+pub live can_step_back = @call?.last_click is not none
+pub live can_restart = not @clicks.is_empty() and @call is not none
 
 // The states that the call is in, from the outermost to the leaf.
 pub live path: List<Size> = if @current is some(leaf) {
@@ -23,31 +28,45 @@ pub live path: List<Size> = if @current is some(leaf) {
   []
 }
 
-fn as_spelled_now(event: Str) -> Text {
-  key = name_key(event)
-  document.chart.events.first_where(known => name_key(known) == key) else event
+fn as_spelled_now(click: Click) -> Click {
+  match click {
+    :event(name) => :event(@spellings.get(name_key(name)) else name)
+    :timer(name) => :timer(@spellings.get(name_key(name)) else name)
+    :wait(_) => click
+  }
 }
 
 // The state whose transitions would get this event, if it were sent now.
 pub fn decider(event: Str) -> Size? { document.chart.reaction(try @current, event).owner() }
 
-pub fn send(event: Str) { @sent.push(event) }
+// The timer of this name that could run out now.
+pub fn running(name: Str) -> Running? { (try @call).position.timer_named(document.chart, name) }
+
+pub fn time_left(name: Str) -> Time? { (try @call).position.time_left(try running(name)) }
+
+pub fn can_send(event: Str) -> Bool {
+  not document.chart.is_timer(event) or running(event) is not none
+}
+
+// Sends an event, or waits for a timer to send its own.
+pub fn send(event: Str) {
+  @clicks.push(if document.chart.is_timer(event) { :timer(event) } else { :event(event) })
+}
+
+pub fn wait(length: Length) { @clicks.push(:wait(length)) }
 
 // Makes the fewest clicks that get the call from where it is into this state.
 pub fn go_to(state: Size) {
-  chart = document.chart
-  walked = clock.replay(chart, @sent.map(event => Click.event(as_spelled_now(event)))) else return
-  way = "from {chart.name(walked.position.leaf)} to {chart.name(state)}"
-  found = search.fewest_clicks(chart, walked.position, state) catch why {
-    toasts.show(why.reason(way), kind: :warning)
+  (chart, from) = (document.chart, @call?.position else return)
+  found = search.fewest_clicks(chart, from, state) catch why {
+    toasts.show(why.reason("from {chart.name(from.leaf)} to {chart.name(state)}"), kind: :warning)
     return
   }
 
-  for click in found {
-    if click is :event(name) | :timer(name) { send(name) }
-  }
+  @clicks.extend(found)
 }
 
-pub fn step_back() { _ = @sent.pop() }
+// Any later clicks do nothing in today's text, so they go too.
+pub fn step_back() { @clicks.truncate(@call?.last_click else return) }
 
-pub fn restart() { @sent.clear() }
+pub fn restart() { @clicks.clear() }

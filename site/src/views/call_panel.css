@@ -47,6 +47,9 @@
   text-align: start;
 }
 
+/* This has room for the time left. */
+.key.timer { flex-basis: 7.5rem; }
+
 .key > * { display: block; }
 
 .key span {
@@ -77,6 +80,38 @@
 
 .key:is(.moves, .gap, .faulty):hover { border-color: var(--tone); }
 
+.wait {
+  display: flex;
+  flex: none;
+  flex-wrap: wrap;
+  gap: 0.25rem 0.375rem;
+  align-items: center;
+  padding: 0.3125rem 0.875rem;
+  border-bottom: 1px solid var(--border);
+  font-size: 0.8125rem;
+}
+
+.wait label { font-size: inherit; }
+
+.wait input {
+  width: 3.75rem;
+  height: 1.75rem;
+  min-height: 0;
+  padding: 0 0.375rem;
+  font-size: inherit;
+}
+
+.wait p { flex-basis: 100%; }
+
+.clock {
+  display: flex;
+  gap: 0.25rem;
+  align-items: center;
+  margin-inline-start: auto;
+  font-variant-numeric: tabular-nums;
+  font-weight: 600;
+}
+
 .call-log {
   flex: 1;
   min-height: 0;
@@ -104,7 +139,14 @@ li:last-child { border-color: var(--tone, var(--live)); }
 
 h3 { font-size: inherit; }
 
+.time {
+  float: inline-end;
+  margin-inline-start: 0.5rem;
+  font-variant-numeric: tabular-nums;
+}
+
 h3 small,
+.time,
 .hint,
 .phase {
   color: var(--muted-foreground);
@@ -114,6 +156,8 @@ h3 small,
 .hint { margin-top: 1rem; }
 
 .excuse { color: var(--tone, var(--muted-foreground)); }
+
+.cut-short { color: var(--unhandled); }
 
 .effect {
   display: grid;

@@ -1,7 +1,10 @@
 // Where the call is, the events to send it, and all that it has done so far.
 import icons { Icon }
-import ../rules/call { Step }
+import ../rules/clock { Call, most_timers_in_a_wait }
+import ../rules/lengths { Time }
+import ../rules/position { TimedStep }
 import ../rules/problems
+import ../rules/syntax
 import ../rules/wording { Effect }
 import ../state/document
 import ../state/walk
@@ -10,14 +13,15 @@ pub view CallPanel() {
   <section class="panel" aria-label="Call">
     <header>
       <h2>"Call"</h2>
-      <button class="ghost small end" disabled={walk.steps.is_empty()} on.click={walk.step_back()}>
+      <button class="ghost small end" disabled={not walk.can_step_back} on.click={walk.step_back()}>
         <Icon name={icons.step_back}/>"Step back"
       </button>
-      <button class="ghost small" disabled={walk.steps.is_empty()} on.click={walk.restart()}>
+      <button class="ghost small" disabled={not walk.can_restart} on.click={walk.restart()}>
         <Icon name={icons.rotate_ccw}/>"Restart"
       </button>
     </header>
-    if walk.current is some(leaf) {
+    if walk.call is some(call) {
+      leaf = call.position.leaf
       <div class="controls">
         <p class="position" role="status">
           for state in walk.path {
@@ -29,52 +33,92 @@ pub view CallPanel() {
           }
         </p>
         <div class="keys" role="group" aria-label="Events">
-          for name in document.chart.events { <EventKey leaf={leaf} name={name}/> }
+          for number, name in document.chart.events key name {
+            <EventKey leaf={leaf} name={name} number={number}/>
+          }
         </div>
       </div>
-      <CallLog/>
+      <WaitForm now={call.position.now}/>
+      <CallLog call={call}/>
     } else {
       <p class="empty">"Once there's a state, you can walk a call through it here."</p>
     }
   </section>
 }
 
-view EventKey(leaf: Size, name: Str) {
+view EventKey(leaf: Size, name: Str, number: Size) {
   live reaction = document.chart.reaction(leaf, name)
+  live can_send = walk.can_send(name)
 
   <button
     class="key"
-    class.moves={@reaction is :handled(_, transition) and transition.target is :state(_)}
+    class.timer={document.chart.is_timer(name)}
+    class.moves={
+      @can_send and @reaction is :handled(_, transition) and transition.target is :state(_)
+    }
     class.gap={problems.is_gap(document.chart, leaf, name)}
     class.faulty={@reaction.is_faulty()}
     aria-label="Send {name}"
-    aria-describedby="outcome-{name}"
-    disabled={document.chart.is_timer(name) and @reaction is :unhandled}
+    aria-describedby="outcome-{number}"
+    disabled={not @can_send}
     on.click={walk.send(name)}
   >
     <span>{name}</span>
-    <small id="outcome-{name}">{wording.outcome(document.chart, @reaction, name)}</small>
+    <small id="outcome-{number}">
+      {wording.button_outcome(document.chart, @reaction, name, walk.time_left(name))}
+    </small>
   </button>
 }
 
-view CallLog() {
-  task keep_newest_in_view {
-    restart on walk.steps
+view WaitForm(now: Time) {
+  var typed = "10s"
+  var refusal: Text? = none
 
-    Window.scroll("call-log", 0, i32.max_value())
+  fn wait() {
+    length = lengths.parse(syntax.tidy(@typed)) catch bad {
+      @refusal = bad.reason("the wait")
+      return
+    }
+
+    walk.wait(length)
+  }
+
+  <form class="wait" on.submit={wait()}>
+    <label for="wait-length">"Wait for"</label>
+    <input
+      id="wait-length"
+      autocomplete="off"
+      aria-invalid={@refusal is not none}
+      value={edit @typed}
+      on.input={@refusal = none}
+    />
+    <button class="small">"Wait"</button>
+    <span class="clock" role="timer" aria-label="Clock">
+      <Icon name={icons.clock}/>{lengths.write(now)}
+    </span>
+    if @refusal is some(reason) { <p class="danger" role="alert">{reason}</p> }
+  </form>
+}
+
+view CallLog(call: Call) {
+  task keep_newest_in_view {
+    restart on call.steps
+
+    Window.scroll("call-log", 0, if call.steps.is_empty() { 0 } else { i32.max_value() })
   }
 
   <div id="call-log" class="call-log" role="log" aria-label="Call log" tabindex="0">
     <ol>
-      if walk.opening is some(opening) {
-        <li>
-          <h3>"Call starts"</h3>
-          <Effects effects={wording.effects(document.chart, opening, [])}/>
-        </li>
+      <li>
+        <span class="time">{lengths.write(0)}</span>
+        <h3>"Call starts"</h3>
+        <Effects effects={wording.effects(document.chart, call.opening, [])}/>
+      </li>
+      for index, taken in call.steps key index {
+        <StepItem taken={taken} cut_wait_short={call.cut_short.has(index)}/>
       }
-      for index, step in walk.steps key index { <StepItem step={step}/> }
     </ol>
-    if walk.steps.is_empty() {
+    if call.steps.is_empty() {
       <p class="hint">
         "Click an event, here or in the chart, to see which exit and entry actions run."
       </p>
@@ -82,11 +126,14 @@ view CallLog() {
   </div>
 }
 
-view StepItem(step: Step) {
+view StepItem(taken: TimedStep, cut_wait_short: Bool) {
+  step = taken.step
+
   <li
     class.gap={problems.is_gap(document.chart, step.from, step.event)}
     class.faulty={step.reaction.is_faulty()}
   >
+    <span class="time">{lengths.write(taken.time)}</span>
     <h3>
       {step.event}
       if step.reaction.inherited_by(step.from) is some(owner) {
@@ -95,6 +142,11 @@ view StepItem(step: Step) {
     </h3>
     <Effects effects={wording.step_effects(document.chart, step)}/>
     if wording.excuse(document.chart, step) is some(excuse) { <p class="excuse">{excuse}</p> }
+    if cut_wait_short {
+      <p class="cut-short">
+        "The wait was cut short, since {most_timers_in_a_wait.with_commas()} timers had run out."
+      </p>
+    }
   </li>
 }
 

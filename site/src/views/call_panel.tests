@@ -37,7 +37,7 @@ test "the whole log of a call through an untidy draft is the model's" {
     if not tab.is_disabled(button) { tab.click(button) }
   }
 
-  expected = model.model_after(draft.states, events)
+  expected = model.model_after(draft.states, events, draft.stray_rules)
   expect tab.texts(css(".effect")).map(line => line.lower_ascii()) == expected.log
   expect position(tab).lower_ascii() == expected.stack.map(it => draft.states[it].name).join(" › ")
 }
@@ -50,7 +50,7 @@ test "each button says what its event would do now" {
   expect tab.is_disabled("Send timeout")
   tab.click("Send answer")
   tab.click("Send flash")
-  expect tab.texts(css(".key small")) == ["ignore", "/ recall", "conflict", "30s → Idle"]
+  expect tab.texts(css(".key small")) == ["ignore", "/ recall", "conflict", "30s left · → Idle"]
 }
 
 test "an override, a conflict, an ignored event and a gap all leave the call where it is" {

@@ -34,7 +34,7 @@ pub view ChartPicture(diagram: Diagram) {
     // Wires share their tracks, so one that stands out is drawn again, over the rest.
     for index, wire in diagram.wires key index {
       if was_just_taken(diagram, wire) {
-        <g class="taken" key={walk.steps.size}><WirePicture wire={wire}/></g>
+        <g class="taken" key={walk.step_count}><WirePicture wire={wire}/></g>
       }
       if @pointed == (wire.owner, wire.row) { <g class="pointed"><WirePicture wire={wire}/></g> }
     }
@@ -42,7 +42,7 @@ pub view ChartPicture(diagram: Diagram) {
 }
 
 fn was_just_taken(diagram: Diagram, wire: Wire) -> Bool {
-  walk.steps.last()?.reaction is some(:handled(owner, transition))
+  walk.call?.steps.last()?.step.reaction is some(:handled(owner, transition))
     and owner == wire.owner
     and diagram.boxes[owner].card.rows[wire.row].transition == transition
 }
@@ -86,14 +86,22 @@ view BoxPicture(state: Size, box: StateBox) {
 }
 
 view RowPicture(state: Size, index: Size, row: Row, width: Int) {
-  live is_ready = row.transition is some(transition) and walk.decider(transition.event) == state
+  live decides = row.transition is some(transition) and walk.decider(transition.event) == state
+
+  // An inner "on" line takes a timer's event, and the timer's own row can still be waited for.
+  live is_ready = row.transition is some(transition)
+    and if @decides {
+      walk.can_send(transition.event)
+    } else {
+      walk.running(transition.event)?.timer.state == state
+    }
 
   <g
     class="line"
     role="presentation"
     class.transition={row.transition is not none}
     class.ready={@is_ready}
-    class.overridden={row.transition is not none and walk.path.has(state) and not @is_ready}
+    class.overridden={row.transition is not none and walk.path.has(state) and not @decides}
     class.faulty={row.is_faulty}
     transform="translate(0 {pixels(row_middle(index))})"
     on.click={if @is_ready and row.transition is some(transition) { walk.send(transition.event) }}

@@ -46,6 +46,22 @@ pub fn open_with(text: Str) -> BrowserTab {
 
 pub fn position(tab: BrowserTab) -> Text { tab.texts(css(".position")).join("") }
 
+pub fn send(tab: BrowserTab, event: Str) { tab.click("Send {event}") }
+
+pub fn wait_for(tab: BrowserTab, length: Str) {
+  tab.type("Wait for", length)
+  tab.click("Wait")
+}
+
+pub fn clock(tab: BrowserTab) -> Text { tab.texts(css(".clock")).join("") }
+
+// The name and the time left on each timer's button that can be clicked.
+pub fn times_left(tab: BrowserTab) -> List<Text> {
+  tab.texts(css(".key.timer:enabled > *"))
+    .chunks(2)
+    .map(pair => "{pair[0]} {pair[1].cut_text(" left").0}")
+}
+
 // The heading and the lines of the newest step in the call's log.
 pub fn last_step(tab: BrowserTab) -> List<Text> {
   tab.texts(css(".call-log li:last-child h3, .call-log li:last-child p"))
