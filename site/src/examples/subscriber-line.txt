@@ -26,7 +26,7 @@ state Off Hook
   state Setup
     entry attach register
     exit free register
-    after 30s -> Busy Tone
+    after 30s setup limit -> Busy Tone
 
     state Dial Tone
       entry play dial tone
@@ -34,8 +34,8 @@ state Off Hook
       on digit -> Dialing / store digit
 
     state Dialing
-      on digit / store digit
-      after 4s -> Ringback / route call
+      on digit -> Dialing / store digit
+      after 4s interdigit -> Ringback / route call
 
     state Ringback
       entry play ringback

@@ -1,6 +1,6 @@
-import test_tabs { BoundingBox, BrowserTab, css, wait }
+import test_tabs { BoundingBox, BrowserTab, css, open_tab, wait }
 import unicode
-import ./pages { last_step, open_with, position, small_chart }
+import ./pages { clock, last_step, open_with, position, send, small_chart, times_left, wait_for }
 import ../rules/drafts
 import ../rules/model
 
@@ -199,4 +199,31 @@ test "the buttons stay where they are as the call moves, whatever they say that 
   before = tab.bounding_boxes(css(".key"))
   tab.click("Send go")
   expect position(tab) == "B" and tab.bounding_boxes(css(".key")) == before
+}
+
+test "each digit restarts Dialing's timer, and a laptop shows both timers, the clock and the log" {
+  set_time_limit(120s)
+  tab = open_tab("/")
+  tab.resize(1280, 800)
+  wait(200ms)
+  send(tab, "lift")
+  for _ in 0..2 {
+    send(tab, "digit")
+    wait_for(tab, "3s")
+  }
+
+  expect position(tab) == "Off Hook › Setup › Dialing" and clock(tab) == "6s"
+  expect times_left(tab) == ["interdigit 1s", "setup limit 24s"]
+  panel = tab.bounding_box(css(".panel:has(.call-log)"))
+  expect is_inside(panel, BoundingBox { x: 0.0, y: 0.0, width: 1280.0, height: 800.0 })
+  for part in tab.bounding_boxes(css(".clock, .wait button, .controls, .call-log")) {
+    expect is_inside(part, panel)
+  }
+
+  controls = tab.bounding_box(css(".controls"))
+  expect tab.bounding_boxes(css(".position, .key")).all(it => is_inside(it, controls))
+  expect is_inside(
+    tab.bounding_box(css(".call-log li:last-child")),
+    tab.bounding_box(css(".call-log")),
+  )
 }

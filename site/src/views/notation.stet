@@ -1,6 +1,7 @@
 // The help sheet.
 import icons { Icon }
 import widgets/dialog
+import ../rules/clock { most_timers_in_a_wait }
 
 const kinds_of_line: List<(Text, Text)> = [
   (
@@ -15,17 +16,17 @@ const kinds_of_line: List<(Text, Text)> = [
     "With no arrow, the call stays, and nothing is exited or entered. Commas list several events.",
   ),
   (
-    "after 30s -> Idle",
-    "The state's timeout. A timer's name may follow the length, as in “15s T302”.",
+    "after 30s recall -> Idle",
+    "A timer, and the transition for the event that it sends. With no name, it's called “timeout”. The length is in ms, s, min or h, and has to be whole milliseconds, up to 1000h.",
   ),
   ("ignore answer, digit", "Events that are meant to do nothing here."),
   (
     "events lift, answer",
-    "Optional. It orders the table's columns, and can add events that nothing handles yet. Once any are listed, one that isn't gets a warning.",
+    "Optional. It orders the table's columns, and can add events that nothing handles yet. Once any are listed, one that isn't gets a warning, unless it's a timer.",
   ),
   (
     "// a note",
-    "A comment. It can end any line, with or without a space before it. In an address such as sip://desk, nothing from “://” to the next space begins one.",
+    "A comment. It can end any line, with or without a space before it. In an address such as sip://desk, nothing from “://” to the next space begins one. An action that ends in “/” needs a space before its comment.",
   ),
 ]
 
@@ -50,7 +51,9 @@ pub view Notation(on.close) {
     </dl>
     <h3>"What a call does"</h3>
     <ul>
-      <li>"An inner state's transition overrides its parent's. So does its timeout."</li>
+      <li>
+        "An inner state's transition overrides its parent's. A timer's event is no different."
+      </li>
       <li>
         "Exits run from the inside out, then the transition's actions, and then entries from the outside in."
       </li>
@@ -58,6 +61,37 @@ pub view Notation(on.close) {
         "A transition to its own state, or to a parent, exits that and enters it again. A parent's transition to a state inside it stays in the parent."
       </li>
       <li>"Two transitions for one event in one state are a conflict, and neither runs."</li>
+    </ul>
+    <h3>"Timers"</h3>
+    <ul>
+      <li>
+        "“timeout” and every name on an after line are timers throughout the chart. Each has a column and a button, and its empty cells aren't unhandled."
+      </li>
+      <li>
+        "A timer starts whenever its state is entered, stops when that's exited, and doesn't repeat. To start it again, go from the state to itself."
+      </li>
+      <li>
+        "Running out sends its event, so an inner on or ignore line changes what happens, but not when."
+      </li>
+      <li>
+        "An inner after line of the same name overrides the parent's timer, which counts down as far as 0s, but can't run out while the call is in there."
+      </li>
+      <li>"A line with a mistake or a conflict starts no timer, but still overrides."</li>
+    </ul>
+    <h3>"The clock"</h3>
+    <ul>
+      <li>
+        "Events take no time, and timers run out only while you wait. Ties go to the innermost state, and then to the earlier line."
+      </li>
+      <li>
+        "Wait for a length of time, or click a running timer to wait until it runs out, stops or is overridden. Any wait ends once {most_timers_in_a_wait.with_commas()} timers have run out."
+      </li>
+      <li>
+        "Step back undoes one event or one whole wait. When the text changes, your clicks are made again under the new lengths."
+      </li>
+      <li>
+        "Clicking a state's name makes the fewest clicks on events and on the next timer due. If the search gives up, it says so, and the call stays."
+      </li>
     </ul>
     <h3>"Warnings"</h3>
     <ul>
@@ -68,7 +102,10 @@ pub view Notation(on.close) {
         "So does a parent that a call can get into and never out of, unless it holds the whole chart, or the trap is a state inside it. A transition that's overridden everywhere, is in a conflict, or comes straight back in is no way out."
       </li>
       <li>
-        "If the events lines list any event, each other one that an on or ignore line uses gets a warning, since it may be misspelled. The timeout needs no listing."
+        "An on line for a timer gets a warning, unless its state or one round it has an after line of that name. It never runs, so it's no way in or out. Any timer that's started and isn't overridden counts as one, whatever its length."
+      </li>
+      <li>
+        "If the events lines list any event, each other one that an on or ignore line uses gets a warning, since it may be misspelled. Timers need no listing."
       </li>
       <li>"A warning never changes what a call does."</li>
     </ul>
