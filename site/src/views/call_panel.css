@@ -1,6 +1,6 @@
 .controls {
   display: grid;
-  flex: none;
+  flex: 0 1 auto;
   gap: 0.5rem;
   max-height: 60%;
   overflow: auto;
@@ -101,6 +101,8 @@
   font-size: inherit;
 }
 
+.wait button { align-self: center; }
+
 .wait p { flex-basis: 100%; }
 
 .clock {
@@ -114,7 +116,7 @@
 
 .call-log {
   flex: 1;
-  min-height: 0;
+  min-height: 3.5rem;
   overflow: auto;
   padding: 0.625rem 0.875rem;
   font-size: 0.8125rem;

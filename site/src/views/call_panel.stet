@@ -102,7 +102,8 @@ view WaitForm(now: Time) {
 
 view CallLog(call: Call) {
   task keep_newest_in_view {
-    restart on call.steps
+    // A long time on the clock takes a line of its own, from the log's room.
+    restart on call.steps, call.position.now
 
     Window.scroll("call-log", 0, if call.steps.is_empty() { 0 } else { i32.max_value() })
   }

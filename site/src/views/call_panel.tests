@@ -227,3 +227,16 @@ test "each digit restarts Dialing's timer, and a laptop shows both timers, the c
     tab.bounding_box(css(".call-log")),
   )
 }
+
+test "the newest step stays in view when the clock needs a line of its own" {
+  set_time_limit(120s)
+  tab = open_with(small_chart)
+  for _ in 0..3 {
+    for event in ["answer", "clear"] { send(tab, event) }
+  }
+
+  wait_for(tab, "999.99999h")
+  expect clock(tab) == "999h 59min 59.964s" and not tab.overflows_horizontally(css(".wait"))
+  log = tab.bounding_box(css(".call-log"))
+  expect is_inside(tab.bounding_box(css(".call-log li:last-child p:last-child")), log)
+}
