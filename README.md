@@ -49,7 +49,7 @@ This is what the page does today, until its owner says otherwise.
 - Clicking a running timer's button, or its row in the chart, waits until it runs out, stops or is overridden. Another that's due at that same time is left at 0s. The row of an inner `on` or `ignore` line that would get its event does the same.
 - Any wait ends once 1,000 timers have run out, with the clock at the last, and the log says so.
 - Step back undoes one event or one whole wait. When the text changes, the clicks are made again from the start, under the new lengths. One on a timer that isn't running does nothing.
-- Clicking a state's name makes the fewest clicks on events and on the next timer due. **The search gives up after 50,000 positions,** where a position is a state with the time left on each timer. Then it says so, and the call stays.
+- Clicking a state's name makes the fewest clicks on events and on the next timer due. **The search gives up after 20,000 positions,** where a position is a state with the time left on each timer. Then it says so, and the call stays.
 - Once the text has no mistakes, an `on` line for a timer gets a warning, unless its state or one round it has an `after` line of that name. It never runs for that timer, so it's no way in or out. Otherwise the warnings about reaching and leaving disregard lengths, and count any started timer that isn't overridden.
 
 ## The rules, and what's proved

@@ -9,7 +9,7 @@ import ./position { Position, TimedStep }
 import ./routes
 
 // A few timers of unlike lengths can be at more points between them than there's time to try.
-pub const most_positions = 50_000
+pub const most_positions = 20_000
 
 // `no_route` would hold whatever the timers' lengths were, and `not_in_time` is down to them.
 pub type NoWay = no_route | not_in_time | gave_up

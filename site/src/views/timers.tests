@@ -203,7 +203,7 @@ test "a search that gives up says so, and the call stays" {
   tab = open_with(retrying_chart.replace("32s", "1000h"))
   tab.click("Take the call to Failed")
   expect tab.is_visible(
-    "No way was found from Trying to Failed. The search gave up after 50,000 positions."
+    "No way was found from Trying to Failed. The search gave up after 20,000 positions."
   )
   expect clock(tab) == "0s" and tab.is_disabled("Step back")
 }
