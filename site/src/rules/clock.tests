@@ -9,8 +9,7 @@ fn after(text: Str, clicks: [Click]) -> Call {
 // Each step's event and time, and then the clock.
 fn times(text: Str, clicks: [Click]) -> List<Text> {
   walked = after(text, clicks)
-  walked.steps.map(it => "{it.step.event} {lengths.write(it.time)}")
-    + [lengths.write(walked.position.now)]
+  walked.steps.map(it => "{it.step.event} {lengths.write(it.time)}") + [lengths.write(walked.now)]
 }
 
 test "a timer runs out once for each entry, and not at all after the exit" {
@@ -66,9 +65,9 @@ test "any wait ends once 1,000 timers have run out, with the clock at the last" 
   cut = after(text, [
     each(Click.wait(1_000_000), :wait(1_000_500), :wait(2_000_000), :timer("slow")),
   ])
-  expect cut.steps.size == 1000 and cut.position.now == 1_000_000 and cut.cut_short == Set.of([999])
+  expect cut.steps.size == 1000 and cut.now == 1_000_000 and cut.cut_short == Set.of([999])
   whole = after(text, [:wait(999_999), :wait(999_000)])
-  expect whole.steps.size == 1998 and whole.position.now == 1_998_999 and whole.cut_short.is_empty()
+  expect whole.steps.size == 1998 and whole.now == 1_998_999 and whole.cut_short.is_empty()
 }
 
 test "only running out sends a timer's event, whatever it was when it was clicked" {
@@ -86,5 +85,5 @@ test "short of the 1,000, one wait does what two do that add up to it" (
   one = after(text, before + [:wait(Int(first) + second)])
   if one.cut_short.size > after(text, before).cut_short.size { return }
   two = after(text, before + [:wait(first), :wait(second)])
-  expect one.steps == two.steps and one.position == two.position
+  expect one.steps == two.steps and one.position == two.position and one.now == two.now
 }

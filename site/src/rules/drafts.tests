@@ -166,6 +166,7 @@ fn Author.write_rule(edit self, indent: Int) -> List<MeantRule> {
   }
 
   var trigger = @respell("on {events.join(@pick([",", ", "]))}")
+
   // An "on" line for a timer seldom runs, so most of a timer's lines are "after" lines.
   if (events[0] is "timer b" | "timeout" and not @one_in(4)) or @one_in(30) {
     length = @pick(["30s", "500ms", "1.5min", "15s", "soon"])

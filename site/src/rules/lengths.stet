@@ -4,12 +4,15 @@ must not panic
 const second = 1000
 const minute = 60 * second
 const hour = 60 * minute
-const longest = 1000 * hour
+pub const longest = 1000 * hour
 
 pub type Length = Int where 0 <= it <= longest
 
 // How long a call has lasted. There's no limit on the number of waits, and this has room for them.
 pub type Time = i128 where it >= 0
+
+// No list has room for enough clicks to get a call past this time.
+pub const latest: Time = (1 << 56) * longest
 
 pub type BadLength = unreadable | too_fine | too_long
 

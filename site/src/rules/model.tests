@@ -408,10 +408,10 @@ test "a call with timers has the model's steps, times, log and time left" (seed:
   (model, chart) = (model_after_clicks(timed.states, clicks), reader.read(timed.text).chart)
   walked = clock.replay(chart, clicks) else panic("the chart has a state")
   expect walked.steps.map(it => (it.step.event, Int(it.time))) == model.times
-  expect walked.position.now == model.clock and walked.cut_short.size == model.cuts
+  expect walked.now == model.clock and walked.cut_short.size == model.cuts
   expect log_of(chart, walked) == model.log
   for event in timed_events {
-    expect walked.position.timer_named(chart, event).map(it => Int(walked.position.time_left(it)))
+    expect walked.position.timer_named(chart, event).map(it => Int(it.left))
       == model.unhindered().first_where(it => it.event == event)?.left
   }
 }

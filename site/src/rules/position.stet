@@ -1,49 +1,35 @@
-// Where a call rests, what its clock says and which timers are running. That's all that decides
-// what it can do next.
+// Where a call rests, and the time left on its timers. That's all that decides what it can do next.
 must not panic
 
-import ./call { Move, Step }
+import ./call { Move }
 import ./chart { Chart }
-import ./lengths { Time }
-import ./timers { Timer }
+import ./lengths { Length }
+import ./timers { Timer, is_outranked, is_sound, wins_tie }
 
-// A timer that's overridden stays here, and may be overdue.
-pub data Running { timer: Timer, due: Time }
+// A timer that's overridden stays here, and counts down as far as 0.
+pub data Running { timer: Timer, left: Length }
 
-// `timer` is the one that ran out, unless the event was clicked.
-pub data TimedStep { step: Step, time: Time, timer: Timer? = none }
+pub data Position { leaf: Size, running: List<Running> = [] }
 
-pub data Position { leaf: Size, now: Time, running: List<Running> }
-
-pub fn Position.new(chart: Chart, opening: Move) -> Position {
-  proved require opening.is_within(chart)
-
-  Position { leaf: opening.to, now: 0, running: start_timers(chart, opening.entries, 0) }
-}
-
-pub fn Position.after(self, chart: Chart, taken: TimedStep) -> Position {
-  proved require taken.step.move.is_within(chart)
-
-  kept = @running.filter(it => not taken.stops(it.timer))
-  running = kept + start_timers(chart, taken.step.move.entries, taken.time)
-  Position { leaf: taken.step.move.to, now: taken.time, running }
-}
-
-pub fn TimedStep.stops(self, timer: Timer) -> Bool {
-  @timer == timer or @step.move.exits.has(timer.state)
-}
-
-fn start_timers(chart: Chart, entries: [Size], now: Time) -> List<Running> {
-  proved require entries.all(state => state < chart.states.size)
-
-  var running = List<Running>()
-  for state in entries {
-    for timer in timers.started_by(chart, state) {
-      running.push(Running { timer, due: now + timer.length })
-    }
+// Where a move leaves the call. `ran_out` is the timer that sent the event, if one did.
+pub fn Position.after(self, chart: Chart, move: Move, ran_out: Timer? = none) -> Position {
+  proved require move.is_within(chart)
+  claim result.leaf == move.to
+  claim every it: Running {
+    is_kept = @running.has(it) and it.timer != ran_out and not move.exits.has(it.timer.state)
+    is_new = move.entries.has(it.timer.state) and is_sound(chart, it.timer)
+    result.running.has(it) == (is_kept or (is_new and it.left == it.timer.length))
   }
 
-  running
+  kept = @running.filter(it => it.timer != ran_out and not move.exits.has(it.timer.state))
+  started =
+    timers.started_by(chart, move.entries).map(timer => Running { timer, left: timer.length })
+  Position { leaf: move.to, running: kept + started }
+}
+
+pub fn Position.later(self, elapsed: Length) -> Position {
+  running = @running.map(it => Running { timer: it.timer, left: max(0, it.left - elapsed) })
+  Position { leaf: @leaf, running }
 }
 
 // The timer of this name that could run out here, if one is running.
@@ -51,17 +37,17 @@ pub fn Position.timer_named(self, chart: Chart, name: Str) -> Running? {
   @running.first_where(it => it.timer.name == name and not it.timer.is_overridden(chart, @leaf))
 }
 
-pub fn Position.time_left(self, running: Running) -> Time { max(running.due, @now) - @now }
+// Ties go to the innermost state, and then to the earlier line.
+pub fn Position.next_due(self, chart: Chart) -> Running? {
+  claim (result is none) == every it in @running { is_outranked(chart, it.timer, @leaf) }
+  claim if result is some(next) {
+    @running.has(next) and not is_outranked(chart, next.timer, @leaf) and every other in @running {
+      is_outranked(chart, other.timer, @leaf)
+        or next.left < other.left
+        or (next.left == other.left and wins_tie(next.timer, other.timer))
+    }
+  }
 
-// The step that an event makes, which takes no time.
-pub fn Position.event_step(self, chart: Chart, event: Str) -> TimedStep {
-  TimedStep { step: call.step(chart, @leaf, event), time: @now }
-}
-
-// The step that the next timer due makes. Ties go to the innermost state, then the earlier line.
-pub fn Position.timer_step(self, chart: Chart) -> TimedStep? {
   candidates = @running.filter(it => not it.timer.is_overridden(chart, @leaf))
-  next = try candidates.min_by(it => (max(it.due, @now), -Int(it.timer.state), it.timer.line))
-  step = call.step(chart, @leaf, next.timer.name)
-  TimedStep { step, time: max(next.due, @now), timer: next.timer }
+  candidates.min_by(it => (it.left, -Int(it.timer.state), it.timer.place))
 }

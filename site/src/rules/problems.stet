@@ -3,10 +3,12 @@ must not panic
 
 import ./call { Move }
 import ./chart { Chart, Conflict }
-import ./clock { Click }
+import ./clock { Call, Click }
+import ./laws { are_on_buttons }
 import ./nesting { Nesting }
 import ./reader { Reading }
-import ./routes { Reach }
+import ./routes { Reach, notes_step }
+import ./timers
 
 pub table Kind | label: Str {
   conflict     | "Conflict"
@@ -123,6 +125,7 @@ fn timer_warnings(chart: Chart) -> List<Problem> {
 // Whatever buttons are clicked and however long the waits, no step of the call goes from inside
 // this state to outside it.
 spec fn is_never_left(chart: Chart, state: Size) -> Bool {
+  opaque
   every clicks: List<Click> {
     if are_on_buttons(chart, clicks) and clock.replay(chart, clicks) is some(walked) {
       every taken in walked.steps {
@@ -131,12 +134,6 @@ spec fn is_never_left(chart: Chart, state: Size) -> Bool {
         }
       }
     }
-  }
-}
-
-spec fn are_on_buttons(chart: Chart, clicks: [Click]) -> Bool {
-  every click in clicks {
-    if click is :event(name) { chart.events.has(name) }
   }
 }
 
@@ -184,9 +181,26 @@ proof fn stays_in(chart: Chart, opening: Move, reach: Reach, state: Size) {
 
   prove every clicks: List<Click> {
     if are_on_buttons(chart, clicks) and clock.replay(chart, clicks) is some(walked) {
-      every taken in walked.steps { reach.leaves.has(taken.step.from) }
+      every taken in walked.steps { notes_step(reach.leaves, reach.left, chart, taken.step) }
+    }
+  } by {
+    if clock.replay(chart, clicks) is some(walked) {
+      laws.sends_possible_events(chart, clicks)
+      stays_in_reach(chart, walked, reach, walked.steps.size)
     }
   }
+}
+
+// Each step begins where the last one ended, so this goes by induction on the steps.
+proof fn stays_in_reach(chart: Chart, walked: Call, reach: Reach, count: Size) {
+  require laws.is_chain(chart, walked.opening, walked.steps) and count <= walked.steps.size
+  require reach.is_complete(chart, walked.opening.to)
+  require every it in walked.steps { timers.is_possible(chart, it.step.from, it.step.event) }
+  claim every at in 0..count {
+    notes_step(reach.leaves, reach.left, chart, walked.steps[at].step)
+  }
+
+  if count > 0 { stays_in_reach(chart, walked, reach, count - 1) }
 }
 
 // The innermost states that a call can get into and never out of.

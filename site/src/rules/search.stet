@@ -4,8 +4,7 @@ must not panic
 import ./call { Step }
 import ./chart { Chart }
 import ./clock { Click }
-import ./lengths { Time }
-import ./position { Position, TimedStep }
+import ./position { Position, Running }
 import ./routes
 
 // A few timers of unlike lengths can be at more points between them than there's time to try.
@@ -36,23 +35,20 @@ pub fn fewest_clicks(
 ) -> List<Click> {
   if chart.nesting.holds(state, from.leaf) { return [] }
   var visits: List<Visit> = [Visit { position: from, last: none }], next: Size = 0
-  var seen = Set.of([outlook(from)]), moves = Map<Size, List<Step>>()
+  var seen = Set.of([from]), moves = Map<Size, List<Step>>()
   while next < visits.size and visits.size < limit {
+    invariant looks_back(visits)
+    invariant every _, steps in moves { steps.all(it => it.move.is_within(chart)) }
+
     here = visits[next].position
-    if not moves.has(here.leaf) { moves[here.leaf] = moving_steps(chart, here.leaf) }
-    var choices = moves[here.leaf].map(step => TimedStep { step, time: here.now })
-    if here.timer_step(chart) is some(taken) { choices.push(taken) }
-    for taken in choices {
-      there = here.after(chart, taken)
-      click: Click = if taken.timer is none {
-        :event(taken.step.event)
-      } else {
-        :timer(taken.step.event)
-      }
+    steps = moves.get(here.leaf) else moving_steps(chart, here.leaf)
+    moves[here.leaf] = steps
+    for (click, there) in choices(chart, here, steps) {
+      invariant looks_back(visits) and next < visits.size
 
       if chart.nesting.holds(state, there.leaf) { return clicks_to(visits, next) + [click] }
-      if seen.has(outlook(there)) { continue }
-      seen.add(outlook(there))
+      if seen.has(there) { continue }
+      seen.add(there)
       visits.push(Visit { position: there, last: (next, click) })
     }
 
@@ -63,18 +59,40 @@ pub fn fewest_clicks(
   fail if next < visits.size { NoWay.gave_up } else { NoWay.not_in_time }
 }
 
-// Two positions with the same leaf, and the same time left on each line's timer, go on alike.
-fn outlook(position: Position) -> (Size, List<(Size, Time)>) {
-  (position.leaf, position.running.map(it => (it.timer.line, position.time_left(it))))
+// Each click that's worth making here, and where it leads.
+fn choices(chart: Chart, here: Position, steps: [Step]) -> List<(Click, Position)> {
+  proved require steps.all(it => it.move.is_within(chart))
+
+  var found = List<(Click, Position)>()
+  for step in steps {
+    found.push((:event(step.event), here.after(chart, step.move)))
+  }
+
+  if here.next_due(chart) is some(Running { timer, left }) {
+    move = call.step(chart, here.leaf, timer.name).move
+    found.push((:timer(timer.name), here.later(left).after(chart, move, ran_out: timer)))
+  }
+
+  found
 }
 
 // An event that enters no state changes no timer either, so it's never worth a click.
 fn moving_steps(chart: Chart, leaf: Size) -> List<Step> {
+  claim result.all(it => it.move.is_within(chart))
+
   events = chart.events.filter(event => not chart.is_timer(event))
   events.map(event => call.step(chart, leaf, event)).filter(it => not it.move.entries.is_empty())
 }
 
+spec fn looks_back(visits: [Visit]) -> Bool {
+  every at, visit in visits {
+    if visit.last is some((before, _)) { before < at }
+  }
+}
+
 fn clicks_to(visits: [Visit], last: Size) -> List<Click> {
+  proved require looks_back(visits) and last < visits.size
+
   var clicks = List<Click>(), at = last
   while visits[at].last is some((before, click)) {
     clicks.push(click)

@@ -16,7 +16,7 @@ const sample = reader.read("""
   """).chart
 
 fn between(from: Size, state: Size) -> List<Click> {
-  fewest_clicks(sample, Position { leaf: from, now: 0, running: [] }, state)
+  fewest_clicks(sample, Position { leaf: from }, state)
 }
 
 test "a route is the shortest, and may end anywhere in a parent" {

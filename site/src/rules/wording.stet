@@ -4,7 +4,7 @@ must not panic
 import ./call { Move, Step }
 import ./chart { Chart, Reaction, Transition }
 import ./clock { Click }
-import ./lengths { Time }
+import ./lengths { Length }
 
 pub type Phase = exit | do | enter
 
@@ -25,7 +25,7 @@ pub fn outcome(chart: Chart, reaction: Reaction, event: Str) -> Text {
 }
 
 // What an event's button says. A running timer's has the time left in place of its length.
-pub fn button_outcome(chart: Chart, reaction: Reaction, event: Str, left: Time?) -> Text {
+pub fn button_outcome(chart: Chart, reaction: Reaction, event: Str, left: Length?) -> Text {
   require if reaction is :handled(_, transition) { chart.has_target(transition) }
 
   match (reaction, left) {

@@ -5,7 +5,7 @@
 import widgets/toasts
 
 import ../rules/clock { Call, Click }
-import ../rules/lengths { Length, Time }
+import ../rules/lengths { Length }
 import ../rules/position { Running }
 import ../rules/search
 import ../rules/syntax { name_key }
@@ -41,8 +41,6 @@ pub fn decider(event: Str) -> Size? { document.chart.reaction(try @current, even
 
 // The timer of this name that could run out now.
 pub fn running(name: Str) -> Running? { (try @call).position.timer_named(document.chart, name) }
-
-pub fn time_left(name: Str) -> Time? { (try @call).position.time_left(try running(name)) }
 
 pub fn can_send(event: Str) -> Bool {
   not document.chart.is_timer(event) or running(event) is not none

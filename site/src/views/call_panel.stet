@@ -1,8 +1,7 @@
 // Where the call is, the events to send it, and all that it has done so far.
 import icons { Icon }
-import ../rules/clock { Call, most_timers_in_a_wait }
+import ../rules/clock { Call, TimedStep, most_timers_in_a_wait }
 import ../rules/lengths { Time }
-import ../rules/position { TimedStep }
 import ../rules/problems
 import ../rules/syntax
 import ../rules/wording { Effect }
@@ -38,7 +37,7 @@ pub view CallPanel() {
           }
         </div>
       </div>
-      <WaitForm now={call.position.now}/>
+      <WaitForm now={call.now}/>
       <CallLog call={call}/>
     } else {
       <p class="empty">"Once there's a state, you can walk a call through it here."</p>
@@ -65,7 +64,7 @@ view EventKey(leaf: Size, name: Str, number: Size) {
   >
     <span>{name}</span>
     <small id="outcome-{number}">
-      {wording.button_outcome(document.chart, @reaction, name, walk.time_left(name))}
+      {wording.button_outcome(document.chart, @reaction, name, walk.running(name)?.left)}
     </small>
   </button>
 }
@@ -103,7 +102,7 @@ view WaitForm(now: Time) {
 view CallLog(call: Call) {
   task keep_newest_in_view {
     // A long time on the clock takes a line of its own, from the log's room.
-    restart on call.steps, call.position.now
+    restart on call.steps, call.now
 
     Window.scroll("call-log", 0, if call.steps.is_empty() { 0 } else { i32.max_value() })
   }
