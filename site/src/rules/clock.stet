@@ -95,7 +95,6 @@ fn Call.wait(edit self, chart: Chart, length: Length, awaited: Timer?) {
   var left = length
   for count in 1..=most_timers_in_a_wait {
     invariant @is_lawful(chart) and @now + left == old @now + length
-    invariant clicked_events(@steps) == clicked_events(old @steps)
     invariant @steps.size == old @steps.size + count - 1
     invariant adds_timers(old @steps, @steps, @now)
     invariant if count <= most_timers_in_a_wait {

@@ -54,7 +54,6 @@ proof fn settles(chart: Chart, opening: Move, steps: [TimedStep], last: Size) {
   } else {
     settles(chart, opening, steps, last - 1)
     stays_settled(chart.nesting, opening, steps[..last - 1], steps[last - 1])
-    prove steps[..last - 1] + [steps[last - 1]] == steps[..last]
   }
 }
 

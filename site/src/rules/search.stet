@@ -44,8 +44,6 @@ pub fn fewest_clicks(
     steps = moves.get(here.leaf) else moving_steps(chart, here.leaf)
     moves[here.leaf] = steps
     for (click, there) in choices(chart, here, steps) {
-      invariant looks_back(visits) and next < visits.size
-
       if chart.nesting.holds(state, there.leaf) { return clicks_to(visits, next) + [click] }
       if seen.has(there) { continue }
       seen.add(there)

@@ -54,10 +54,13 @@ pub proof fn two_waits_are_one(
   require whole.steps.size - before.steps.size < 1000
   claim second.steps == whole.steps and second.now == whole.now
 
-  // Neither of the two gets further than the one, so neither is cut short.
   (opening, end) = (whole.opening, before.now + first_length + second_length)
+
+  // Neither of the two gets further than the one, so neither is cut short.
   begins(chart, opening, before.steps, first.steps, whole.steps, end)
   begins(chart, opening, before.steps, second.steps, whole.steps, end)
+
+  // So the second leaves no timer due either, and the one gets no further than that.
   begins(chart, opening, before.steps, whole.steps, second.steps, end)
 }
 
@@ -113,6 +116,8 @@ proof fn waits_agree(
 
   if count > before.size {
     waits_agree(chart, opening, before, one, other, end, count - 1)
+
+    // They've agreed so far, so their next steps do too.
     same_next(chart, opening, one[..count - 1], one[count - 1], other[count - 1])
   }
 }
