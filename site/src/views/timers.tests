@@ -14,7 +14,9 @@ fn runs(tab: BrowserTab, action: Str) -> Int {
 }
 
 fn edit_text(tab: BrowserTab, text: Str) {
-  tab.type("Chart text", text)
+  tab.press_in("Chart text", "ctrl+a")
+  tab.paste("Chart text", text)
+  expect tab.value("Chart text") == text
   wait(200ms)
 }
 
