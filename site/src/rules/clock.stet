@@ -7,8 +7,8 @@ import ./laws { clicked_events, sent_events }
 import ./lengths { Length, Time, latest, longest }
 import ./position { Position }
 import ./timer_laws
-import ./wait_laws { adds_timers, has_waited }
 import ./timers { Timer }
+import ./wait_laws { adds_timers, has_waited }
 
 // A timer of 0s that starts itself again would never let a wait end.
 pub const most_timers_in_a_wait = 1000
