@@ -35,9 +35,23 @@ To run it, with Node 22.15 or later:
 
 This is what the page does today, until its owner says otherwise.
 
-- **What does an old click do once an edit has made its event a timer, or its timer an event?** A click on an event that's now a timer waits for that timer, since nothing else may send its event. A click on a timer that's now a plain event does nothing, since no such timer is running.
-- **Is a click that now does nothing a step for Step back?** No. Step back takes it away along with the event or the wait before it, so that it always undoes something.
-- **Does a listed “timeout” still come last?** No. Like any listed timer, it goes where its `events` line puts it.
+- **Should an inner state's “anything else” take an event that its parent names?** It does, since it's that state's transition for the event, and an inner one always overrides. So `ignore anything else` in Talking keeps Connected's `on hang up` from running there. The table shows it, and the chart strikes out the parent's row.
+- **Is the line a way in or out if no event is left for it?** No. It counts only for the events that have a button, so the warnings agree with what clicking can do. Listing one more event makes it count.
+
+## Anything else
+
+    on anything else / send STATUS
+    on anything else -> Fault / alarm
+    ignore anything else
+
+- Such a line is its state's transition for any event that the state doesn't name, including those that are only listed. It's never for a timer. Its place among the state's lines doesn't matter, nor do case and extra spaces.
+- It's inherited, overrides and conflicts like any other. Two in one state are one conflict, and neither runs. An event that the state names never falls to it, even if its own line has a mistake or a conflict.
+- “anything else” isn't an event, so it has no column or button, and needs no listing. `*` is an ordinary event.
+- It's a mistake beside other events on a line, which then runs nothing but still overrides. It's a mistake in an `events` line, whose other names are still listed, and as a timer's name, where the line is left out.
+- A cell that it fills is hatched. Its full words, also in the CSV, add ", as anything else", before any ", from Call". Clicking it shows the line, and offers to insert a transition for that event alone. Only a conflict offers to remove the line, since other cells depend on it.
+- The chart gives the line one row, with one wire if it has a target. Clicking that row sends nothing. `ignore anything else` is drawn if it conflicts, or takes anything from a parent. An ignored event is drawn if a parent's “anything else” would have had it, but not for its own state's.
+- The log names the event that was sent. That includes an old click on an event that an edit has since taken out of the text.
+- It counts as a way in or out, for the warnings and for a click on a state's name.
 
 ## Timers and the clock
 
@@ -47,8 +61,11 @@ This is what the page does today, until its owner says otherwise.
 - While the call is in an inner state with an `after` line of the same name, the parent's timer is overridden. It counts down, as far as 0s, but can't run out. A line with a mistake or a conflict starts no timer, but still overrides.
 - The clock starts at 0s. Events take no time, and timers run out only in a wait. Each one that's due by the wait's end runs out at its own time. Ties go to the innermost state, and then to the earlier line.
 - Clicking a running timer's button, or its row in the chart, waits until it runs out, stops or is overridden. Another that's due at that same time is left at 0s. The row of an inner `on` or `ignore` line that would get its event does the same.
+- The running timers have a strip of their own above the clock, with the time left on each and the soonest first. It stays in view while the events' buttons scroll, and a click there is a click on the timer. If it would crowd the events out, it scrolls too.
 - Any wait ends once 1,000 timers have run out, with the clock at the last, and the log says so.
 - Step back undoes one event or one whole wait. When the text changes, the clicks are made again from the start, under the new lengths. One on a timer that isn't running does nothing.
+- If an edit makes a timer of an event, an old click on it waits for that timer. If it makes a plain event of a timer, an old click on it does nothing.
+- A click that now does nothing is no step for Step back, which takes it away along with the event or the wait before it.
 - Clicking a state's name makes the fewest clicks on events and on the next timer due. **The search gives up after 20,000 positions,** where a position is a state with the time left on each timer. Then it says so, and the call stays.
 - Once the text has no mistakes, an `on` line for a timer gets a warning, unless its state or one round it has an `after` line of that name. It never runs for that timer, so it's no way in or out. Otherwise the warnings about reaching and leaving disregard lengths, and count any started timer that isn't overridden.
 
@@ -91,7 +108,7 @@ These are proved for every chart that has been read, by the claims in site/src/r
 - So does a parent that a call can reach and can't leave, unless it holds the whole chart, or a state inside it already has a "No call can leave" warning. A way out has to end outside the parent, from a state that a call can reach. So a transition that's overridden everywhere or is in a conflict is none, and nor is one that exits the parent and enters it again.
 - If the `events` lines list any event, each other one that an `on` or `ignore` line uses gets one warning, with a link to each of those lines, even while the text has mistakes. Timers need no listing, and the lines under an unknown one don't count. The event keeps its column and its button, and its transitions run.
 - A warning never changes what a call does.
-- Columns are in the order of any `events` lines, and then alphabetical. Unlisted timers come last, alphabetically, ending with “timeout”.
+- Columns are in the order of any `events` lines, and then alphabetical. Unlisted timers come last, alphabetically, ending with “timeout”. A listed timer, even “timeout”, goes where its `events` line puts it.
 - When a cell takes one event out of a line, the line keeps its comment. When it removes the whole line, the comment goes too, and Undo brings both back. Any lines that were indented under it move out to its margin, so that they stay with their state.
 - A button in the Call panel shows its event's whole name, on several lines if it has to. A timer's is disabled while it's overridden, as well as when none is running.
 - The chart shortens long text, and leaves out an ignored event unless it overrides or conflicts. Wires to one state join up.
