@@ -7,6 +7,9 @@ import ./nesting { Nesting }
 // A timer that runs out sends the event of its own name. This is the name of one that's given none.
 pub const timeout = "timeout"
 
+// A transition has this in place of its event if it's for all those that its state doesn't name.
+pub const anything_else = "anything else"
+
 // A transition that's written wrongly is kept, as `broken`. If it were dropped, a slip of the
 // keyboard would hand its event to the parent, or settle a conflict.
 pub type Target = state(Size) | stay | broken

@@ -2,10 +2,10 @@
 // line, and whatever couldn't be understood comes back as a mistake.
 must not panic
 
-import ./chart { Chart, State, Target, Transition, has_real_targets, timeout }
+import ./chart { Chart, State, Target, Transition, anything_else, has_real_targets, timeout }
 import ./lengths
 import ./nesting { Nesting }
-import ./syntax { Rule, Statement, name_key }
+import ./syntax { Rule, Statement, is_anything_else, name_key }
 
 pub data Mistake { line: Size, message: Text }
 
@@ -115,14 +115,18 @@ fn Reader.check_actions(edit self, actions: [Text], line: Size) {
 }
 
 fn Reader.add_rule(edit self, rule: Rule, fault: Text?, line: Size) {
-  for name in rule.events {
+  names = rule.events.filter(name => not is_anything_else(name))
+  for name in names {
     @note_use(name, line)
     if rule.delay is not none { @timer_keys.add(name_key(name)) }
   }
 
   owner = @find_owner(line) else return
   if fault is some(message) { @report(line, message) }
-  events = @learn_events(rule.events)
+  var events = @learn_events(names)
+
+  // An “after” line was meant for a timer, so it mustn't take its state's other events.
+  if names.size < rule.events.size and rule.delay is none { events.push(anything_else) }
   @waiting.push(WaitingRule {
     owner,
     rule: Rule { ..rule, events },
@@ -141,7 +145,12 @@ fn Reader.declare_events(edit self, names: [Text], line: Size) {
     @report(line, "An event's name can't have “/” or an arrow in it.")
   }
 
-  events = @learn_events(names.filter(name => not syntax.has_sign(name)))
+  if names.any(is_anything_else) {
+    @report(line, "“anything else” isn't an event, so it can't be listed.")
+  }
+
+  events =
+    @learn_events(names.filter(name => not (syntax.has_sign(name) or is_anything_else(name))))
   @declared_events.append(events)
 }
 

@@ -103,6 +103,42 @@ test "an event that no transition could name gets no column" {
   expect reading.chart.events == ["flash"] and reading.mistakes.size == 1
 }
 
+test "“anything else” is one transition however it's spelled, and no event" {
+  name =
+    each("anything else", "Anything  ELSE", "anything\u{a0}else,", "anything else, ANYTHING ELSE")
+  reading = read("events *\nstate A\n  on {name} -> A / alarm")
+  expect reading.chart.states[0].transitions
+    == [Transition { event: anything_else, target: :state(0), actions: ["alarm"], line: 3 }]
+  expect reading.chart.events == ["*"]
+  expect reading.mistakes.is_empty() and reading.unlisted_events.is_empty()
+}
+
+test "a name that's only like “anything else” is an ordinary event" {
+  reading = read("state A\n  ignore *, anything, else, anything else 2")
+  expect reading.chart.events == ["*", "anything", "anything else 2", "else"]
+  expect reading.mistakes.is_empty()
+}
+
+test "“anything else” beside an event is a mistake, and both transitions are kept as broken" {
+  reading = read("state A\n  {each("on x, anything else -> A", "ignore Anything Else, x")}")
+  expect reading.mistakes.map(it => it.line) == [2] and reading.chart.events == ["x"]
+  expect reading.chart.states[0].transitions.map(it => (it.event, it.target))
+    == [("x", :broken), (anything_else, :broken)]
+}
+
+test "“anything else” as a timer's name is a mistake, and makes no timer and no transition" {
+  reading = read("state A\n  after 5s Anything else -> A")
+  expect reading.mistakes
+    == [Mistake { line: 2, message: "A timer can't be called “anything else”." }]
+  expect reading.chart.events.is_empty() and reading.chart.states[0].transitions.is_empty()
+}
+
+test "“anything else” in an events line is a mistake, and only the other names are listed" {
+  reading = read("events y, ANYTHING ELSE, x")
+  expect reading.mistakes.map(it => it.line) == [1] and reading.chart.events == ["y", "x"]
+  expect read("events anything else\nstate A\n  ignore x").unlisted_events.is_empty()
+}
+
 fn as_meant_rule(transition: Transition) -> MeantRule {
   MeantRule {
     event: unicode.lower(transition.event),

@@ -2,7 +2,7 @@
 must not panic
 
 import unicode
-import ./chart { timeout }
+import ./chart { anything_else, timeout }
 import ./lengths
 
 const tab_width = 4
@@ -70,6 +70,8 @@ pub fn name_key(name: Str) -> Text {
 
   unicode.name_key(tidy(visible))
 }
+
+pub fn is_anything_else(name: Str) -> Bool { name_key(name) == anything_else }
 
 // A transition's line is split at these signs, so it couldn't use a name that had one.
 pub fn has_sign(name: Str) -> Bool { name.has('/') or has_arrow(name) }
@@ -168,6 +170,13 @@ fn find_fault(rule: Rule, has_list: Bool) -> Text? {
   if rule.delay_fault() is some(fault) { return fault }
   if rule.delay is not none and has_list {
     return "A timeout has a line to itself. Put other events on an “on” line."
+  }
+
+  if rule.events.any(it => is_anything_else(it)) {
+    if rule.delay is not none { return "A timer can't be called “anything else”." }
+    if not rule.events.all(it => is_anything_else(it)) {
+      return "“anything else” has a line to itself. Put other events on another."
+    }
   }
 
   if rule.arrow != plain_arrow { return "Write the arrow as “->”, and not “{rule.arrow}”." }
