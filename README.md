@@ -47,10 +47,10 @@ This is what the page does today, until its owner says otherwise.
 - Such a line is its state's transition for any event that the state doesn't name, including those that are only listed. It's never for a timer. Its place among the state's lines doesn't matter, nor do case and extra spaces.
 - It's inherited, overrides and conflicts like any other. Two in one state are one conflict, and neither runs. An event that the state names never falls to it, even if its own line has a mistake or a conflict.
 - “anything else” isn't an event, so it has no column or button, and needs no listing. `*` is an ordinary event.
-- It's a mistake beside other events on a line, which then runs nothing but still overrides. It's a mistake in an `events` line, whose other names are still listed, and as a timer's name, where the line is left out.
+- It's a mistake beside other events on a line, which then runs nothing but still overrides, until one is taken out. It's a mistake in an `events` line, whose other names are still listed, and as a timer's name, where the line is left out.
 - A cell that it fills is hatched. Its full words, also in the CSV, add ", as anything else", before any ", from Call". Clicking it shows the line, and offers to insert a transition for that event alone. Only a conflict offers to remove the line, since other cells depend on it.
 - The chart gives the line one row, with one wire if it has a target. Clicking that row sends nothing. `ignore anything else` is drawn if it conflicts, or takes anything from a parent. An ignored event is drawn if a parent's “anything else” would have had it, but not for its own state's.
-- The log names the event that was sent. That includes an old click on an event that an edit has since taken out of the text.
+- The log names the event that was sent. That includes an old click on an event that an edit has since taken out of the chart.
 - It counts as a way in or out, for the warnings and for a click on a state's name.
 
 ## Timers and the clock

@@ -108,6 +108,20 @@ pub fn Chart.own(self, state: Size, event: Str) -> List<Transition> {
   @states[state].transitions.filter(transition => transition.event == event)
 }
 
+// Whether the state's “anything else” is for this event, if it has such a line.
+pub fn Chart.is_other(self, state: Size, event: Str) -> Bool {
+  require state < @states.size
+
+  not @is_timer(event) and not @states[state].transitions.any(it => it.event == event)
+}
+
+// The state's own transitions that take this event, by its name or as anything else.
+pub fn Chart.taking(self, state: Size, event: Str) -> List<Transition> {
+  require state < @states.size
+
+  @own(state, if @is_other(state, event) { anything_else } else { event })
+}
+
 pub fn Chart.has_after_line(self, state: Size, timer: Str) -> Bool {
   require state < @states.size
 
@@ -122,11 +136,20 @@ pub spec fn Chart.written(self, state: Int, event: Str) -> Int {
   }
 }
 
-// Whether `owner` is the innermost state round `state` that says anything about the event.
+// The name that a state's transitions for this event are written under.
+pub spec fn Chart.written_as(self, state: Int, event: Str) -> Str {
+  if @written(state, event) > 0 or @is_timer(event) { event } else { anything_else }
+}
+
+pub spec fn Chart.offered(self, state: Int, event: Str) -> Int {
+  @written(state, @written_as(state, event))
+}
+
+// Whether `owner` is the innermost state round `state` that has a transition for the event.
 pub spec fn Chart.decides(self, owner: Int, state: Int, event: Str) -> Bool {
-  @nesting.holds(owner, state) and @written(owner, event) > 0 and every inner in 0..@states.size {
+  @nesting.holds(owner, state) and @offered(owner, event) > 0 and every inner in 0..@states.size {
     if @nesting.surrounds(owner, inner) and @nesting.holds(inner, state) {
-      @written(inner, event) == 0
+      @offered(inner, event) == 0
     }
   }
 }
@@ -134,26 +157,26 @@ pub spec fn Chart.decides(self, owner: Int, state: Int, event: Str) -> Bool {
 // The table and the call both ask this, so they can't disagree.
 pub fn Chart.reaction(self, state: Size, event: Str) -> Reaction {
   claim (result is :unhandled) == (every outer in 0..@states.size {
-    if @nesting.holds(outer, state) { @written(outer, event) == 0 }
+    if @nesting.holds(outer, state) { @offered(outer, event) == 0 }
   })
 
   claim if result is :handled(owner, transition) {
     @decides(owner, state, event)
-      and @written(owner, event) == 1
-      and transition.event == event
+      and @offered(owner, event) == 1
+      and transition.event == @written_as(owner, event)
       and @states[owner].transitions.has(transition)
   }
 
   claim if result is :conflict(owner, rivals) {
     @decides(owner, state, event)
-      and @written(owner, event) == rivals.size
+      and @offered(owner, event) == rivals.size
       and rivals.size > 1
-      and rivals == @states[owner].transitions.filter(it => it.event == event)
+      and rivals == @states[owner].transitions.filter(it => it.event == @written_as(owner, event))
   }
 
   for owner in reverse 0..@states.size {
     if not @nesting.holds(owner, state) { continue }
-    own = @own(owner, event)
+    own = @taking(owner, event)
     if own.size == 1 { return :handled(owner, own[0]) }
     if own.size > 1 { return :conflict(owner, own) }
   }

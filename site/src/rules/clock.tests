@@ -76,6 +76,12 @@ test "only running out sends a timer's event, whatever it was when it was clicke
   expect after("state A", [:event("x"), :wait(0), :timer("x")]).last_click == 1
 }
 
+test "an old click on an event that's no longer in the chart goes to “anything else”" {
+  text = "{each("", "after 1s gone -> A")}\nstate A\n  on anything else -> B\nstate B"
+  walked = after(text, [:event("gone")])
+  expect walked.steps.map(it => it.step.event) == ["gone"] and walked.position.leaf == 1
+}
+
 test "short of the 1,000, one wait does what two do that add up to it" (
   seed: u64,
   first: u16,

@@ -53,6 +53,7 @@ pub data Draft {
 
 type Author {
   dice: random.Rng,
+  says_anything_else: Bool,
   names: List<Text> = [],
   lines: List<Text> = [],
   states: List<MeantState> = [],
@@ -61,8 +62,8 @@ type Author {
   mistaken_lines: List<Int> = [],
 }
 
-pub fn draft_of(seed: u64, count: StateCount) -> Draft {
-  var author = Author { dice: random.new(seed) }
+pub fn draft_of(seed: u64, count: StateCount, says_anything_else: Bool = false) -> Draft {
+  var author = Author { dice: random.new(seed), says_anything_else }
   for state in 0..count {
     number = if author.one_in(20) { author.dice.below(count) } else { state }
     author.names.push("on hold {number}")
@@ -125,7 +126,10 @@ fn Author.write_own_line(edit self, owner: Int?, indent: Int) {
   match @dice.below(8) {
     0 => {
       event = @pick(event_names)
-      _ = @write(indent, @respell("events {event}"))
+      is_mistaken = @says_anything_else and @one_in(4)
+      line =
+        @write(indent, @respell("events {event}{if is_mistaken { ", anything else" } else { "" }}"))
+      if is_mistaken { @mistaken_lines.push(line) }
       @listed_events.push(event)
       return
     }
@@ -136,6 +140,9 @@ fn Author.write_own_line(edit self, owner: Int?, indent: Int) {
     2 => {
       actions = @write_actions("exit", indent)
       if owner is some(state) { @states[state].exit_actions.append(actions) }
+    }
+    3 if @says_anything_else and owner is not none and @one_in(4) => {
+      @mistaken_lines.push(@write(indent, @respell("after 5s anything else / beep")))
     }
     else => {
       rules = @write_rule(indent)
@@ -160,22 +167,26 @@ fn Author.write_actions(edit self, keyword: Str, indent: Int) -> List<Text> {
 fn Author.write_rule(edit self, indent: Int) -> List<MeantRule> {
   var events: List<Text> = [@pick(event_names)], delay: Text? = none
   while @one_in(5) { events.push(@pick(event_names)) }
+  has_else = @says_anything_else and @one_in(4)
+  if has_else { events[events.size - 1] = "anything else" }
+  is_mixed = has_else and events.size > 1
   if @one_in(8) {
     line = @write(indent, @respell("ignore {events.join(", ")}"))
-    return once_each(events).map(event => MeantRule { event, outcome: :stays, line })
+    ignored: Outcome = if is_mixed { :mistaken } else { :stays }
+    return once_each(events).map(event => MeantRule { event, outcome: ignored, line })
   }
 
   var trigger = @respell("on {events.join(@pick([",", ", "]))}")
 
   // An "on" line for a timer seldom runs, so most of a timer's lines are "after" lines.
-  if (events[0] is "timer b" | "timeout" and not @one_in(4)) or @one_in(30) {
+  if not has_else and ((events[0] is "timer b" | "timeout" and not @one_in(4)) or @one_in(30)) {
     length = @pick(["30s", "500ms", "1.5min", "15s", "soon"])
     name = if events[0] == "timeout" and not @one_in(4) { "" } else { @respell(" {events[0]}") }
     (trigger, events, delay) = ("{@respell("after ")}{length}{name}", [events[0]], length)
   }
 
   (effect, meant, actions) = @new_effect()
-  outcome: Outcome = if delay == "soon" { :mistaken } else { meant }
+  outcome: Outcome = if delay == "soon" or is_mixed { :mistaken } else { meant }
   line = @write(indent, trigger + effect)
   once_each(events).map(event => MeantRule { event, outcome, actions, delay, line })
 }

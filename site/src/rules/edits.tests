@@ -1,4 +1,4 @@
-import ./chart { Chart, State }
+import ./chart { Chart, State, Target, anything_else }
 import ./drafts { StateCount, draft_of }
 import ./reader
 import ./sketches { Signal, Sketches, text_of }
@@ -53,6 +53,14 @@ test "removing an event from a faulty line doesn't settle what the others do" {
   expect after.reaction(0, "y").is_faulty() and after.reaction(0, "x") is :unhandled
 }
 
+test "parting an event from “anything else” mends a line that has no other mistake" {
+  text = "state A\n  on x, Anything Else -> A"
+  expect remove(text, Transition { event: "x", target: :broken, line: 2 })
+    == "state A\n  on Anything Else -> A"
+  expect remove(text, Transition { event: anything_else, target: :broken, line: 2 })
+    == "state A\n  on x -> A"
+}
+
 test "an inserted transition is the only change, and removing it restores the text" (
   sketches: Sketches,
   signal: Signal,
@@ -86,7 +94,7 @@ test "inserting a transition in an untidy draft changes nothing else" (
   count: StateCount,
   pick: u8,
 ) {
-  (text, state) = (draft_of(seed, count).text, pick % count)
+  (text, state) = (draft_of(seed, count, says_anything_else: each(false, true)).text, pick % count)
   before = reader.read(text).chart
   inserted = insert(text, before.states[state].line, Rule { events: ["new"], is_ignore: true })
   after = reader.read(inserted.text).chart
@@ -97,16 +105,38 @@ test "inserting a transition in an untidy draft changes nothing else" (
   expect others == before.states.map(meaning) and after.nesting == before.nesting
 }
 
+// Where this line would lead if it had just one, ordinary event.
+fn target_alone(text: Str, line: Size) -> Target {
+  var lines = split_lines(text)
+  written = syntax.parse(lines[line - 1])
+  :rule(rule, _) = written.statement else panic("it's a rule")
+  lines[line - 1] = written.margin + Rule { ..rule, events: ["alone"] }.text()
+  chart = reader.read(lines.join("\n")).chart
+  chart.states.flat_map(it => it.transitions).filter(it => it.event == "alone")[0].target
+}
+
 test "removing a transition from an untidy draft changes nothing else" (
   seed: u64,
   count: StateCount,
   pick: u8,
 ) {
-  (text, state) = (draft_of(seed, count).text, pick % count)
+  (text, state) = (draft_of(seed, count, says_anything_else: each(false, true)).text, pick % count)
   before = reader.read(text).chart
   for index, transition in before.states[state].transitions {
     after = reader.read(remove(text, transition)).chart
     var expected = before.states.map(meaning)
+
+    // Having “anything else” beside an event is the one mistake that a removal can mend.
+    mates = before.states[state].transitions.filter(it => it.line == transition.line)
+    if transition.event == anything_else
+        or (mates.size == 2 and mates.any(it => it.event == anything_else)) {
+      for at, other in before.states[state].transitions {
+        if mates.has(other) {
+          expected[state].transitions[at].target = target_alone(text, other.line)
+        }
+      }
+    }
+
     _ = expected[state].transitions.remove(index)
     expect after.states.map(meaning) == expected and after.nesting == before.nesting
   }

@@ -8,8 +8,24 @@ import ../drawing/diagram
 const margins: List<Text> = ["", " ", "  ", "    ", "\t", "       "]
 
 const phrases: List<Text> = [
-  "state A", "state B", "state é", "state", "stat C", "on x -> A", "on x, y -> B / go", "on y ->",
-  "on", "after 1s -> é", "ignore x", "entry ring", "events z", "// note", "",
+  "state A",
+  "state B",
+  "state é",
+  "state",
+  "stat C",
+  "on x -> A",
+  "on x, y -> B / go",
+  "on y ->",
+  "on",
+  "after 1s -> é",
+  "ignore x",
+  "entry ring",
+  "events z",
+  "// note",
+  "",
+  "on anything else -> A",
+  "ignore x, anything else",
+  "after 1s anything else -> B",
 ]
 
 type Jumble = List<(u8, u8)> where it.size <= 20

@@ -45,8 +45,19 @@ fn Model.rules(self, state: Int, event: Str) -> List<MeantRule> {
   @states[state].rules.filter(rule => rule.event == event)
 }
 
+// An “anything else” line is its state's transition for any event that the state doesn't name. It's
+// never for a timer.
+fn Model.rules_for(self, state: Int, event: Str) -> List<MeantRule> {
+  named = @rules(state, event)
+  if named.is_empty() and not @is_timer(event) { @rules(state, "anything else") } else { named }
+}
+
 fn Model.decider(self, state: Int, event: Str) -> Int? {
-  if @rules(state, event).is_empty() { @decider(try @states[state].parent, event) } else { state }
+  if @rules_for(state, event).is_empty() {
+    @decider(try @states[state].parent, event)
+  } else {
+    state
+  }
 }
 
 fn Model.has_after(self, state: Int, event: Str) -> Bool {
@@ -95,7 +106,7 @@ fn Model.enter(edit self, target: Int) {
 fn Model.send(edit self, event: Str) {
   @times.push((event, @clock))
   owner = @decider(@stack[@stack.size - 1], event) else return
-  [rule] = @rules(owner, event) else return
+  [rule] = @rules_for(owner, event) else return
   if rule.outcome == :mistaken { return }
   if rule.outcome is :goes_to(target) {
     shared = (@ancestors(owner) + [owner]).filter(state => @ancestors(target).has(state))
@@ -208,9 +219,17 @@ test "a call runs the same exits and entries as the model" (
   expect real_log(text_of(sketches), events) == model_after(meant_by(sketches), events).log
 }
 
+// A name that's only on lines outside any state isn't in the chart, as a timer or otherwise.
+fn strays_in_chart(draft: Draft) -> List<MeantRule> {
+  names = draft.listed_events + draft.states.flat_map(it => it.rules).map(rule => rule.event)
+  draft.stray_rules.filter(rule => names.has(rule.event))
+}
+
 test "a call through an untidy draft has the model's log" (seed: u64, count: StateCount) {
-  (draft, events) = (draft_of(seed, count), drafts.events_of(seed, 40))
-  expect real_log(draft.text, events) == model_after(draft.states, events, draft.stray_rules).log
+  (draft, events) =
+    (draft_of(seed, count, says_anything_else: each(false, true)), drafts.events_of(seed, 40))
+  expect real_log(draft.text, events)
+    == model_after(draft.states, events, strays_in_chart(draft)).log
 }
 
 fn lines_of(reaction: Reaction) -> List<Int> {
@@ -222,14 +241,15 @@ fn lines_of(reaction: Reaction) -> List<Int> {
 }
 
 test "each cell of a draft's table comes from the model's lines" (seed: u64, count: StateCount) {
-  draft = draft_of(seed, count)
-  (model, chart) = (Model { states: draft.states }, reader.read(draft.text).chart)
+  draft = draft_of(seed, count, says_anything_else: each(false, true))
+  (model, chart) =
+    (Model { states: draft.states, strays: strays_in_chart(draft) }, reader.read(draft.text).chart)
   for state in 0..count {
     for event in event_names {
       reaction = chart.reaction(state, as_spelled(chart, event))
       owner = model.decider(state, event)
       expect reaction.owner().map(it => Int(it)) == owner
-      expect lines_of(reaction) == model.rules(owner else state, event).map(rule => rule.line)
+      expect lines_of(reaction) == model.rules_for(owner else state, event).map(rule => rule.line)
     }
   }
 }
@@ -238,11 +258,11 @@ test "a draft's conflicts are all reported, however they're spelled" (
   seed: u64,
   count: StateCount,
 ) {
-  draft = draft_of(seed, count)
+  draft = draft_of(seed, count, says_anything_else: each(false, true))
   model = Model { states: draft.states }
   var expected = List<List<Size>>()
   for state in 0..count {
-    for event in event_names {
+    for event in event_names + ["anything else"] {
       rivals = model.rules(state, event)
       if rivals.size > 1 { expected.push(rivals.map(rule => Size(rule.line))) }
     }
@@ -271,7 +291,7 @@ test "just the events that a draft uses and doesn't list get a warning, however 
   seed: u64,
   count: StateCount,
 ) {
-  draft = draft_of(seed, count)
+  draft = draft_of(seed, count, says_anything_else: each(false, true))
   found = problems.find(reader.read(draft.text))
     .filter(it => it.kind == :warning and it.message.ends_with("events line."))
   expect found.map(it => (unicode.lower(it.message), it.lines)).sorted()
@@ -295,6 +315,25 @@ test "many drafts are deep, have conflicts and unlisted events, and take a call 
   }
 
   expect deep >= 25 and torn >= 25 and unlisted >= 25 and long >= 25
+}
+
+test "in many drafts, “anything else” overrides a parent, conflicts, or lets a timer by" {
+  var overriding = 0, torn = 0, passing = 0
+  for seed in 0..200 {
+    draft = draft_of(u64(seed), 8, says_anything_else: true)
+    model = Model { states: draft.states, strays: draft.stray_rules }
+    for number, state in draft.states {
+      lines = model.rules(number, "anything else")
+      if lines.is_empty() { continue }
+      if lines.size > 1 { torn += 1 }
+      parent = state.parent else continue
+      named = event_names.filter(event => not model.rules(parent, event).is_empty())
+      if named.any(event => model.rules_for(number, event) == lines) { overriding += 1 }
+      if named.any(event => model.decider(number, event) == parent) { passing += 1 }
+    }
+  }
+
+  expect overriding >= 50 and torn >= 50 and passing >= 50
 }
 
 fn Model.is_in(self, state: Int, outer: Int) -> Bool {
@@ -392,9 +431,10 @@ fn unreached_lines(states: [MeantState]) -> List<Text> {
 }
 
 test "charts with timers have the model's warnings, and many have a line that no timer reaches" {
+  says_anything_else = each(false, true)
   var unreached = 0
   for seed in 0..1000 {
-    chart = timed_chart(u64(seed), has_mistakes: false)
+    chart = timed_chart(u64(seed), has_mistakes: false, says_anything_else: says_anything_else)
     lines = unreached_lines(chart.states)
     expect real_warnings(chart.text) == lines + model_warnings(chart.states, timed_events)
     if not lines.is_empty() { unreached += 1 }
@@ -404,7 +444,7 @@ test "charts with timers have the model's warnings, and many have a line that no
 }
 
 test "a call with timers has the model's steps, times, log and time left" (seed: u64) {
-  (timed, clicks) = (timed_chart(seed), clicks_of(seed, 12))
+  (timed, clicks) = (timed_chart(seed, says_anything_else: each(false, true)), clicks_of(seed, 12))
   (model, chart) = (model_after_clicks(timed.states, clicks), reader.read(timed.text).chart)
   walked = clock.replay(chart, clicks) else panic("the chart has a state")
   expect walked.steps.map(it => (it.step.event, Int(it.time))) == model.times
@@ -453,7 +493,7 @@ fn model_distance(from: Model, state: Int) -> Int? {
 }
 
 test "the clicks that are found lead to the state, and the model needs no fewer" (seed: u64) {
-  (timed, before) = (timed_chart(seed), clicks_of(seed, 2))
+  (timed, before) = (timed_chart(seed, says_anything_else: each(false, true)), clicks_of(seed, 2))
   (model, chart) = (model_after_clicks(timed.states, before), reader.read(timed.text).chart)
   walked = clock.replay(chart, before) else panic("the chart has a state")
   for state in 0..chart.states.size {

@@ -159,3 +159,21 @@ test "a timer is a way out whatever its length, unless it's overridden" {
   expect messages(text).is_empty()
   expect messages(text.replace("1s", "1s slow")) == ["No call can leave C.", "No call can reach B."]
 }
+
+test "two “anything else” lines are one conflict, even if no event is left for them" {
+  text = "state A\n  on anything else -> A\n  ignore x\n  ignore ANYTHING ELSE"
+  expect in_full(text)[0] == ("Conflict: A has 2 transitions for “anything else”.", [2, 4])
+  expect reader.read(text).chart.conflicts().size == 1
+}
+
+test "“anything else” is a way in and out, once an event is left for it" {
+  text = "state A\n  ignore x\n  on anything else -> B\nstate B\n  on x -> A"
+  expect messages(text) == ["No call can leave A.", "No call can reach B."]
+  expect messages("events x, y\n{text}").is_empty()
+}
+
+test "an inner “anything else” closes its parent's way out, unless that's a timer" {
+  text = "state A\n  on clear -> C\n  state B\n    ignore anything else\nstate C\n  on clear -> A"
+  expect messages(text) == ["No call can leave B.", "No call can reach C."]
+  expect messages(text.replace("on clear -> C", "after 1s -> C")).is_empty()
+}

@@ -157,7 +157,7 @@ test "each line of an untidy draft goes to the state that it was meant for" (
   seed: u64,
   count: StateCount,
 ) {
-  draft = draft_of(seed, count)
+  draft = draft_of(seed, count, says_anything_else: each(false, true))
   chart = read(draft.text).chart
   expect chart.states.size == count
     and mistaken_lines(draft.text).map(it => Int(it)) == draft.mistaken_lines
@@ -172,7 +172,7 @@ test "each line of an untidy draft goes to the state that it was meant for" (
     }
 
     expect found == draft.states[number]
-    expect state.transitions.all(it => chart.events.has(it.event))
+    expect state.transitions.all(it => chart.events.has(it.event) == (it.event != anything_else))
   }
 
   expect Set.of(chart.events.map(unicode.lower)).size == chart.events.size

@@ -8,7 +8,11 @@ pub const timed_events: List<Text> = ["go", "back", "guard", "retry", "timeout"]
 pub data TimedChart { text: Text, states: List<MeantState> }
 
 // State number 3 is called S3.
-pub fn timed_chart(seed: u64, has_mistakes: Bool = true) -> TimedChart {
+pub fn timed_chart(
+  seed: u64,
+  has_mistakes: Bool = true,
+  says_anything_else: Bool = false,
+) -> TimedChart {
   var dice = random.new(seed), lines: List<Text> = ["events {timed_events.join(", ")}"]
   var states = List<MeantState>(), open = List<Int>()
   count = 2 + dice.below(6)
@@ -18,7 +22,11 @@ pub fn timed_chart(seed: u64, has_mistakes: Bool = true) -> TimedChart {
     lines.push("{margin}state S{state}")
     var meant = MeantState { name: "s{state}", parent: open.last(), line: lines.size }
     for _ in 0..2 + dice.below(4) {
-      rule = MeantRule { ..new_rule(edit dice, count, has_mistakes), line: lines.size + 1 }
+      var rule = MeantRule { ..new_rule(edit dice, count, has_mistakes), line: lines.size + 1 }
+      if says_anything_else and rule.delay is none and dice.below(3) == 0 {
+        rule.event = "anything else"
+      }
+
       if meant.rules.any(it => it.event == rule.event) and dice.below(4) > 0 { continue }
       lines.push("{margin}  {line_of(rule)}")
       meant.rules.push(rule)
