@@ -73,6 +73,18 @@ pub fn Reaction.inherited_by(self, state: Size) -> Size? {
   if @owner() == state { none } else { @owner() }
 }
 
+pub fn Reaction.transitions(self) -> List<Transition> {
+  match self {
+    :unhandled => []
+    :handled(_, transition) => [transition]
+    :conflict(_, rivals) => rivals
+  }
+}
+
+pub fn Reaction.is_anything_else(self) -> Bool {
+  @transitions().any(it => it.event == anything_else)
+}
+
 pub fn Reaction.is_faulty(self) -> Bool {
   self is :conflict(_, _) | :handled(_, Transition { target: :broken, .. })
 }

@@ -47,6 +47,7 @@ pub fn full_outcome(chart: Chart, state: Size, event: Str) -> Text {
     words += " / {actions.join("; ")}"
   }
 
+  if reaction.is_anything_else() { words += ", as anything else" }
   if reaction.inherited_by(state) is some(parent) { words += ", from {chart.name(parent)}" }
   words
 }

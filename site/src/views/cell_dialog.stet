@@ -36,18 +36,18 @@ pub view CellDialog() {
 view Explanation(state: Size, name: Str) {
   live reaction = document.chart.reaction(state, name)
 
+  // An “anything else” line fills other cells too, as a parent's line does.
+  live is_own = @reaction.owner() == state and not @reaction.is_anything_else()
+
   <p class="muted explanation">{explain(@reaction, state, name)}</p>
-  if @reaction.owner() is some(owner) {
+  if @reaction is not :unhandled {
     <ul>
-      for transition in document.chart.own(owner, name) key transition.line {
-        <SourceLine
-          transition={transition}
-          can_remove={owner == state or @reaction is :conflict(_, _)}
-        />
+      for transition in @reaction.transitions() key transition.line {
+        <SourceLine transition={transition} can_remove={@is_own or @reaction is :conflict(_, _)}/>
       }
     </ul>
   }
-  if @reaction.owner() == state {
+  if @is_own {
     <footer><button autofocus on.click={close()}>"Close"</button></footer>
   } else {
     <InsertForm state={state} name={name}/>
@@ -62,6 +62,11 @@ fn explain(reaction: Reaction, state: Size, event: Str) -> Text {
     :unhandled if document.chart.is_timer(event) =>
       "No “{event}” timer runs in {here}. An “after” line would start one."
     :unhandled => "Nothing handles this event in {here}. Say what it should do, or ignore it."
+    :conflict(owner, rivals) if reaction.is_anything_else() => "{document.chart.name(owner)} has {rivals.size} transitions for anything else. None runs until just one is left."
+    :handled(owner, _) if reaction.is_anything_else() => {
+      fault = if reaction.is_faulty() { " That line has a mistake, so nothing runs." } else { "" }
+      "{document.chart.name(owner)} takes this event as anything else.{fault} A transition in {here} would be for this event alone."
+    }
     :conflict(owner, rivals) => "{document.chart.name(owner)} has {rivals.size} transitions for this event. None runs until just one is left."
     :handled(owner, _) if owner != state => "This is inherited from {document.chart.name(owner)}. A transition in {here} would override it."
     :handled(_, transition) if transition.target == :broken =>

@@ -99,3 +99,17 @@ header label,
   color: var(--fault);
   font-weight: 600;
 }
+
+/* The hatching lies over any other color, since such a cell may be faulty too. */
+.other {
+  background-image: repeating-linear-gradient(
+    -45deg,
+    color-mix(in srgb, currentColor 13%, transparent) 0 1px,
+    transparent 1px 5px
+  );
+}
+
+.legend.other {
+  padding: 0.125rem 0.375rem;
+  font-style: normal;
+}

@@ -3,6 +3,7 @@ import fields
 import icons { Icon }
 import extra/data_table
 import ./cell_dialog
+import ../rules/chart { anything_else }
 import ../rules/problems
 import ../rules/wording
 import ../state/document
@@ -18,6 +19,8 @@ pub view EventTable() {
   var shows_all = true
   live gaps = problems.count_gaps(document.chart)
   live conflicts = document.chart.conflicts().size
+  live has_anything_else =
+    document.chart.states.any(state => state.transitions.any(it => it.event == anything_else))
   live table = data_table.table(rows(@shows_all), row => "{row.state}", columns(), is_paged: false)
 
   <section class="panel" aria-label="Table">
@@ -28,6 +31,7 @@ pub view EventTable() {
         {@conflicts.with_noun("conflict", "conflicts")}
       </span>
       <span class="legend end"><Icon name={icons.corner_left_up}/>"inherited from a parent"</span>
+      if @has_anything_else { <span class="legend other">"as anything else"</span> }
       <label>
         <input
           type="checkbox"
@@ -127,6 +131,7 @@ view Cell(state: Size, name: Str) {
   <button
     class="plain cell"
     class.inherited={@parent is not none}
+    class.other={@reaction.is_anything_else()}
     class.ignored={@reaction is :handled(_, transition) and transition.is_ignore()}
     class.vacant={@reaction is :unhandled}
     class.gap={problems.is_gap(document.chart, state, name)}

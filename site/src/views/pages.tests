@@ -44,6 +44,13 @@ pub fn open_with(text: Str) -> BrowserTab {
   tab
 }
 
+pub fn edit_text(tab: BrowserTab, text: Str) {
+  tab.press_in("Chart text", "ctrl+a")
+  tab.paste("Chart text", text)
+  expect tab.value("Chart text") == text
+  wait(200ms)
+}
+
 pub fn position(tab: BrowserTab) -> Text { tab.texts(css(".position")).join("") }
 
 pub fn send(tab: BrowserTab, event: Str) { tab.click("Send {event}") }
@@ -65,6 +72,10 @@ pub fn times_left(tab: BrowserTab) -> List<Text> {
 // The heading and the lines of the newest step in the call's log.
 pub fn last_step(tab: BrowserTab) -> List<Text> {
   tab.texts(css(".call-log li:last-child h3, .call-log li:last-child p"))
+}
+
+pub fn runs(tab: BrowserTab, action: Str) -> Int {
+  tab.texts(css(".call-log .actions")).count(it => it == action)
 }
 
 pub fn table_row(tab: BrowserTab, state: Str) -> List<Text> {

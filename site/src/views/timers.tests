@@ -1,23 +1,12 @@
 // Timers and the clock, as the page shows them.
 import test_tabs { BrowserTab, css, wait }
-import ./pages { clock, credit_chart, last_step, open_with, position, send, times_left, wait_for }
+import ./pages { clock, credit_chart, edit_text, last_step, open_with, position, runs, send, times_left, wait_for }
 
 with test_tabs
 
 // Each step's time and heading, after the call's start.
 fn steps(tab: BrowserTab) -> List<Text> {
   tab.texts(css(".call-log .time, .call-log h3"))[2..].chunks(2).map(pair => pair.join(" "))
-}
-
-fn runs(tab: BrowserTab, action: Str) -> Int {
-  tab.texts(css(".call-log .actions")).count(it => it == action)
-}
-
-fn edit_text(tab: BrowserTab, text: Str) {
-  tab.press_in("Chart text", "ctrl+a")
-  tab.paste("Chart text", text)
-  expect tab.value("Chart text") == text
-  wait(200ms)
 }
 
 test "a parent's timer and an inner one run together, and one step back undoes the wait" {
