@@ -3,7 +3,7 @@
 // Each transition is a row of its state's card, and its wire starts from that row. So wires need no
 // labels, and no label can land on another.
 import ./grid { Extent, cell_pixels }
-import ../rules/chart { Chart, Transition }
+import ../rules/chart { Chart, Transition, anything_else }
 import ../rules/syntax
 
 pub const title_height = 3
@@ -42,7 +42,16 @@ pub fn card_for(chart: Chart, state: Size) -> Card {
 
 // Ignored events would crowd the chart, so one is only drawn if it cancels something of a parent's.
 fn overrides(chart: Chart, state: Size, event: Str) -> Bool {
-  chart.nesting.path(state).any(outer => outer != state and not chart.own(outer, event).is_empty())
+  parents = chart.nesting.path(state).filter(outer => outer != state)
+  if event != anything_else {
+    return parents.any(it => not chart.taking(it, event).is_empty())
+  }
+
+  parents.any(
+    outer => chart.states[outer].transitions.any(
+      it => it.event == anything_else or chart.is_other(state, it.event)
+    )
+  )
 }
 
 fn detail_for(actions: [Text]) -> Text {

@@ -15,6 +15,28 @@ test "an ignored event is only shown if it overrides or conflicts" {
     == ["x ignored", "z ignored", "z"]
 }
 
+test "“anything else” has one row, however many events it takes" {
+  expect words("events x, y\nstate A\n  on Anything Else -> A / alarm", 0)
+    == ["anything else / alarm"]
+}
+
+fn inner_words(parent_line: Str, inner_lines: Str) -> List<Text> {
+  words("state A\n  {parent_line}\n  state B\n    {inner_lines}", 1)
+}
+
+test "ignoring anything else is only shown if it overrides or conflicts" {
+  (line, row) = ("ignore anything else", "anything else ignored")
+  expect inner_words(each("on x -> A", "on anything else / log"), line) == [row]
+  expect inner_words(each("events x", "after 1s T1 -> A"), line).is_empty()
+  expect inner_words("on x -> A", "{line}\n    on x -> B") == ["x"]
+  expect inner_words("", "{line}\n    {line}") == [row, row]
+}
+
+test "an ignored event is shown if it overrides a parent's “anything else”, which no timer does" {
+  expect inner_words("on anything else -> A", "ignore x, timeout") == ["x ignored"]
+  expect inner_words("", "ignore x\n    on anything else -> A") == ["anything else"]
+}
+
 test "long text is cut between letters" {
   expect shorten("é".repeat(26)) == "é".repeat(26)
   expect shorten("é".repeat(27)) == "é".repeat(25) + "…"

@@ -4,6 +4,7 @@
 // in a state that has been deleted, and mending a gap shows at once what the call would have done.
 import widgets/toasts
 
+import ../rules/chart { anything_else }
 import ../rules/clock { Call, Click }
 import ../rules/lengths { Length }
 import ../rules/position { Running }
@@ -43,7 +44,7 @@ pub fn decider(event: Str) -> Size? { document.chart.reaction(try @current, even
 pub fn running(name: Str) -> Running? { (try @call).position.timer_named(document.chart, name) }
 
 pub fn can_send(event: Str) -> Bool {
-  not document.chart.is_timer(event) or running(event) is not none
+  event != anything_else and (not document.chart.is_timer(event) or running(event) is not none)
 }
 
 // Sends an event, or waits for a timer to send its own.

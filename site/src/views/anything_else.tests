@@ -114,3 +114,85 @@ test "it's never for a timer, and “*” is an ordinary event" {
   for _ in 0..2 { send(tab, "*") }
   expect position(tab) == "Agent" and runs(tab, "send tone") == 1
 }
+
+const trunk = """
+  state Idle
+    ignore anything else
+    on seize -> Trunk
+  state Trunk
+    exit free trunk
+    on anything else -> Fault / alarm
+    state Seized
+      on wink -> Sending
+    state Sending
+      on clear -> Idle
+  state Fault
+    on reset -> Idle
+  """
+
+test "it takes a call to its target, by an event or a click on that state's name, however it's spelled" {
+  set_time_limit(120s)
+  tab = open_with(trunk.replace("on anything else", each("on anything else", "ON Anything  Else")))
+  expect has_no_problems(tab) and unhandled(tab) == "3 unhandled"
+  expect columns(tab) == ["clear", "reset", "seize", "wink"]
+  expect table_row(tab, "Idle") == ["ignore", "ignore", "→ Trunk", "ignore"]
+  expect table_row(tab, "Seized") == ["→ Fault", "→ Fault", "→ Fault", "→ Sending"]
+  expect table_row(tab, "Fault") == ["", "→ Idle", "", ""]
+  send(tab, "wink")
+  expect last_step(tab) == ["wink", "Ignored."]
+  for event in ["seize", "wink", "wink"] { send(tab, event) }
+  expect last_step(tab)
+    == ["wink from Trunk", "exit Sending", "exit Trunk free trunk", "do alarm", "enter Fault"]
+  expect tab.count(css(".taken")) == 1
+  tab.click("Restart")
+  tab.click(css(".chart .heading text", text: "Fault"))
+  expect tab.texts(css(".call-log h3")) == ["Call starts", "seize", "clear from Trunk"]
+  expect position(tab) == "Fault"
+}
+
+test "it has one row and one wire, and a click on that row sends nothing" {
+  set_time_limit(120s)
+  tab = open_with(trunk)
+  expect tab.texts(css(".chart .transition"))
+    == ["seize", "anything else / alarm", "wink", "clear", "reset"]
+  expect tab.count(css(".chart .wire")) == 5
+  send(tab, "seize")
+  expect tab.texts(css(".chart .ready")) == ["wink"] and tab.count(css(".chart .overridden")) == 0
+  tab.click(css(".chart .label", text: "anything else"))
+  expect tab.texts(css(".call-log h3")) == ["Call starts", "seize"]
+
+  // Each wire starts from a dot of this size.
+  file = download(tab, "Chart, as SVG")
+  expect file.split_text(`r="2.75"`).list().size - 1 == 5
+    and file.contains(">anything else / alarm<")
+}
+
+test "an inner one overrides its parent's rows, but not a timer's" {
+  set_time_limit(120s)
+  tab = open_with("""
+    state Call
+      on clear -> Call
+      on anything else / log
+      after 5s -> Call
+      state Talking
+        ignore anything else
+    """)
+  expect tab.texts(css(".chart .overridden")) == ["clear", "anything else / log"]
+  expect tab.texts(css(".chart .ready")) == ["after 5s"]
+  expect table_row(tab, "Talking") == ["ignore", "5s → Call"]
+}
+
+test "it's a mistake beside an event, as a timer or in an events line, and gets no column or button" {
+  set_time_limit(120s)
+  tab = open_with(trunk)
+  for line in [
+    "on wink, anything else -> Idle",
+    "after 5s anything else -> Idle",
+    "events anything else",
+  ] {
+    edit_text(tab, "{trunk}\n  {line}")
+    expect tab.texts(css(".problem .badge, .problem button")) == ["Mistake", "Line 13"]
+    expect columns(tab) == ["clear", "reset", "seize", "wink"]
+    expect tab.texts(css(".key span")) == columns(tab)
+  }
+}
