@@ -1,8 +1,15 @@
-.controls {
+/* When this is full, the events' buttons give up their room to the running timers. */
+.switchboard {
   display: grid;
   flex: 0 1 auto;
-  gap: 0.5rem;
+  grid-template: minmax(2.5rem, 1fr) / 100%;
+  min-height: 0;
   max-height: 60%;
+}
+
+.controls {
+  display: grid;
+  gap: 0.5rem;
   overflow: auto;
   padding: 0.625rem 0.875rem;
   border-bottom: 1px solid var(--border);
@@ -79,6 +86,38 @@
 }
 
 .key:is(.moves, .gap, .faulty):hover { border-color: var(--tone); }
+
+.running {
+  display: flex;
+  flex-wrap: wrap;
+  gap: 0.25rem;
+  max-height: 9.75rem;
+  overflow: auto;
+  padding: 0.3125rem 0.875rem 0;
+  font-size: 0.75rem;
+}
+
+.running button {
+  display: block;
+  height: auto;
+  min-height: 0;
+  padding: 0.1875rem 0.375rem;
+  border: 0;
+  background: var(--live-wash);
+  font: inherit;
+  font-variant-numeric: tabular-nums;
+  line-height: 1.125rem;
+  overflow-wrap: anywhere;
+  text-align: start;
+  white-space: normal;
+}
+
+.running button:hover { color: var(--live); }
+
+.running p {
+  color: var(--muted-foreground);
+  line-height: 1.5rem;
+}
 
 .wait {
   display: flex;

@@ -9,6 +9,8 @@ import ../state/document
 import ../state/walk
 
 pub view CallPanel() {
+  live has_timers = document.chart.events.any(name => document.chart.is_timer(name))
+
   <section class="panel" aria-label="Call">
     <header>
       <h2>"Call"</h2>
@@ -21,21 +23,24 @@ pub view CallPanel() {
     </header>
     if walk.call is some(call) {
       leaf = call.position.leaf
-      <div class="controls">
-        <p class="position" role="status">
-          for state in walk.path {
-            if state == leaf {
-              <strong>{document.chart.name(state)}</strong>
-            } else {
-              "{document.chart.name(state)} › "
+      <div class="switchboard">
+        <div class="controls">
+          <p class="position" role="status">
+            for state in walk.path {
+              if state == leaf {
+                <strong>{document.chart.name(state)}</strong>
+              } else {
+                "{document.chart.name(state)} › "
+              }
             }
-          }
-        </p>
-        <div class="keys" role="group" aria-label="Events">
-          for number, name in document.chart.events key name {
-            <EventKey leaf={leaf} name={name} number={number}/>
-          }
+          </p>
+          <div class="keys" role="group" aria-label="Events">
+            for number, name in document.chart.events key name {
+              <EventKey leaf={leaf} name={name} number={number}/>
+            }
+          </div>
         </div>
+        if @has_timers { <RunningTimers/> }
       </div>
       <WaitForm now={call.now}/>
       <CallLog call={call}/>
@@ -67,6 +72,19 @@ view EventKey(leaf: Size, name: Str, number: Size) {
       {wording.button_outcome(document.chart, @reaction, name, walk.running(name)?.left)}
     </small>
   </button>
+}
+
+// This keeps its row while none is running, so that the Wait button stays put.
+view RunningTimers() {
+  <div class="running" role="group" aria-label="Running timers">
+    for running in walk.running_timers key running.timer.name {
+      (name, left) = (running.timer.name, lengths.write(running.left))
+      <button aria-label="Wait for {name}, {left} left" on.click={walk.send(name)}>
+        <b>{name}</b>" {left} left"
+      </button>
+    }
+    if walk.running_timers.is_empty() { <p>"No timer is running."</p> }
+  </div>
 }
 
 view WaitForm(now: Time) {
@@ -101,8 +119,8 @@ view WaitForm(now: Time) {
 
 view CallLog(call: Call) {
   task keep_newest_in_view {
-    // A long time on the clock takes a line of its own, from the log's room.
-    restart on call.steps, call.now
+    // A long time on the clock takes a line from the log's room, and so may the running timers.
+    restart on call.steps, call.now, call.position
 
     Window.scroll("call-log", 0, if call.steps.is_empty() { 0 } else { i32.max_value() })
   }

@@ -240,3 +240,82 @@ test "the newest step stays in view when the clock needs a line of its own" {
   log = tab.bounding_box(css(".call-log"))
   expect is_inside(tab.bounding_box(css(".call-log li:last-child p:last-child")), log)
 }
+
+const many_events = """
+  events SETUP ACK, CALL PROC, ALERTING, CONNECT, CONNECT ACK, PROGRESS, DISCONNECT
+  events RELEASE, REL COMP, STATUS, STATUS ENQUIRY, INFORMATION, FACILITY, NOTIFY
+  state Outgoing
+    after 3min overall -> Null
+    state Call Initiated
+      after 4s T303 -> Null
+  state Null
+    on STATUS -> Outgoing
+  """
+
+fn open_on_laptop(text: Str) -> BrowserTab {
+  tab = open_with(text)
+  tab.resize(1280, 800)
+  wait(200ms)
+  tab
+}
+
+fn expect_in_view(tab: BrowserTab, timers: [Text]) {
+  expect tab.texts(css(".running button")) == timers
+  panel = tab.bounding_box(css(".panel:has(.call-log)"))
+  expect is_inside(panel, BoundingBox { x: 0.0, y: 0.0, width: 1280.0, height: 800.0 })
+  [controls, strip, form, log] =
+    tab.bounding_boxes(css(".controls, .running, .wait, .call-log")) else panic("there are four")
+  expect [controls, strip, form, log].all(part => is_inside(part, panel))
+  expect controls.height >= 80.0 and not strip.overlaps(controls) and not strip.overlaps(form)
+  expect tab.bounding_boxes(css(".running > *")).all(it => is_inside(it, strip))
+  expect tab.bounding_boxes(css(".clock, .wait button")).all(it => is_inside(it, form))
+  expect is_inside(tab.bounding_box(css(".call-log li:last-child")), log)
+}
+
+test "the running timers stay in view among many events, and each can be clicked" {
+  set_time_limit(120s)
+  tab = open_on_laptop(many_events)
+  expect_in_view(tab, ["T303 4s left", "overall 3min left"])
+  wait_button = tab.bounding_box("Wait")
+  wait_for(tab, "1s")
+  expect_in_view(tab, ["T303 3s left", "overall 2min 59s left"])
+  for button in ["Wait for T303, 3s left", "Wait for overall, 2min 59s left"] {
+    tab.click(button)
+    expect position(tab) == "Null" and clock(tab) == "4s" and last_step(tab)[0] == "T303"
+    expect_in_view(tab, [])
+    expect tab.is_visible("No timer is running.") and tab.bounding_box("Wait") == wait_button
+    tab.click("Step back")
+  }
+
+  send(tab, "NOTIFY")
+  expect_in_view(tab, ["T303 3s left", "overall 2min 59s left"])
+}
+
+test "eight running timers stay in view, and those that are idle or overridden take no room" {
+  set_time_limit(120s)
+  inner = List.filled_by(7, number => "    after {number + 5}s T{number} / log").join("\n")
+  idle = List.filled_by(12, number => "  after 1s U{number} -> Null").join("\n")
+  text = many_events
+    .replace("overall -> Null", "T303 / log")
+    .replace("state Null", "{inner}\nstate Null\n{idle}")
+  tab = open_on_laptop(text)
+  expect_in_view(
+    tab,
+    [Text("T303 4s left")] + List.filled_by(7, number => "T{number} {number + 5}s left"),
+  )
+}
+
+test "too many running timers scroll, and leave the events, the Wait button and the log their room" {
+  set_time_limit(120s)
+  timers = List.filled_by(40, number => "  after {40 - number}s long timer {number} / log")
+  tab = open_with("events x\nstate A\n{timers.join("\n")}")
+  for (width, height) in [(1280, 800), (1280, 480), (360, 740)] {
+    tab.resize(width, height)
+    wait(200ms)
+    panel = tab.bounding_box(css(".panel:has(.call-log)"))
+    parts = tab.bounding_boxes(css(".controls, .running, .wait, .call-log"))
+    expect parts.all(part => is_inside(part, panel) and parts.count(it => it.overlaps(part)) == 1)
+    expect is_inside(tab.bounding_box("Wait for long timer 39, 1s left"), parts[1])
+    expect not tab.overflows_horizontally(css(".running"))
+  }
+}

@@ -1,6 +1,8 @@
 // Timers and the clock, as the page shows them.
 import test_tabs { BrowserTab, css, wait }
-import ./pages { clock, credit_chart, edit_text, last_step, open_with, position, runs, send, times_left, wait_for }
+import ./pages {
+  clock, credit_chart, edit_text, last_step, open_with, position, runs, send, times_left, wait_for,
+}
 
 with test_tabs
 
