@@ -21,6 +21,10 @@ const kinds_of_line: List<(Text, Text)> = [
   ),
   ("ignore answer, digit", "Events that are meant to do nothing here."),
   (
+    "on anything else / send STATUS",
+    "The transition for any event that this state doesn't name, but never for a timer. It can have a target, and “ignore anything else” works too.",
+  ),
+  (
     "events lift, answer",
     "Optional. It orders the table's columns, and can add events that nothing handles yet. Once any are listed, one that isn't gets a warning, unless it's a timer.",
   ),
@@ -62,6 +66,19 @@ pub view Notation(on.close) {
       </li>
       <li>"Two transitions for one event in one state are a conflict, and neither runs."</li>
     </ul>
+    <h3>"Anything else"</h3>
+    <ul>
+      <li>
+        "Its place among the state's lines doesn't matter. It takes events that are only listed too, and overrides a parent's transitions, even those that name the event. Two in one state are a conflict."
+      </li>
+      <li>
+        "It isn't an event, so it has no column or button, and clicking its row sends nothing. It's a mistake beside other events on a line, in an events line, or as a timer's name. “*” is an ordinary event."
+      </li>
+      <li>
+        "The cells that it fills are hatched. Click one to give that event a transition of its own."
+      </li>
+      <li>"It's a way in or out, so long as the chart has an event that's left for it."</li>
+    </ul>
     <h3>"Timers"</h3>
     <ul>
       <li>
@@ -84,7 +101,7 @@ pub view Notation(on.close) {
         "Events take no time, and timers run out only while you wait. Ties go to the innermost state, and then to the earlier line."
       </li>
       <li>
-        "Wait for a length of time, or click a running timer to wait until it runs out, stops or is overridden. Any wait ends once {most_timers_in_a_wait.with_commas()} timers have run out."
+        "The running timers are above the clock, with the time left on each. Wait for a length of time, or click a running timer to wait until it runs out, stops or is overridden. Any wait ends once {most_timers_in_a_wait.with_commas()} timers have run out."
       </li>
       <li>
         "Step back undoes one event or one whole wait. When the text changes, your clicks are made again under the new lengths."
