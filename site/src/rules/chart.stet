@@ -196,6 +196,45 @@ pub fn Chart.reaction(self, state: Size, event: Str) -> Reaction {
   :unhandled
 }
 
+// No event but a timer's gets past a state that has an “anything else” line.
+pub proof fn lets_only_timers_by(chart: Chart, owner: Size, state: Size, event: Str) {
+  require chart.written(owner, anything_else) > 0 and chart.nesting.holds(owner, state)
+  claim if not chart.is_timer(event) {
+    chart.reaction(state, event).owner() is some(decider) and chart.nesting.holds(owner, decider)
+  }
+}
+
+// Whatever takes an event names it, unless that's no timer and its state doesn't name it. So
+// “anything else” can't stand in for a transition that has a mistake or a conflict.
+pub proof fn takes_only_the_rest(chart: Chart, state: Size, event: Str) {
+  spec reaction = chart.reaction(state, event)
+  claim every transition in reaction.transitions() {
+    transition.event == event
+      or (transition.event == anything_else
+        and not chart.is_timer(event)
+        and reaction.owner() is some(owner)
+        and chart.written(owner, event) == 0)
+  }
+}
+
+// With no “anything else” round a state, an event goes to the innermost state that names it.
+pub proof fn changes_nothing_elsewhere(chart: Chart, state: Size, event: Str) {
+  require every outer: Size {
+    if chart.nesting.holds(outer, state) { chart.written(outer, anything_else) == 0 }
+  }
+
+  spec reaction = chart.reaction(state, event)
+  claim every outer: Size {
+    if chart.nesting.holds(outer, state) and chart.written(outer, event) > 0 {
+      reaction.owner() is some(owner) and chart.nesting.holds(outer, owner)
+    }
+  }
+
+  claim if reaction.owner() is some(owner) {
+    chart.nesting.holds(owner, state) and reaction.transitions() == chart.own(owner, event)
+  }
+}
+
 // Every state and event with more than one transition, even if all the inner states override it.
 pub fn Chart.conflicts(self) -> Set<Conflict> {
   claim every conflict: Conflict {

@@ -79,6 +79,15 @@ proof fn stays_settled(nesting: Nesting, opening: Move, steps: [TimedStep], next
   counts_once(nesting, next.step.move.entries)
 }
 
+// Each step of a call does what the table's cell and the button are worked out from.
+pub proof fn calls_follow_the_table(chart: Chart, clicks: List<Click>) {
+  claim if clock.replay(chart, clicks) is some(walked) {
+    every it in walked.steps {
+      it.step.reaction == chart.reaction(it.step.from, it.step.event)
+    }
+  }
+}
+
 // The steps that no timer made, as the clicks that would make them.
 pub spec fn clicked_events(steps: [TimedStep]) -> [Click] {
   steps.filter(it => it.timer is none).map(it => Click.event(it.step.event))

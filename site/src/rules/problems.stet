@@ -2,7 +2,7 @@
 must not panic
 
 import ./call { Move }
-import ./chart { Chart, Conflict }
+import ./chart { Chart, Conflict, anything_else }
 import ./clock { Call, Click }
 import ./laws { are_on_buttons }
 import ./nesting { Nesting }
@@ -230,6 +230,11 @@ fn holds_whole_chart(nesting: Nesting, state: Size) -> Bool {
 // A gap is an event that could reach a resting call and find nothing to do. A call never rests in a
 // parent, and a timer that isn't running sends nothing, so those empty cells aren't gaps.
 pub fn is_gap(chart: Chart, state: Size, event: Str) -> Bool {
+  // A state with an “anything else” line has none, and nor has any state inside it.
+  claim every outer: Size {
+    if chart.nesting.holds(outer, state) and chart.written(outer, anything_else) > 0 { not result }
+  }
+
   chart.nesting.is_leaf(state)
     and not chart.is_timer(event)
     and chart.reaction(state, event) is :unhandled

@@ -31,7 +31,9 @@ pub live path: List<Size> = if @current is some(leaf) {
 
 // The timers that could run out now, with the soonest first.
 pub live running_timers: List<Running> = if @call?.position is some(here) {
-  here.running.filter(it => not it.timer.is_overridden(document.chart, here.leaf)).sorted_by(it => it.left)
+  here.running
+    .filter(it => not it.timer.is_overridden(document.chart, here.leaf))
+    .sorted_by(it => it.left)
 } else {
   []
 }
