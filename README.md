@@ -21,7 +21,8 @@ Type a telephone call's states as text, and get a chart of nested boxes and a ta
 
 - **Walk a call** by clicking events, in the Call panel or in the chart. The log lists each exit and entry action. Click a state's name to get there by the fewest clicks.
 - **Wait** for a length of time, or click a running timer, to see what the timers do. The panel has the call's clock.
-- **Click an empty cell** to insert a transition, an inherited one to override it, or a conflict to remove one of its lines.
+- **Answer every other event at once** with `on anything else` or `ignore anything else`.
+- **Click an empty cell** to insert a transition, an inherited or hatched one to override it, or a conflict to remove one of its lines.
 - **Download** the text, the chart as SVG, or the table as CSV. **Help** has the whole notation.
 
 To run it, with Node 22.15 or later:
@@ -73,7 +74,10 @@ This is what the page does today, until its owner says otherwise.
 
 These are proved for every chart that has been read, by the claims in site/src/rules.
 
-- **An inner state's transition overrides its parent's** (chart.stet). An event goes to the innermost state round the call that has a transition for it, and is unhandled only if none has.
+- **An inner state's transition overrides its parent's** (chart.stet). An event goes to the innermost state round the call that has a transition for it, and is unhandled only if none has. A state's “anything else” counts as one, unless the event is a timer or the state names it.
+- **A state with an “anything else” line has no unhandled cell, and nor has any state inside it** (problems.stet, chart.stet). Only a timer's event gets past it to a parent. The line never takes a timer's event, or one that its state names.
+- **Where there's no such line, an event goes to the innermost state that names it** (chart.stet), as it always did. That the rest of an old text's table and problems are as before is only tested.
+- **The table, the buttons and a call ask one function what an event does** (call.stet, laws.stet). It's proved that each step of a call has that answer. That the cells and the buttons show it is only tested.
 - **Exits run from the inside out and entries from the outside in, each once** (call.stet). Every state that the call leaves is exited, and every one that it comes into is entered. A transition's target is always entered, and a parent that's round both of its ends isn't disturbed.
 - **That holds over a whole call, timers included** (clock.stet, laws.stet). Each click on an event makes one step and takes no time, and only timers make the others. Every step is the one that its event makes, from where the last one ended. After any number of steps, each state that the call is in has been entered once more than it has been exited, and every other state just as often.
 - **A timer runs out at most once for each entry of its state: never early, overridden, or after the exit** (clock.stet, timer_laws.stet). Nothing else sends a timer's event, and a line that's in a conflict or is marked as mistaken never runs out. Ties go to the innermost state, and then to its earlier transition. The time left on each running timer is what the log says that it should be.
@@ -81,16 +85,16 @@ These are proved for every chart that has been read, by the claims in site/src/r
 - **Short of the 1,000, one wait runs the same steps at the same times as two that add up to it** (wait_laws.stet). Just when a click on a timer stops waiting is only tested, and so is Step back.
 - **The first state is the one that's entered** (call.stet). A call starts in the chart's first state, and goes into the first inside that, and so on. It goes down into a transition's target in the same way.
 - **A step's log has the exits, then the transition's actions, then the entries** (wording.stet). Each exit or entry has one line, with just that state's actions. A sound transition runs all of its actions. One that the reader has marked as mistaken runs nothing, and leaves the call where it is.
-- **Two transitions for one event in one state are reported, and neither is chosen** (chart.stet, problems.stet, call.stet). The list of problems has each conflict once, with its state, its event and all of its lines, even if inner states override it. It has no other conflicts, and has every mistake that the reader found. When the event reaches a conflict, the call stays where it is, no action runs, and the parent's transition isn't used.
+- **Two transitions for one event in one state are reported, and neither is chosen** (chart.stet, problems.stet, call.stet). The list of problems has each conflict once, with its state, its event or “anything else”, and all of its lines, even if inner states override it. It has no other conflicts, and has every mistake that the reader found. When the event reaches a conflict, the call stays where it is, no action runs, and the parent's transition isn't used.
 - **A state is never said to trap the call if a call can get out of it** (problems.stet, routes.stet). If a parent or any other state gets "No call can leave", no run of clicks on the buttons and waits, however long, takes a call from inside it to outside it. That every trap gets a warning, and just one, is only tested.
 - **Each event that the reader finds unlisted gets a warning, with the lines that it found** (problems.stet), even while there are mistakes. Finding them is only tested.
 - **Any text gives a chart** (reader.stet), whose nesting covers just its states, and whose targets all exist. Reading a text and walking a call always end. Neither can panic, and nor can finding the problems or a route, wording a call's log, or writing the CSV. Running out of memory isn't covered.
 
-**The proofs begin with the chart, and not the text.** That a line goes to the right state, that a comment changes nothing, that two spellings are one name, that each event gets a column and a button, which names are timers, how long a length is, and that a mistake is noticed are only tested. The tests generate untidy drafts, with ragged margins, tabs, a parent's lines after its inner states, several events to a line, respelled names, timeouts, `ignore` lines, actions, comments and mistakes. Each is compared with what its author meant, and its table, conflicts, unlisted events and log with a plain model's. Charts that are full of short timers are compared with that model too, whose clock ticks: their steps, times, time left, warnings and routes.
+**The proofs begin with the chart, and not the text.** That a line goes to the right state, that a comment changes nothing, that two spellings are one name, that each event gets a column and a button, which names are timers, that “anything else” is known by any spelling and gets no column, how long a length is, and that a mistake is noticed are only tested. The tests generate untidy drafts, with ragged margins, tabs, a parent's lines after its inner states, several events to a line, respelled names, timeouts, `ignore` lines, “anything else”, actions, comments and mistakes. Each is compared with what its author meant, and its table, conflicts, unlisted events and log with a plain model's. Charts that are full of short timers are compared with that model too, whose clock ticks: their steps, times, time left, warnings and routes. Both kinds are tried with and without “anything else”.
 
-**They end with lists, and not the screen.** Page tests read back the table and its counts, the problems, the log, the clock, the time left, the picture and the downloads, measure the events' buttons, and try Undo, reloading and a second tab. That a view passes the rules a real state is checked at run time.
+**They end with lists, and not the screen.** Page tests read back the table and its counts, the problems, the log, the clock, the time left, the picture and the downloads, measure the events' buttons and the running timers, and try Undo, reloading and a second tab. That a view passes the rules a real state is checked at run time.
 
-**Everything else is only tested:** which states and `on` lines get a warning, which cells are gaps, a cell's words, how a time is written, that a route gets there and is the shortest, inserting and removing lines, and placing boxes and wires. The last two are tried on generated charts. No proof rules out a panic in them, or in state/ or views/.
+**Everything else is only tested:** which states and `on` lines get a warning, which other cells are gaps, a cell's words, how a time is written, that a route gets there and is the shortest, inserting and removing lines, and placing boxes and wires. The last two are tried on generated charts. No proof rules out a panic in them, or in state/ or views/.
 
 ## Other things that you'd notice
 
@@ -115,6 +119,7 @@ These are proved for every chart that has been read, by the claims in site/src/r
 - In a crowded chart, other wires may share a track too, also in the SVG file. On the page, point at a row to pick out its wire.
 - A large chart is slow. With 1,000 states, each edit takes about a second, and the picture about five. With the 3,000 or so that a file can have, it's about 7 and 15. The old picture is dimmed meanwhile.
 - So is a long log. Each 1,000 steps take most of a second to draw, so the longest route takes about 13 seconds.
+- A search tries each event that an “anything else” takes. With 200 of them, giving up takes about five seconds.
 - One step of Undo is the typing between two pauses. Deleting or replacing more than a letter at once begins a new step.
 - The browser keeps one text, which its tabs share. The call and Undo last until a reload, and a change from another tab clears Undo. Open takes a file of up to 250 KB.
 
