@@ -72,29 +72,50 @@ This is what the page does today, until its owner says otherwise.
 
 ## The rules, and what's proved
 
-These are proved for every chart that has been read, by the claims in site/src/rules.
+These are proved for every chart, once it has been read from the text. The claims are in site/src/rules. What the proofs leave out is below the list.
 
-- **An inner state's transition overrides its parent's** (chart.stet). An event goes to the innermost state round the call that has a transition for it, and is unhandled only if none has. A state's “anything else” counts as one, unless the event is a timer or the state names it.
-- **A state with an “anything else” line has no unhandled cell, and nor has any state inside it** (problems.stet, chart.stet). Only a timer's event gets past it to a parent. The line never takes a timer's event, or one that its state names.
-- **Where there's no such line, an event goes to the innermost state that names it** (chart.stet), as it always did. That the rest of an old text's table and problems are as before is only tested.
-- **The table, the buttons and a call ask one function what an event does** (call.stet, laws.stet). It's proved that each step of a call has that answer. That the cells and the buttons show it is only tested.
-- **Exits run from the inside out and entries from the outside in, each once** (call.stet). Every state that the call leaves is exited, and every one that it comes into is entered. A transition's target is always entered, and a parent that's round both of its ends isn't disturbed.
-- **That holds over a whole call, timers included** (clock.stet, laws.stet). Each click on an event makes one step and takes no time, and only timers make the others. Every step is the one that its event makes, from where the last one ended. After any number of steps, each state that the call is in has been entered once more than it has been exited, and every other state just as often.
-- **A timer runs out at most once for each entry of its state: never early, overridden, or after the exit** (clock.stet, timer_laws.stet). Nothing else sends a timer's event, and a line that's in a conflict or is marked as mistaken never runs out. Ties go to the innermost state, and then to its earlier transition. The time left on each running timer is what the log says that it should be.
-- **The clock never goes back, and never passes a timer that could run out** (clock.stet, timer_laws.stet). A click on Wait moves it by the whole length and leaves no timer due, unless it ends at its 1,000th timer, with the clock at that one.
-- **Short of the 1,000, one wait runs the same steps at the same times as two that add up to it** (wait_laws.stet). Just when a click on a timer stops waiting is only tested, and so is Step back.
-- **The first state is the one that's entered** (call.stet). A call starts in the chart's first state, and goes into the first inside that, and so on. It goes down into a transition's target in the same way.
-- **A step's log has the exits, then the transition's actions, then the entries** (wording.stet). Each exit or entry has one line, with just that state's actions. A sound transition runs all of its actions. One that the reader has marked as mistaken runs nothing, and leaves the call where it is.
-- **Two transitions for one event in one state are reported, and neither is chosen** (chart.stet, problems.stet, call.stet). The list of problems has each conflict once, with its state, its event or “anything else”, and all of its lines, even if inner states override it. It has no other conflicts, and has every mistake that the reader found. When the event reaches a conflict, the call stays where it is, no action runs, and the parent's transition isn't used.
-- **A state is never said to trap the call if a call can get out of it** (problems.stet, routes.stet). If a parent or any other state gets "No call can leave", no run of clicks on the buttons and waits, however long, takes a call from inside it to outside it. That every trap gets a warning, and just one, is only tested.
-- **Each event that the reader finds unlisted gets a warning, with the lines that it found** (problems.stet), even while there are mistakes. Finding them is only tested.
-- **Any text gives a chart** (reader.stet), whose nesting covers just its states, and whose targets all exist. Reading a text and walking a call always end. Neither can panic, and nor can finding the problems or a route, wording a call's log, or writing the CSV. Running out of memory isn't covered.
+**Events**
 
-**The proofs begin with the chart, and not the text.** That a line goes to the right state, that a comment changes nothing, that two spellings are one name, that each event gets a column and a button, which names are timers, that “anything else” is known by any spelling and gets no column, how long a length is, and that a mistake is noticed are only tested. The tests generate untidy drafts, with ragged margins, tabs, a parent's lines after its inner states, several events to a line, respelled names, timeouts, `ignore` lines, “anything else”, actions, comments and mistakes. Each is compared with what its author meant, and its table, conflicts, unlisted events and log with a plain model's. Charts that are full of short timers are compared with that model too, whose clock ticks: their steps, times, time left, warnings and routes. Both kinds are tried with and without “anything else”.
+- **An inner state's transition overrides its parent's** (chart.stet). An event goes to the innermost state round the call that has a transition for it, and is unhandled only if none has.
+- **“Anything else” takes just the events that its state doesn't name, and never a timer's** (chart.stet). Where there's no such line, an event goes to the innermost state that names it.
+- **A state with an “anything else” line has no unhandled cell, and nor has any state inside it** (problems.stet, chart.stet).
+- **The table, the buttons and a call agree on what an event does** (call.stet, laws.stet). All three ask one function. That a call follows its answer is proved, and that the cells and the buttons show it is only tested.
+- **Two transitions for one event in one state are reported, and neither is chosen** (chart.stet, problems.stet, call.stet). Each conflict is listed once, with all of its lines, even if inner states override it, and none is made up. When the event reaches a conflict, the call stays, no action runs, and the parent's transition isn't used.
 
-**They end with lists, and not the screen.** Page tests read back the table and its counts, the problems, the log, the clock, the time left, the picture and the downloads, measure the events' buttons and the running timers, and try Undo, reloading and a second tab. That a view passes the rules a real state is checked at run time.
+**Exits and entries**
 
-**Everything else is only tested:** which states and `on` lines get a warning, which other cells are gaps, a cell's words, how a time is written, that a route gets there and is the shortest, inserting and removing lines, and placing boxes and wires. The last two are tried on generated charts. No proof rules out a panic in them, or in state/ or views/.
+- **A call starts in the first state** (call.stet), and goes into the first inside that, and so on. It goes down into a transition's target in the same way.
+- **Exits run from the inside out and entries from the outside in, each once** (call.stet). Every state that the call leaves is exited, and every one that it comes into is entered. The target is always entered. A parent isn't disturbed if the target is inside it, and the line is its own or an inner state's.
+- **That holds over a whole call, timers included** (clock.stet, laws.stet). Each step begins where the last one ended. No state is entered twice without an exit between, or exited without having been entered.
+- **A step's log has the exits, then the transition's actions, then the entries** (wording.stet). Each exit or entry has one line, with just that state's actions. A transition runs all of its actions, unless a mistake was found in it. Then it runs none, and the call stays.
+
+**Time**
+
+- **A click on an event makes one step and takes no time** (clock.stet). Only timers make the other steps, and nothing else sends a timer's event.
+- **A timer runs out at most once for each entry of its state: never early, overridden, or after the exit** (clock.stet, timer_laws.stet). Its time left is its length less the time since that entry, down to 0s. Ties go to the innermost state, and then to the earlier line. A line that's in a conflict, or in which a mistake was found, never runs out.
+- **The clock never goes back, and never passes a timer that could run out** (clock.stet, timer_laws.stet).
+- **Wait moves the clock by the whole length, and leaves no timer due** (clock.stet, wait_laws.stet), unless it ends at its 1,000th timer, with the clock at that one. Short of the 1,000, one wait runs the same steps at the same times as two that add up to it.
+
+**Problems**
+
+- **"No call can leave" is never said of a state that a call can get out of** (problems.stet, routes.stet), by any clicks on the buttons and any waits. But a trap can go without a warning, since the warnings disregard lengths. A 32s way out counts, even if a 1s timer always restarts it.
+- **Each mistake and each unlisted event that's found in the text is in the list of problems, with its lines** (problems.stet).
+- **Any text gives a chart** (reader.stet), whose targets all exist. Reading a text and walking a call always end. Neither can panic, and nor can finding the problems or a route, wording a call's log, or writing the CSV. Running out of memory isn't covered.
+
+### What's only tested
+
+- **Reading the text.** If a line is misread, the proofs hold for the chart that was read, and not for the one that you meant. So these are only tested: which state a line belongs to, the order of a state's lines, comments, which spellings are one name, which names are timers or “anything else”, how long a length is, which events get a column and a button, and finding mistakes and unlisted events. So is that a text without “anything else” has the table and problems that it had before.
+- **Getting your clicks to the rules.** The rule for Wait is proved of one wait. That each of your waits is made, with the length that you typed, is only tested. So are how long a click on a timer waits, Step back, and making the clicks again after an edit.
+- **The screen and the downloads:** a cell's words, which other cells are unhandled, which timers are shown as running, how a time is written, and placing boxes and wires.
+- **The other warnings:** "No call can reach", an `on` line that no timer reaches, and which traps get a warning.
+- **Clicking a state's name:** that the call gets there, and by the fewest clicks.
+- **Changing the text:** inserting and removing lines, Undo, and saving.
+
+No proof rules out a panic in inserting and removing lines, or in drawing/, state/ or views/. That a view passes the rules a real state is checked at run time.
+
+The tests generate untidy drafts, with ragged margins, tabs, a parent's lines after its inner states, several events to a line, respelled names, timeouts, `ignore` lines, actions, comments and mistakes. Each is compared with what its author meant, and its table, conflicts, unlisted events and log with a plain model's. Charts that are full of short timers are compared with that model too, whose clock ticks: their steps, times, time left, warnings and routes. Both kinds are tried with and without “anything else”. Inserting and removing lines, and placing boxes and wires, are tried on generated charts as well.
+
+Page tests read back the table and its counts, the problems, the log, the clock, the time left, the picture and the downloads. They also measure the events' buttons and the running timers, and try Undo, reloading and a second tab.
 
 ## Other things that you'd notice
 
