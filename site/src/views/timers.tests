@@ -220,3 +220,81 @@ test "a bad length is refused with a reason, and the clock doesn't move" {
   wait_for(tab, " 1000h ")
   expect clock(tab) == "1000h" and tab.count(css(".wait [role=alert]")) == 0
 }
+
+const ringing_chart = """
+  state Idle
+    on lift -> Ringing
+  state Ringing
+    after 1min 30s -> Idle / give up
+  """
+
+test "a length may have parts in the text, in a wait and in a cell" {
+  set_time_limit(120s)
+  tab = open_with(ringing_chart)
+  expect tab.is_visible("No conflicts or mistakes")
+  expect tab.texts(css("th")) == ["State", "lift", "timeout"]
+  send(tab, "lift")
+  wait_for(tab, "1min 10s")
+  expect position(tab) == "Ringing" and times_left(tab) == ["timeout 20s"]
+  wait_for(tab, "20s")
+  expect steps(tab) == ["0s lift", "1min 30s timeout"]
+  expect runs(tab, "give up") == 1 and position(tab) == "Idle"
+  tab.click("timeout in Idle: no timer. Insert a transition")
+  tab.type("Go to", "Ringing")
+  tab.type("After", "5s 2min")
+  expect tab.count(css("dialog [role=alert]")) == 1 and tab.is_disabled("Insert this line")
+  tab.type("After", "2min 5s")
+  tab.click("Insert this line")
+  expect tab.value("Chart text")
+    == ringing_chart.replace("-> Ringing\n", "-> Ringing\n  after 2min 5s -> Ringing\n")
+}
+
+test "a timer's name comes after all the parts of its length" {
+  set_time_limit(120s)
+  tab = open_with("""
+    state Idle
+      on lift -> Call
+    state Call
+      on hang up -> Idle
+      after 1h 30min credit -> Idle
+      state Talking
+        after 5min credit / warn
+    """)
+  expect tab.is_visible("No conflicts or mistakes")
+  expect tab.texts(css("th")) == ["State", "hang up", "lift", "credit"]
+  send(tab, "lift")
+  wait_for(tab, "2h")
+  expect steps(tab) == ["0s lift", "5min credit"]
+  expect runs(tab, "warn") == 1 and position(tab) == "Call › Talking"
+}
+
+test "parts add up, unless they're out of order, too long or run together" {
+  set_time_limit(120s)
+  tab = open_with(ringing_chart)
+  wait_for(tab, "1h 2min 3.004s")
+  expect clock(tab) == "1h 2min 3.004s"
+  tab.click("Restart")
+  wait_for(tab, "1m 500ms")
+  expect clock(tab) == "1min 0.5s"
+
+  out_of_order = "A length's units have to go from largest to smallest, each once, as in 1min 30s."
+  unreadable = "Give the wait a length, such as 30s, 500ms or 2min."
+  refusals = [
+    ("30s 1min", out_of_order),
+    ("1min 1m", out_of_order),
+    ("1000h 1ms", "A length can't be more than 1000h."),
+    ("1min30s", unreadable),
+    ("1min 30", unreadable),
+  ]
+
+  for (length, reason) in refusals {
+    wait_for(tab, length)
+    expect tab.texts(css(".wait [role=alert]")) == [reason] and clock(tab) == "1min 0.5s"
+  }
+
+  for (length, reason) in refusals[..4] {
+    edit_text(tab, ringing_chart.replace("1min 30s", length))
+    expect tab.texts(css(".problem .badge")) == ["Mistake"]
+    expect tab.texts(css(".problem p")) == ["{reason.replace("wait", "timeout")} Line 4"]
+  }
+}
