@@ -27,3 +27,7 @@ test "a time is written without the parts that are zero" {
 test "the parts of a written time add up to it" (time: Length) {
   expect write(time).words().list().sum(part => parse(part)) == time
 }
+
+test "any time up to 1000h that's written can be read back" (time: Length) {
+  expect parse(write(time)) == time
+}

@@ -257,3 +257,45 @@ test "a comment changes nothing, whatever it says and whatever line it's on" (
     }
   }
 }
+
+// The name and the length of the timer that these words start, or none if they're a mistake.
+fn timer_after(words: Str) -> (Text, Int)? {
+  reading = read("state A\n  after {words} -> A")
+  if not reading.mistakes.is_empty() { return none }
+  transition = reading.chart.states[0].transitions[0]
+  (transition.event, transition.length else panic("a sound “after” line has a length"))
+}
+
+test "any time that the page writes is that long on an “after” line, whatever name follows" (
+  time: lengths.Length,
+) {
+  name = each("timeout", "T1", "Timer B", "s", "wait 5s", "30", "30sec")
+  expect timer_after("{lengths.write(time)} {name}") == (Text(name), Int(time))
+  expect timer_after(lengths.write(time)) == ("timeout", Int(time))
+}
+
+const units: List<(Text, Int)> = [
+  ("h", 3_600_000),
+  ("min", 60_000),
+  ("m", 60_000),
+  ("s", 1000),
+  ("ms", 1),
+]
+
+// Each is a number of halves, and a choice of unit.
+type Parts = List<(u16, u8)> where 1 <= it.size <= 4
+
+test "every part of a length counts, or else its line is a mistake" (drawn: Parts) {
+  var parts = drawn.map(((halves, unit)) => (Int(halves) % 2100, units[unit % units.size]))
+  if each(false, true) { parts.sort_by(((_, unit)) => -unit.1) }
+  words =
+    parts.map(((halves, unit)) => "{halves / 2}{if halves % 2 == 1 { ".5" } else { "" }}{unit.0}")
+  sizes = parts.map(((_, unit)) => unit.1)
+  half_milliseconds = parts.map(((halves, unit)) => halves * unit.1)
+  total = half_milliseconds.sum() / 2
+  is_sound = sizes == Set.of(sizes).keys().sorted().reversed()
+    and half_milliseconds.all(it => it % 2 == 0)
+    and total <= 3_600_000_000
+  found = timer_after("{words.join(each(" ", " \t\u{a0}"))} credit")
+  expect found == if is_sound { some((Text("credit"), total)) } else { none }
+}
