@@ -6,9 +6,17 @@ test "a length is read exactly, in any unit" {
   expect parse(each("1000h", "60000min", "3600000000ms")) == 3_600_000_000
 }
 
+test "a length's parts add up" {
+  expect parse(each("1min 30s", "1m 30000ms", "0h 0.5min 60s", "0.0125h 0.5m 14s 1000ms")) == 90_000
+  expect parse(each("999h 59min 59s 1000ms", "1000h 0ms")) == 3_600_000_000
+}
+
 test "anything else is refused, with the reason" {
+  expect parse(each("30s 1min", "1min 1m", "1s 1s", "1h 1s 1min")) fails BadLength.out_of_order
+  expect parse("1min 0.5ms") fails BadLength.too_fine
+  expect parse(each("1000h 1ms", "999h 61min")) fails BadLength.too_long
   expect parse(
-    each("", "soon", "-1s", "+1s", "30", "s", ".s", "1.2.3s", "30 s", "1e3s", "1min 5s")
+    each("", "soon", "-1s", "+1s", "30", "s", ".s", "1.2.3s", "30 s", "1e3s", "1min5s", "1min 5")
   ) fails BadLength.unreadable
   expect parse(
     each("0.5ms", "1.0005s", "0.0000001h", "0.00000025h", "1.{"0".repeat(40)}1s")

@@ -156,13 +156,22 @@ fn parse_rule(opening: Opening, text: Str) -> Statement {
   }
 
   if opening == :after_delay {
-    (length, name) = trigger.cut(',').0.trim().cut(' ')
-    timer = if name is some(given) and not name_key(given).is_empty() { given } else { timeout }
-    (rule.events, rule.delay) = ([Text(timer)], Text(length))
+    (length, name) = split_timer(trigger.cut(',').0.trim())
+    timer = if name_key(name).is_empty() { Text(timeout) } else { name }
+    (rule.events, rule.delay) = ([timer], length)
   }
 
   fault = find_fault(rule, has_list: trigger.has(','))
   :rule(rule, fault)
+}
+
+// The length and the name in "1h 30min credit". The first word was meant as a length whatever it
+// is, so that "after soon T1" still overrides T1.
+fn split_timer(text: Str) -> (Text, Text) {
+  words = text.split(' ').list()
+  var end = min(1, words.size)
+  while end < words.size and lengths.is_part(words[end]) { end += 1 }
+  (words[..end].join(" "), words[end..].join(" "))
 }
 
 fn find_fault(rule: Rule, has_list: Bool) -> Text? {

@@ -73,6 +73,7 @@ test "a rule is written as it was read" {
     "ignore a, timeout",
     "after 1.5s -> Idle / beep",
     "after 15s T302 -> Idle",
+    "after 1h 30min credit -> Idle",
   )
   expect statement(line) is :rule(rule, none) and rule.text() == line
 }

@@ -17,7 +17,11 @@ const kinds_of_line: List<(Text, Text)> = [
   ),
   (
     "after 30s recall -> Idle",
-    "A timer, and the transition for the event that it sends. With no name, it's called “timeout”. The length is in ms, s, min or h, and has to be whole milliseconds, up to 1000h.",
+    "A timer, and the transition for the event that it sends. With no name, it's called “timeout”.",
+  ),
+  (
+    "after 1min 30s -> Idle",
+    "A length is in ms, s, min or h. It may have several parts, with spaces between, which add up. The units go from largest to smallest, each once. Each part has to be whole milliseconds, and the sum can't pass 1000h. A timer's name begins at the first word that isn't a number with a unit.",
   ),
   ("ignore answer, digit", "Events that are meant to do nothing here."),
   (

@@ -8,7 +8,8 @@ test "every line that the help shows can be used as it is" {
   tab = open_tab("/")
   tab.click("Help")
   lines = tab.texts(css("dt code"))
-  expect lines.size == 10
+  expect lines.size == 11
+    and lines.has("after 1min 30s -> Idle")
     and lines.has("on anything else / send STATUS")
     and tab.is_visible(role(:dialog))
   expect reader.read(lines.join("\n  ") + "\nstate Talking\nstate Idle").mistakes.is_empty()
