@@ -59,6 +59,7 @@ This is what the page does today, until its owner says otherwise.
 - `after 4s T303` is a transition for the event “T303”, and with no name it's for “timeout”. “timeout” and every name on an `after` line are timers throughout the chart. They override and conflict like other events, and need no listing.
 - A length has one or more parts, with spaces between, which add up, as in `1min 30s`. A part is a number and then `ms`, `s`, `m`, `min` or `h`, and has to be whole milliseconds. The units go from largest to smallest, each once, and the sum can't pass 1000h. That goes for the text, "Wait for" and a cell's "After". So any time up to 1000h that the page writes can be typed back.
 - A timer's name begins at the first word that isn't a number with a unit. The word after `after` is always taken for a length, so `after 1min30s` is a mistake.
+- A name that begins with a digit, as in `after 1min 30sec`, gets a warning, even while the text has mistakes. The timer still runs.
 - An `after` line's timer starts whenever its state is entered, stops when that's exited, and doesn't repeat. Running out sends its event, so an inner `on T303` or `ignore T303` changes what happens, but not when.
 - While the call is in an inner state with an `after` line of the same name, the parent's timer is overridden. It counts down, as far as 0s, but can't run out. A line with a mistake or a conflict starts no timer, but still overrides.
 - The clock starts at 0s. Events take no time, and timers run out only in a wait. Each one that's due by the wait's end runs out at its own time. Ties go to the innermost state, and then to the earlier line.

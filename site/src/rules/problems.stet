@@ -51,6 +51,14 @@ pub fn find(reading: Reading) -> List<Problem> {
     }
   }
 
+  claim every doubt in reading.doubts {
+    any problem in result {
+      problem.kind == :warning
+        and problem.lines == [doubt.line]
+        and problem.message == doubt.message
+    }
+  }
+
   claim every event in reading.unlisted_events {
     any problem in result {
       problem.kind == :warning
@@ -65,12 +73,8 @@ pub fn find(reading: Reading) -> List<Problem> {
     problems.push(Problem { kind: :mistake, lines: [mistake.line], message: mistake.message })
   }
 
-  for line in reading.doubtful_lines {
-    problems.push(Problem {
-      kind: :warning,
-      lines: [line],
-      message: "This line isn't a state, but has lines indented under it. Begin it with “state”, or line them up with it.",
-    })
+  for doubt in reading.doubts {
+    problems.push(Problem { kind: :warning, lines: [doubt.line], message: doubt.message })
   }
 
   for event in reading.unlisted_events {

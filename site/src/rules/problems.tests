@@ -177,3 +177,18 @@ test "an inner “anything else” closes its parent's way out, unless that's a 
   expect messages(text) == ["No call can leave B.", "No call can reach C."]
   expect messages(text.replace("on clear -> C", "after 1s -> C")).is_empty()
 }
+
+fn warned_lines(text: Str) -> List<Size> {
+  find(reader.read(text)).filter(it => it.kind == :warning).flat_map(it => it.lines)
+}
+
+test "a timer whose name begins with a digit gets a warning, even while there are mistakes" {
+  text = "state A\n  after 1min NAME -> B\nstate B\n  on x -> {each("A", "Typo")}"
+  slip = each("30", "30sec", "30S", "30 s", "30s500ms", "2nd try", "\u{200b}30s")
+  expect warned_lines(text.replace("NAME", slip)) == [2]
+  expect warned_lines(text.replace("NAME", each("", "30s", "T1", "30s try 2"))).is_empty()
+}
+
+test "an event that begins with a digit gets no warning on an “on” line" {
+  expect messages("state A\n  on 200 OK -> B\nstate B\n  on 30s -> A").is_empty()
+}

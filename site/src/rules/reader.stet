@@ -9,13 +9,15 @@ import ./syntax { Rule, Statement, is_anything_else, name_key }
 
 pub data Mistake { line: Size, message: Text }
 
+// A line that runs as it's written, but looks like a slip for something else.
+pub data Doubt { line: Size, message: Text }
+
 pub data UsedEvent { name: Text, lines: List<Size> = [] }
 
-// A doubtful line was understood, but looks more like a state's name with “state” left off.
 pub data Reading {
   chart: Chart,
   mistakes: List<Mistake>,
-  doubtful_lines: List<Size>,
+  doubts: List<Doubt>,
   unlisted_events: List<UsedEvent>,
 }
 
@@ -40,7 +42,7 @@ type Reader {
   possible_name: PossibleName? = none,
   waiting: List<WaitingRule> = [],
   mistakes: List<Mistake> = [],
-  doubtful_lines: List<Size> = [],
+  doubts: List<Doubt> = [],
 }
   // Every state number that's kept is a real state's.
   claim @depths.size == @states.size and has_real_targets(@states)
@@ -67,7 +69,13 @@ pub fn read(text: Str) -> Reading {
 }
 
 fn Reader.add(edit self, statement: Statement, indent: Size, line: Size) {
-  if @possible_name is some(above) and indent > above.indent { @doubtful_lines.push(above.line) }
+  if @possible_name is some(above) and indent > above.indent {
+    @doubt(
+      above.line,
+      "This line isn't a state, but has lines indented under it. Begin it with “state”, or line them up with it.",
+    )
+  }
+
   @possible_name = if statement.could_be_name() { PossibleName { line, indent } } else { none }
   @open.retain(it => it.indent < indent)
   match statement {
@@ -118,7 +126,7 @@ fn Reader.add_rule(edit self, rule: Rule, fault: Text?, line: Size) {
   names = rule.events.filter(name => not is_anything_else(name))
   for name in names {
     @note_use(name, line)
-    if rule.delay is not none { @timer_keys.add(name_key(name)) }
+    if rule.delay is not none { @add_timer(name, line) }
   }
 
   owner = @find_owner(line) else return
@@ -133,6 +141,17 @@ fn Reader.add_rule(edit self, rule: Rule, fault: Text?, line: Size) {
     is_faulty: fault is not none,
     line,
   })
+}
+
+fn Reader.add_timer(edit self, name: Str, line: Size) {
+  key = name_key(name)
+  @timer_keys.add(key)
+  if key.bytes is [first, ..] and first.is_digit() {
+    @doubt(
+      line,
+      "“{name}” is read as this timer's name, and not as a part of its length. A part is a number with ms, s, min or h, as in 1min 30s.",
+    )
+  }
 }
 
 fn Reader.note_use(edit self, name: Str, line: Size) {
@@ -206,7 +225,7 @@ fn Reader.finish(edit self) -> Reading {
   Reading {
     chart: Chart(@states, Nesting(@depths), @events_in_order(), timer_names),
     mistakes: @mistakes.sorted_by(mistake => mistake.line),
-    doubtful_lines: @doubtful_lines,
+    doubts: @doubts,
     unlisted_events: @unlisted_events(),
   }
 }
@@ -231,3 +250,5 @@ fn Reader.events_in_order(self) -> List<Text> {
 fn Reader.report(edit self, line: Size, take message: Text) {
   @mistakes.push(Mistake { line, message })
 }
+
+fn Reader.doubt(edit self, line: Size, take message: Text) { @doubts.push(Doubt { line, message }) }

@@ -128,6 +128,9 @@ pub view Notation(on.close) {
       <li>
         "If the events lines list any event, each other one that an on or ignore line uses gets a warning, since it may be misspelled. Timers need no listing."
       </li>
+      <li>
+        "A timer's name that begins with a digit gets a warning, since it may be meant as a part of the length. “after 1min 30sec” runs out at 1min, as a timer called “30sec”."
+      </li>
       <li>"A warning never changes what a call does."</li>
     </ul>
   </dialog.Sheet>

@@ -298,3 +298,16 @@ test "parts add up, unless they're out of order, too long or run together" {
     expect tab.texts(css(".problem p")) == ["{reason.replace("wait", "timeout")} Line 4"]
   }
 }
+
+test "a timer whose name begins with a digit gets a warning, and still runs" {
+  set_time_limit(120s)
+  name = each("30", "30sec")
+  tab = open_with(ringing_chart.replace("30s", name))
+  expect tab.texts(css(".problem .badge")) == ["Warning"]
+  expect tab.texts(css(".problem p")) == [
+    "“{name}” is read as this timer's name, and not as a part of its length. A part is a number with ms, s, min or h, as in 1min 30s. Line 4",
+  ]
+  send(tab, "lift")
+  wait_for(tab, "2min")
+  expect steps(tab) == ["0s lift", "1min {name}"] and runs(tab, "give up") == 1
+}
