@@ -1,0 +1,47 @@
+#!/usr/bin/env node
+// The browser's own Undo, and Ctrl+Z on a keyboard that has no Z.
+import assert from "node:assert/strict";
+import { test } from "node:test";
+import { with_tab } from "./support/chromium.mjs";
+
+const first = "state A\n  on x -> B\nstate B\n  on y -> A";
+const second = "state C\n  on p -> D\nstate D\n  on q -> C\n";
+const inserted = second.replace("-> D\n", "-> D\n  ignore q\n");
+
+async function paste_and_insert(tab) {
+  await tab.paste_chart(first);
+  await tab.load();
+  await tab.paste_chart(second);
+  await tab.click("q in C");
+  await tab.click("Insert this line");
+  assert.equal(await tab.text(), inserted);
+  await tab.focus("#source");
+}
+
+test("the browser's Undo doesn't join an old chart on", () => with_tab(async (tab) => {
+  await paste_and_insert(tab);
+  await tab.command("undo");
+  assert.equal(await tab.text(), inserted);
+  await tab.load();
+  assert.equal(await tab.text(), inserted);
+}));
+
+test("nor does it when it's repeated in “Wait for”", () => with_tab(async (tab) => {
+  await paste_and_insert(tab);
+  await tab.focus("#wait-length");
+  await tab.type("45x");
+  for (let count = 0; count < 6; count++) {
+    await tab.command("undo");
+    assert.equal(await tab.text(), inserted);
+  }
+}));
+
+test("Ctrl+Z works where the key's letter is “я”", () => with_tab(async (tab) => {
+  await paste_and_insert(tab);
+  await tab.press("ctrl+я", { place: "z" });
+  assert.equal(await tab.text(), second);
+  await tab.press("ctrl+я", { place: "z" });
+  assert.equal(await tab.text(), first);
+  await tab.load();
+  assert.equal(await tab.text(), first);
+}));
