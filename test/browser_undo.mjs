@@ -36,6 +36,19 @@ test("nor does it when it's repeated in “Wait for”", () => with_tab(async (t
   }
 }));
 
+test("in the text, it doesn't undo “Wait for” either", () => with_tab(async (tab) => {
+  const typed = () => tab.run(() => document.getElementById("wait-length").value);
+  await tab.focus("#wait-length");
+  await tab.command("selectAll");
+  await tab.type("45x");
+  await tab.focus("#source");
+  await tab.command("undo");
+  assert.equal(await typed(), "45x");
+  await tab.focus("#wait-length");
+  await tab.command("undo");
+  assert.equal(await typed(), "10s");
+}));
+
 test("Ctrl+Z works where the key's letter is “я”", () => with_tab(async (tab) => {
   await paste_and_insert(tab);
   await tab.press("ctrl+я", { place: "z" });

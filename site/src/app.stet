@@ -45,7 +45,11 @@ const chart_and_call = [
 ]
 
 view Page() {
-  <div class="app" on.keydown={document.take_undo_key(event)}>
+  <div
+    class="app"
+    on.keydown={document.take_undo_key(event)}
+    on.beforeinput={document.stop_browser_undo(event)}
+  >
     <Toolbar/>
     if @window_size.0 < least_width_for_panes { <OneColumn/> } else { <SideBySide/> }
     <CellDialog/>

@@ -1,4 +1,5 @@
 // The chart's text, which everything else on the page is worked out from.
+import browser
 import storage
 import extra/code_view { CodeField, Mark }
 import extra/undo
@@ -9,6 +10,9 @@ import ../rules/reader
 
 // Keys that come quicker than this are undone together.
 const typing_pause = 1s
+
+// Unicode's other alphabets begin after this.
+const last_latin_letter = '\u{2af}'
 
 live saved = storage.slot(
   "chart",
@@ -53,8 +57,14 @@ pub fn redo_change() {
   if @history.redo(edit @text) { save() }
 }
 
-// A key that overwrites some text begins a new step, or Undo would skip what had just been typed.
-fn note_typing() {
+fn note_typing(input: TextEvent) {
+  // The browser doesn't always ask before its own Undo, so it may have to be taken back.
+  if is_browser_undo(input) {
+    @text = @previous_text
+    return
+  }
+
+  // A key that overwrites some text begins a new step, or Undo would skip what had just been typed.
   if not wait_for_pause.running or edits.overwrites(@previous_text, @text) {
     @history.record(@previous_text)
   }
@@ -75,12 +85,26 @@ fn save() {
   @saved.set(@text)
 }
 
-// The browser's own Undo forgets everything once the page has changed the text, so ours takes its
-// keys.
+fn is_browser_undo(input: TextEvent) -> Bool { input.input_type is "historyUndo" | "historyRedo" }
+
+// The browser's history knows nothing of the page's changes, so its steps would garble the text.
+// It's one history for all fields, so an Undo in another can reach the text, and the reverse.
+pub fn stop_browser_undo(input: TextEvent) {
+  if not is_browser_undo(input) { return }
+  target = browser.event_of(input.handle)?.target?.as<Element>()
+  if target?.id == "source" or document.active_element?.id == "source" { input.prevent_default() }
+}
+
+// On a layout with no Latin letters, a shortcut goes by the key's place.
+fn shortcut_letter(key: KeyEvent) -> Text {
+  is_latin = key.key.chars.all(letter => letter <= last_latin_letter)
+  (if is_latin { key.key } else { key.code.trim_prefix("Key") }).lower_ascii()
+}
+
 pub fn take_undo_key(key: KeyEvent) {
   if not (key.ctrl or key.meta) or key.alt { return }
   before = copy @text
-  match (key.key.lower_ascii(), key.shift) {
+  match (shortcut_letter(key), key.shift) {
     ("z", false) => undo_change()
     ("z", true) | ("y", false) => redo_change()
     else => return
@@ -101,7 +125,7 @@ pub view Field(marks: [Mark]) {
     language="json"
     marks={marks}
     value={edit @text}
-    on.input={note_typing()}
+    on.input={note_typing(event)}
   />
 }
 
