@@ -2,6 +2,7 @@
 // The browser's own Undo, and Ctrl+Z on a keyboard that has no Z.
 import assert from "node:assert/strict";
 import { test } from "node:test";
+import { setTimeout as sleep } from "node:timers/promises";
 import { with_tab } from "./support/chromium.mjs";
 
 const first = "state A\n  on x -> B\nstate B\n  on y -> A";
@@ -34,6 +35,23 @@ test("nor does it when it's repeated in “Wait for”", () => with_tab(async (t
     await tab.command("undo");
     assert.equal(await tab.text(), inserted);
   }
+}));
+
+test("nor after Ctrl+Z there, and the history stays", () => with_tab(async (tab) => {
+  const [start, line] = ["state A\n  after 5s -> B\nstate B\n", "  on lift -> A"];
+  const can_redo = () => tab.run(() => !document.querySelector(".editor button + button").disabled);
+  await tab.paste_chart(start);
+  await sleep(1500);
+  await tab.paste(line);
+  await tab.focus("#wait-length");
+  await tab.type("45x");
+  for (let count = 0; count <= 6; count++) {
+    await (count === 0 ? tab.press("ctrl+z") : tab.command("undo"));
+    assert.deepEqual([await tab.text(), await can_redo()], [start + line, false]);
+  }
+
+  await tab.click("Undo");
+  assert.equal(await tab.text(), start);
 }));
 
 test("in the text, it doesn't undo “Wait for” either", () => with_tab(async (tab) => {

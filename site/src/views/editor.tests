@@ -158,3 +158,18 @@ test "an event that isn't listed gets its warning while there are mistakes too" 
   expect tab.texts(css(".problem p"))
     == ["No state is called “Nowhere”. Line 7", "“hangup” isn't in any events line. Line 4 Line 9"]
 }
+
+const timer_chart = "state A\n  after 5s -> B\nstate B\n"
+
+test "Ctrl+Z in “Wait for” leaves the chart and its history alone" {
+  set_time_limit(120s)
+  tab = open_with(timer_chart)
+  wait(2s)
+  tab.paste("Chart text", "  on lift -> A")
+  wait(2s)
+  tab.type("Wait for", "45x")
+  tab.press_in("Wait for", "ctrl+z")
+  expect tab.value("Chart text") == timer_chart + "  on lift -> A" and tab.is_disabled("Redo")
+  tab.click("Undo")
+  expect tab.value("Chart text") == timer_chart
+}
