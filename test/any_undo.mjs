@@ -113,3 +113,36 @@ test("Undo and Redo do as the buttons do, or nothing, and never give a new text"
 
     assert.ok(moves >= 20, `only ${moves} keys had a step to take`);
   }));
+
+test("in any other field, they leave the chart and its history alone", () =>
+  with_tab(async (tab) => {
+    const fields = "input:not([type=file]), textarea:not(#source), select, [contenteditable]";
+    for (const name of ["A", "Other", "Third"]) await tab.paste_chart(chart(name));
+    await tab.click("Undo");
+    const before = await look(tab);
+    assert.deepEqual(before.enabled, ["Undo", "Redo"]);
+
+    // Whatever fields there are get tried, so one that's added later does too.
+    for (const scope of ["main", "dialog[open]"]) {
+      if (scope !== "main") await tab.click("timeout in Other");
+      const selector = `${scope} :is(${fields})`;
+      const count = await tab.run((it) => document.querySelectorAll(it).length, selector);
+      assert.ok(count > 0);
+      for (let index = 0; index < count; index++) {
+        for (const ask of asks) {
+          const name = await tab.run((selector, index) => {
+            const field = document.querySelectorAll(selector)[index];
+            field.focus();
+            return field.labels?.[0]?.textContent;
+          }, selector, index);
+          await tab.type("x");
+
+          // The field's own steps run out, and then the browser goes on to the text's.
+          for (let time = 0; time < 3; time++) {
+            await ask.make(tab);
+            assert.deepEqual(await look(tab), before, `${ask.name} in “${name}” changed the chart`);
+          }
+        }
+      }
+    }
+  }));
