@@ -144,7 +144,7 @@ Page tests read back the table and its counts, the problems, the log, the clock,
 - So is a long log. Each 1,000 steps take most of a second to draw, so the longest route takes about 13 seconds.
 - A search tries each event that an “anything else” takes. With 200 of them, giving up takes about five seconds.
 - One step of Undo is the typing between two pauses. Deleting or replacing more than a letter at once begins a new step.
-- The keys for Undo and Redo are Ctrl+Z, and Ctrl+Shift+Z or Ctrl+Y. On a layout with no Latin letters, they're where a US keyboard has them. The browser's own Undo and Redo, as in its menus, do nothing to the text.
+- The keys for Undo and Redo are Ctrl+Z, and Ctrl+Shift+Z or Ctrl+Y. On a layout with no Latin letters, they're where a US keyboard has them. The browser's own Undo and Redo, as in its menus, do nothing to the text. In any other field, Undo and Redo leave the chart and its history alone.
 - The browser keeps one text, which its tabs share. The call and Undo last until a reload, and a change from another tab clears Undo. Open takes a file of up to 250 KB.
 
 ## The code

@@ -47,7 +47,7 @@ const chart_and_call = [
 view Page() {
   <div
     class="app"
-    on.keydown={document.take_undo_key(event)}
+    on.keydown={document.take_key_outside_fields(event)}
     on.beforeinput={document.stop_browser_undo(event)}
   >
     <Toolbar/>

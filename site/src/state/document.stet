@@ -101,7 +101,14 @@ fn shortcut_letter(key: KeyEvent) -> Text {
   (if is_latin { key.key } else { key.code.trim_prefix("Key") }).lower_ascii()
 }
 
-pub fn take_undo_key(key: KeyEvent) {
+// For a key from anywhere on the page. A field's keys are its own, and the text's field takes them
+// itself.
+pub fn take_key_outside_fields(key: KeyEvent) {
+  in_checkbox = document.active_element?.matches("[type=checkbox]") == true
+  if not (key.in_text_field or in_checkbox) { take_undo_key(key) }
+}
+
+fn take_undo_key(key: KeyEvent) {
   if not (key.ctrl or key.meta) or key.alt { return }
   before = copy @text
   match (shortcut_letter(key), key.shift) {
@@ -125,6 +132,7 @@ pub view Field(marks: [Mark]) {
     language="json"
     marks={marks}
     value={edit @text}
+    on.keydown={take_undo_key(event)}
     on.input={note_typing(event)}
   />
 }
