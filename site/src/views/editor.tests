@@ -173,3 +173,26 @@ test "Ctrl+Z in “Wait for” leaves the chart and its history alone" {
   tab.click("Undo")
   expect tab.value("Chart text") == timer_chart
 }
+
+const tone_chart = """
+  state Idle
+    on lift -> Dialing
+  state Dialing
+    on entry / play tone
+    on exit -> Idle
+  """
+
+test "“on entry” gets a warning unless the event is listed, and runs as an event" {
+  set_time_limit(120s)
+  tab = open_with(tone_chart)
+  expect tab.texts(css(".problem p")) == [
+    "This line is for an event called “entry”. For an entry action, write “entry play tone”. If it is an event, list it in an events line. Line 4",
+  ]
+  expect tab.texts(css(".problem .badge")) == ["Warning"]
+  tab.click("Send lift")
+  expect last_step(tab) == ["lift", "exit Idle", "enter Dialing"]
+  tab.click("Send entry")
+  expect last_step(tab) == ["entry", "do play tone"]
+  tab.type("Chart text", "events lift, entry, exit\n{tone_chart}")
+  expect tab.is_visible("No conflicts or mistakes") and last_step(tab) == ["entry", "do play tone"]
+}
