@@ -1,4 +1,5 @@
 import ./sketches { Sketches, text_of }
+import ./wording
 
 fn messages(text: Str) -> List<Text> { find(reader.read(text)).map(problem => problem.message) }
 
@@ -191,4 +192,51 @@ test "a timer whose name begins with a digit gets a warning, even while there ar
 
 test "an event that begins with a digit gets no warning on an “on” line" {
   expect messages("state A\n  on 200 OK -> B\nstate B\n  on 30s -> A").is_empty()
+}
+
+// The actions that a call runs as it goes into B and out again.
+fn actions_through(text: Str) -> List<Text> {
+  chart = reader.read(text).chart
+  walked = clock.replay(chart, [:event("go"), :event("go")]) else panic("the chart has a state")
+  walked.steps.flat_map(it => wording.step_effects(chart, it.step)).flat_map(it => it.actions)
+}
+
+fn with_line(line: Str) -> Text { "state A\n  on go -> B\nstate B\n  {line}\n  on go -> A" }
+
+test "however an entry or exit action is written, it runs or its line is reported" {
+  opening = each("", "on ", "ON: ", "on x, ", "on", "on_", "upon ")
+  word = each("entry", "Enter", "EXIT", "en\u{ad}try")
+  text = with_line("{opening}{word}{each(" ", "/", " / ", ": ", ": / ", ", y / ")}beep")
+  expect actions_through(text).any(it => it.ends_with("beep"))
+    or find(reader.read(text)).any(problem => problem.lines == [4])
+}
+
+test "the warning of “on entry” shows a line that runs the actions" {
+  (event, keyword) = each(("entry", "entry"), ("Enter", "entry"), ("EXIT", "exit"))
+  text = with_line("on {event} / beep; log")
+  expect messages(text) is [message] and message.contains("write “{keyword} beep; log”")
+  expect actions_through(with_line("{keyword} beep; log")) == ["beep", "log"]
+}
+
+test "only an “on” line with no target gets it, once, and only for an event that isn't listed" {
+  expect warned_lines(with_line(each("on entry, exit / a", "on entry\n  on x -> Typo"))) == [4]
+  expect messages(with_line("on entry, exit / a\n  events go, Entry"))[0].contains("“exit a”")
+  line = each(
+    "on exit -> A / a",
+    "on exit -> Typo",
+    "ignore entry",
+    "after 1s exit / a",
+    "on entry code / a",
+    "on Entry / a\n  events go, ENTRY",
+  )
+  expect warned_lines(with_line(line)).is_empty()
+}
+
+test "a call does the same whether its events get warnings or not" (clicks: List<u8>) {
+  text = "state A\n  on enter / a\n  on exit -> B\nstate B\n  on entry, exit / b\n  after 1s -> A"
+  choices: List<Click> = [:event("enter"), :event("entry"), :event("exit"), :wait(600)]
+  made = clicks.map(it => choices[it % choices.size])
+  (warned, quiet) = (reader.read(text), reader.read("{text}\nevents enter, entry, exit"))
+  expect find(warned).map(it => it.lines) == [[2], [5]] and find(quiet).is_empty()
+  expect clock.replay(warned.chart, made) == clock.replay(quiet.chart, made)
 }
