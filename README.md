@@ -134,6 +134,7 @@ Page tests read back the table and its counts, the problems, the log, the clock,
 - A state with none inside it gets a warning if no call can reach or leave it, once the text has no mistakes.
 - So does a parent that a call can reach and can't leave, unless it holds the whole chart, or a state inside it already has a "No call can leave" warning. A way out has to end outside the parent, from a state that a call can reach. So a transition that's overridden everywhere or is in a conflict is none, and nor is one that exits the parent and enters it again.
 - If the `events` lines list any event, each other one that an `on` or `ignore` line uses gets one warning, with a link to each of those lines, even while the text has mistakes. Timers need no listing, and the lines under an unknown one don't count. The event keeps its column and its button, and its transitions run.
+- An `on` line with no target, for an event called “entry”, “enter” or “exit”, gets one warning that shows how to write the action, unless an `events` line lists that event. A colon after the name makes no difference to that, and nor do mistakes in the text. The line still runs as an event.
 - A warning never changes what a call does.
 - Columns are in the order of any `events` lines, and then alphabetical. Unlisted timers come last, alphabetically, ending with “timeout”. A listed timer, even “timeout”, goes where its `events` line puts it.
 - When a cell takes one event out of a line, the line keeps its comment. When it removes the whole line, the comment goes too, and Undo brings both back. Any lines that were indented under it move out to its margin, so that they stay with their state.

@@ -205,9 +205,32 @@ fn Reader.find_target(edit self, waiting: WaitingRule) -> Target {
   :broken
 }
 
+// The keyword of the action that an event's name may have been meant as.
+table action_keyword(event_key: Str) -> Str? {
+  "entry" or "enter" => "entry"
+  "exit"             => "exit"
+  else               => none
+}
+
+// Other notations write an entry action as "on entry / play tone".
+fn Reader.check_for_action(edit self, rule: Rule, line: Size) {
+  if rule.is_ignore or rule.delay is not none or rule.target is not none { return }
+  for event in rule.events {
+    keyword = action_keyword(name_key(event).trim_suffix(":")) else continue
+    if @declared_events.has(event) { continue }
+    actions = if rule.actions.is_empty() { "…" } else { rule.actions.join("; ") }
+    @doubt(
+      line,
+      "This line is for an event called “{event}”. For an {keyword} action, write “{keyword} {actions}”. If it is an event, list it in an events line.",
+    )
+    return
+  }
+}
+
 fn Reader.finish(edit self) -> Reading {
   for waiting in copy @waiting {
     (rule, line, target) = (waiting.rule, waiting.line, @find_target(waiting))
+    @check_for_action(rule, line)
     (actions, delay) = (rule.actions, rule.delay)
     length = if delay is some(text) {
       some(lengths.parse(text)) catch _ { none }
@@ -225,7 +248,7 @@ fn Reader.finish(edit self) -> Reading {
   Reading {
     chart: Chart(@states, Nesting(@depths), @events_in_order(), timer_names),
     mistakes: @mistakes.sorted_by(mistake => mistake.line),
-    doubts: @doubts,
+    doubts: @doubts.sorted_by(doubt => doubt.line),
     unlisted_events: @unlisted_events(),
   }
 }

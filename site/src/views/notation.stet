@@ -131,6 +131,9 @@ pub view Notation(on.close) {
       <li>
         "A timer's name that begins with a digit gets a warning, since it may be meant as a part of the length. “after 1min 30sec” runs out at 1min, as a timer called “30sec”."
       </li>
+      <li>
+        "An on line with no target, for an event called “entry”, “enter” or “exit”, gets a warning unless an events line lists that event. “on entry / play tone” still runs as an event. To play the tone on the way in, write “entry play tone”."
+      </li>
       <li>"A warning never changes what a call does."</li>
     </ul>
   </dialog.Sheet>
