@@ -7,6 +7,7 @@ import { createServer } from "node:http";
 import { tmpdir } from "node:os";
 import { extname, join } from "node:path";
 import { setTimeout as sleep } from "node:timers/promises";
+import { pathToFileURL } from "node:url";
 
 const types = { ".html": "text/html", ".js": "text/javascript", ".css": "text/css" };
 const modifiers = { ctrl: 2, meta: 4, shift: 8 };
@@ -37,7 +38,8 @@ export async function with_tab(steps) {
     const { targetId } = await send("Target.createTarget", { url: "about:blank" });
     const { sessionId } = await send("Target.attachToTarget", { targetId, flatten: true });
     const address = `http://127.0.0.1:${server.address().port}/`;
-    const tab = new Tab((method, params) => send(method, params, sessionId), address);
+    const tab = new Tab((method, params) => send(method, params, sessionId), address, folder);
+    await send("Browser.setDownloadBehavior", { behavior: "allow", downloadPath: folder });
     await tab.send("Emulation.setFocusEmulationEnabled", { enabled: true });
     await tab.load();
     await steps(tab);
@@ -69,7 +71,7 @@ function connect(browser) {
 }
 
 class Tab {
-  constructor(send, address) { Object.assign(this, { send, address }); }
+  constructor(send, address, folder) { Object.assign(this, { send, address, folder }); }
 
   // Calls a function in the page, and returns its answer.
   async run(code, ...values) {
@@ -137,6 +139,15 @@ class Tab {
 
   // Gives one of the browser's own commands, as its Edit menu does.
   command(name) { return this.press("Unidentified", { place: "\0", commands: [name] }); }
+
+  // Waits for an SVG file to be downloaded, and shows it in place of the page.
+  async open_picture(name) {
+    const path = join(this.folder, name);
+    while (!(await readFile(path, "utf8").catch(() => ""))) await this.drawn();
+    await this.send("Page.navigate", { url: pathToFileURL(path).href });
+    await this.until(() => location.protocol === "file:" && document.readyState === "complete");
+    await rm(path);
+  }
 
   async paste_chart(text) {
     await this.focus("#source");
