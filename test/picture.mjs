@@ -55,3 +55,44 @@ state ${network}
     "after 4s T308 / report timer expiry to ma…",
   ]));
 }));
+
+const range = (first, last) =>
+  Array.from({ length: last - first + 1 }, (_, at) => String.fromCodePoint(first + at));
+
+// ASCII, the rest of Latin-1, Greek and Cyrillic, and the widest of some other kinds.
+const letters = [
+  ...range(0x21, 0x7e).filter((letter) => letter !== "/"),
+  ...range(0xa1, 0xff),
+  ...range(0x391, 0x3a1),
+  ...range(0x400, 0x45f),
+  ..."ŒœǄѼשشლ—…‱№☎呼ｗ📞𝕸",
+];
+
+// A box is as wide as its widest text, so each text is alone in one.
+test("200 of any letter are whole, and inside their box", () => with_tab(async (tab) => {
+  const lines = [], names = [], texts = [];
+  for (const [number, letter] of letters.entries()) {
+    const long = `${number}`.padStart(3, "0") + letter.repeat(197), short = `S${number}`;
+    lines.push(`state ${long}`);
+    names.push(long);
+    texts.push(long);
+    if (",;".includes(letter)) continue;
+    const [line, row] = [
+      [`exit ${long}`, `exit / ${long}`],
+      [`on ${long} / ${long}`, `${long} / ${long}`],
+      [`after 1h 2min ${long} / ${long}`, `after 1h 2min ${long} / ${long}`],
+    ][number % 3];
+    lines.push(`state ${short}`, `  ${line}`);
+    names.push(short);
+    texts.push(short, row);
+  }
+
+  const { page, file } = await draw(tab, lines.join("\n"));
+  const missing = (drawn, wanted) => wanted.filter((it) => !drawn.some(({ words }) => words === it));
+  const summary = (found) => found.map((words) => words.slice(0, 20)).join(", ");
+  assert.equal(summary(missing(page, names)), "", "these names are cut on the page");
+  assert.equal(summary(missing(file, texts)), "", "these are cut in the file");
+  for (const drawn of [page, file]) {
+    assert.equal(summary(drawn.filter((it) => !it.fits).map((it) => it.words)), "");
+  }
+}));
