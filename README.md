@@ -139,7 +139,8 @@ Page tests read back the table and its counts, the problems, the log, the clock,
 - Columns are in the order of any `events` lines, and then alphabetical. Unlisted timers come last, alphabetically, ending with “timeout”. A listed timer, even “timeout”, goes where its `events` line puts it.
 - When a cell takes one event out of a line, the line keeps its comment. When it removes the whole line, the comment goes too, and Undo brings both back. Any lines that were indented under it move out to its margin, so that they stay with their state.
 - A button in the Call panel shows its event's whole name, on several lines if it has to. A timer's is disabled while it's overridden, as well as when none is running.
-- The chart shortens long text, and leaves out an ignored event unless it overrides or conflicts. Wires to one state join up.
+- The chart shows states' names whole, and shortens long rows on the page. The SVG file has every row whole too. **Past 200 characters,** a name, a length or a row's actions are cut with an ellipsis. Boxes are sized for Arial, so a viewer that puts a wider font in its place may run over them.
+- The chart leaves out an ignored event unless it overrides or conflicts. Wires to one state join up.
 - In a crowded chart, other wires may share a track too, also in the SVG file. On the page, point at a row to pick out its wire.
 - A large chart is slow. With 1,000 states, each edit takes about a second, and the picture about five. With the 3,000 or so that a file can have, it's about 7 and 15. The old picture is dimmed meanwhile.
 - So is a long log. Each 1,000 steps take most of a second to draw, so the longest route takes about 13 seconds.

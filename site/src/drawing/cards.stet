@@ -8,17 +8,24 @@ import ../rules/syntax
 
 pub const title_height = 3
 pub const row_height = 2
-const longest_text = 26
+const longest_text = 200
+
+// How many characters a row shows of a name, a length or its actions. The page scales the chart to
+// fit its frame, where long rows would make all the words small.
+pub table Medium | longest_in_row: Size {
+  page           | 26
+  file           | longest_text
+}
 
 // A row for entry or exit actions has no transition.
 pub data Row { label: Text, detail: Text, transition: Transition? = none, is_faulty: Bool = false }
 pub data Card { title: Text, rows: List<Row> }
 
-pub fn card_for(chart: Chart, state: Size) -> Card {
-  source = chart.states[state]
+pub fn card_for(chart: Chart, state: Size, medium: Medium) -> Card {
+  (source, limit) = (chart.states[state], medium.longest_in_row)
   var rows = List<Row>()
   for (label, actions) in [("entry", source.entry_actions), ("exit", source.exit_actions)] {
-    if not actions.is_empty() { rows.push(Row { label, detail: detail_for(actions) }) }
+    if not actions.is_empty() { rows.push(Row { label, detail: detail_for(actions, limit) }) }
   }
 
   for transition in source.transitions {
@@ -27,17 +34,18 @@ pub fn card_for(chart: Chart, state: Size) -> Card {
       continue
     }
 
+    event = shorten(transition.event, limit)
     label = if transition.delay is some(delay) {
-      syntax.after_words(delay, transition.event)
+      syntax.after_words(shorten(delay, limit), event)
     } else {
-      transition.event
+      event
     }
 
-    detail = if transition.is_ignore() { " ignored" } else { detail_for(transition.actions) }
-    rows.push(Row { label: shorten(label), detail, transition, is_faulty })
+    detail = if transition.is_ignore() { " ignored" } else { detail_for(transition.actions, limit) }
+    rows.push(Row { label, detail, transition, is_faulty })
   }
 
-  Card { title: shorten(source.name), rows }
+  Card { title: shorten(source.name, longest_text), rows }
 }
 
 // Ignored events would crowd the chart, so one is only drawn if it cancels something of a parent's.
@@ -54,15 +62,15 @@ fn overrides(chart: Chart, state: Size, event: Str) -> Bool {
   )
 }
 
-fn detail_for(actions: [Text]) -> Text {
-  if actions.is_empty() { "" } else { " / {shorten(actions.join("; "))}" }
+fn detail_for(actions: [Text], limit: Size) -> Text {
+  if actions.is_empty() { "" } else { " / {shorten(actions.join("; "), limit)}" }
 }
 
-fn shorten(text: Str) -> Text {
-  if text.char_count() <= longest_text { return text }
+fn shorten(text: Str, limit: Size) -> Text {
+  if text.char_count() <= limit { return text }
   var short = ""
   for letter in text.chars {
-    if short.char_count() == longest_text - 1 { break }
+    if short.char_count() == limit - 1 { break }
     short.push_char(letter)
   }
 
@@ -89,13 +97,21 @@ fn text_pixels(text: Str) -> Int {
   tenths.ceil_div(10)
 }
 
+// None may be too small, as a row or as a title, since the error adds up along a long text.
 table letter_tenths(letter: Char) -> Int {
-  ' ' or '/' or ';' or ',' or '.' or 'f' or 'i' or 'j' or 'l' or 't' or 'I' => 34
-  'r' or '-' or '(' or ')' => 41
-  'm' or 'w' or 'M'        => 100
+  ' ' or '/' or ',' or '.' or 'i' or 'j' or 'l' or 'I' => 34
+  ';' or 'f' or 't'        => 38
+  'r' or '-' or '(' or ')' => 44
+  '+' or '<'..='>' or '~'  => 71
+  'm' or 'w' or 'M'        => 101
+  'æ'                      => 107
   'W' or '@' or '%' or '&' => 122
-  'A'..='Z'                => 92
-  '!'..='~'                => 68
+  'A'..='Z'                => 94
+  '!'..='~'                => 69
   'ß'..='ÿ'                => 74
-  else                     => 125
+  '\u{a0}'..='\u{1c3}' or '\u{370}'..='\u{45f}' => 127  // More Latin, and Greek and Cyrillic.
+  '‐'..='…'                => 127                       // Dashes and quotes.
+  '\u{3040}'..='\u{d7a3}'  => 127                       // Japanese, Chinese and Korean.
+  '\u{460}'..='\u{13ff}'   => 150                       // Other alphabets.
+  else                     => 210
 }

@@ -1,7 +1,7 @@
 import ../rules/reader
 
 fn words(text: Str, state: Size) -> List<Text> {
-  card_for(reader.read(text).chart, state).rows.map(row => row.label + row.detail)
+  card_for(reader.read(text).chart, state, :page).rows.map(row => row.label + row.detail)
 }
 
 test "a card lists a state's actions and then its transitions" {
@@ -38,6 +38,14 @@ test "an ignored event is shown if it overrides a parent's “anything else”, 
 }
 
 test "long text is cut between letters" {
-  expect shorten("é".repeat(26)) == "é".repeat(26)
-  expect shorten("é".repeat(27)) == "é".repeat(25) + "…"
+  expect shorten("é".repeat(26), 26) == "é".repeat(26)
+  expect shorten("é".repeat(27), 26) == "é".repeat(25) + "…"
+}
+
+test "past 200 characters, a name or a row's actions are cut in the file too" {
+  (long, cut) = ("é".repeat(201), "é".repeat(199) + "…")
+  chart = reader.read("state {long}\n  after 1s {long} / {long}").chart
+  expect card_for(chart, 0, each(Medium.page, Medium.file)).title == cut
+  expect card_for(chart, 0, :file).rows.map(row => row.label + row.detail)
+    == ["after 1s {cut} / {cut}"]
 }

@@ -1,6 +1,6 @@
 // Lays a whole chart out as boxes and wires.
 import ./board { Board }
-import ./cards { Card }
+import ./cards { Card, Medium }
 import ./grid { Area, Extent, Point }
 import ./packing
 import ./wiring { Request, Socket }
@@ -15,8 +15,8 @@ pub data Wire { owner: Size, row: Size, target: Size, is_faulty: Bool, points: L
 // The boxes are in the order of the states.
 pub data Diagram { extent: Extent, boxes: List<StateBox>, wires: List<Wire> }
 
-pub fn lay_out(chart: Chart) -> Diagram {
-  all_cards = List.filled_by(chart.states.size, state => cards.card_for(chart, state))
+pub fn lay_out(chart: Chart, medium: Medium = :page) -> Diagram {
+  all_cards = List.filled_by(chart.states.size, state => cards.card_for(chart, state, medium))
   packed = packing.pack(chart.nesting, all_cards.map(card => card.extent()), slack_for(chart))
   var boxes = List<StateBox>()
   for state, area in packed.boxes {

@@ -2,6 +2,7 @@
 import worker
 import extra/zoomable { Zoomable }
 import ./chart_picture { ChartPicture }
+import ../drawing/cards { Medium }
 import ../drawing/diagram { Diagram }
 import ../rules/chart { Chart }
 import ../state/document
@@ -16,8 +17,8 @@ var picture: Picture? = none
 live is_outdated = @picture?.chart != document.chart
 
 // Routing a large chart's wires takes a second or more, which is too long to hold up the keyboard.
-pub fn lay_out_in_worker(chart: Chart) -> Diagram {
-  await worker.run(() => diagram.lay_out(chart)) else diagram.lay_out(chart)
+pub fn lay_out_in_worker(chart: Chart, medium: Medium) -> Diagram {
+  await worker.run(() => diagram.lay_out(chart, medium)) else diagram.lay_out(chart, medium)
 }
 
 task keep_picture_current {
@@ -25,7 +26,7 @@ task keep_picture_current {
 
   if @picture is not none { await sleep(typing_pause) }
   chart = document.chart
-  laid_out = await lay_out_in_worker(chart)
+  laid_out = await lay_out_in_worker(chart, :page)
   @picture = Picture { chart, diagram: laid_out }
 }
 

@@ -56,11 +56,11 @@ pub view Toolbar() {
 
 fn download(ending: Str, contents: Str) { Files.download(File([contents], "call-states.{ending}")) }
 
-// The picture on the page may be a moment behind the text, so this lays out its own.
+// The picture on the page has shorter rows, and may be a moment behind, so this lays out its own.
 action download_picture() {
   skip if running
 
-  download("svg", svg_file.write(await chart_panel.lay_out_in_worker(document.chart)))
+  download("svg", svg_file.write(await chart_panel.lay_out_in_worker(document.chart, :file)))
 }
 
 action open_file(file: File) {
