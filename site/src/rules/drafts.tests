@@ -180,7 +180,7 @@ fn Author.write_rule(edit self, indent: Int) -> List<MeantRule> {
 
   // An "on" line for a timer seldom runs, so most of a timer's lines are "after" lines.
   if not has_else and ((events[0] is "timer b" | "timeout" and not @one_in(4)) or @one_in(30)) {
-    length = @pick(["30s", "500ms", "1.5min", "15s", "soon"])
+    length = @pick(["30s", "500ms", "1.5min", "15s", "1min 5s", "soon"])
     name = if events[0] == "timeout" and not @one_in(4) { "" } else { @respell(" {events[0]}") }
     (trigger, events, delay) = ("{@respell("after ")}{length}{name}", [events[0]], length)
   }

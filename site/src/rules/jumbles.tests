@@ -26,6 +26,8 @@ const phrases: List<Text> = [
   "on anything else -> A",
   "ignore x, anything else",
   "after 1s anything else -> B",
+  "after 1min 30s 2nd -> A",
+  "on entry / ring",
 ]
 
 type Jumble = List<(u8, u8)> where it.size <= 20

@@ -31,9 +31,11 @@ pub data Model {
 const tick = 500
 
 table milliseconds(delay: Str) -> Int {
-  "500ms"  => 500
-  "1.5min" => 90_000
-  else     => (delay.trim_suffix("s").to_int() else panic("it's in seconds")) * 1000
+  "500ms"     => 500
+  "1.5min"    => 90_000
+  "1min 5s"   => 65_000
+  "1s 1000ms" => 2000
+  else        => (delay.trim_suffix("s").to_int() else panic("it's in seconds")) * 1000
 }
 
 fn Model.ancestors(self, state: Int) -> List<Int> {

@@ -55,7 +55,7 @@ pub fn clicks_of(seed: u64, count: Size) -> List<Click> {
 fn new_rule(edit dice: random.Rng, count: Int, has_mistakes: Bool) -> MeantRule {
   number = dice.below(timed_events.size)
   is_after = number >= 2 and dice.below(4) > 0
-  delays: List<Text> = ["0s", "500ms", "1s", "1s", "1s", "1s", "2s", "2s", "2s", "5s"]
+  delays: List<Text> = ["0s", "500ms", "1s", "1s", "1s", "1s", "2s", "2s", "1s 1000ms", "5s"]
   outcome: Outcome = match dice.below(10) {
     0 if has_mistakes => :mistaken
     1..=3 => :stays
