@@ -28,16 +28,9 @@ Type a telephone call's states as text, and get a chart of nested boxes and a ta
 To run it, with Node 22.15 or later:
 
     stet run --watch    # serves it at http://127.0.0.1:8080
-    stet test           # the page tests need Chromium
+    stet test --scripts # the page tests and the scripts need Chromium
     stet prove
     stet release        # writes the site to site/dist
-
-## Open questions
-
-This is what the page does today, until its owner says otherwise.
-
-- **Should an inner state's “anything else” take an event that its parent names?** It does, since it's that state's transition for the event, and an inner one always overrides. So `ignore anything else` in Talking keeps Connected's `on hang up` from running there. The table shows it, and the chart strikes out the parent's row.
-- **Is the line a way in or out if no event is left for it?** No. It counts only for the events that have a button, so the warnings agree with what clicking can do. Listing one more event makes it count.
 
 ## Anything else
 
@@ -47,12 +40,13 @@ This is what the page does today, until its owner says otherwise.
 
 - Such a line is its state's transition for any event that the state doesn't name, including those that are only listed. It's never for a timer. Its place among the state's lines doesn't matter, nor do case and extra spaces.
 - It's inherited, overrides and conflicts like any other. Two in one state are one conflict, and neither runs. An event that the state names never falls to it, even if its own line has a mistake or a conflict.
+- It takes an event that a parent names, since an inner transition always overrides. So `ignore anything else` in Talking keeps Connected's `on hang up` from running there. The table shows it, and the chart strikes out the parent's row.
 - “anything else” isn't an event, so it has no column or button, and needs no listing. `*` is an ordinary event.
 - It's a mistake beside other events on a line, which then runs nothing but still overrides, until one is taken out. It's a mistake in an `events` line, whose other names are still listed, and as a timer's name, where the line is left out.
 - A cell that it fills is hatched. Its full words, also in the CSV, add ", as anything else", before any ", from Call". Clicking it shows the line, and offers to insert a transition for that event alone. Only a conflict offers to remove the line, since other cells depend on it.
 - The chart gives the line one row, with one wire if it has a target. Clicking that row sends nothing. `ignore anything else` is drawn if it conflicts, or takes anything from a parent. An ignored event is drawn if a parent's “anything else” would have had it, but not for its own state's.
 - The log names the event that was sent. That includes an old click on an event that an edit has since taken out of the chart.
-- It counts as a way in or out, for the warnings and for a click on a state's name.
+- It counts as a way in or out, for the warnings and for a click on a state's name, but only if an event with a button is left for it. So the warnings agree with what clicking can do, and listing one more event makes it count.
 
 ## Timers and the clock
 
@@ -101,15 +95,15 @@ These are proved for every chart, once it has been read from the text. The claim
 **Problems**
 
 - **"No call can leave" is never said of a state that a call can get out of** (problems.stet, routes.stet), by any clicks on the buttons and any waits. But a trap can go without a warning, since the warnings disregard lengths. A 32s way out counts, even if a 1s timer always restarts it.
-- **Each mistake and each unlisted event that's found in the text is in the list of problems, with its lines** (problems.stet).
+- **Each mistake, unlisted event and doubtful line that's found in the text is in the list of problems, with its lines** (problems.stet). A doubtful line is one such as `on entry / play tone` or `after 1min 30sec`.
 - **Any text gives a chart** (reader.stet), whose targets all exist. Reading a text and walking a call always end. Neither can panic, and nor can finding the problems or a route, wording a call's log, or writing the CSV. Running out of memory isn't covered.
 
 ### What's only tested
 
-- **Reading the text.** If a line is misread, the proofs hold for the chart that was read, and not for the one that you meant. So these are only tested: which state a line belongs to, the order of a state's lines, comments, which spellings are one name, which names are timers or “anything else”, how long a length is, which events get a column and a button, and finding mistakes and unlisted events. So is that a text without “anything else” has the table and problems that it had before.
+- **Reading the text.** If a line is misread, the proofs hold for the chart that was read, and not for the one that you meant. So these are only tested: which state a line belongs to, the order of a state's lines, comments, which spellings are one name, which names are timers or “anything else”, how long a length is, which events get a column and a button, and finding mistakes, unlisted events and doubtful lines. So is that a text without “anything else” has the table and problems that it had before.
 - **Getting your clicks to the rules.** The rule for Wait is proved of one wait. That each of your waits is made, with the length that you typed, is only tested. So are how long a click on a timer waits, Step back, and making the clicks again after an edit.
-- **The screen and the downloads:** a cell's words, which other cells are unhandled, which timers are shown as running, how a time is written, and placing boxes and wires.
-- **The other warnings:** "No call can reach", an `on` line that no timer reaches, and which traps get a warning.
+- **The screen and the downloads:** a cell's words, which other cells are unhandled, which timers are shown as running, how a time is written and that it can be typed back, placing boxes and wires, and that words are whole and inside their box.
+- **The other warnings:** "No call can reach", an `on` line that no timer reaches, which traps get a warning, and that a warning never changes a call.
 - **Clicking a state's name:** that the call gets there, and by the fewest clicks.
 - **Changing the text:** inserting and removing lines, Undo, and saving.
 
@@ -119,6 +113,8 @@ The tests generate untidy drafts, with ragged margins, tabs, a parent's lines af
 
 Page tests read back the table and its counts, the problems, the log, the clock, the time left, the picture and the downloads. They also measure the events' buttons and the running timers, and try Undo, reloading and a second tab.
 
+The scripts in test/ drive Chromium itself. They ask for Undo and Redo by the browser's commands and by keys on five layouts, from each field and from outside them, and check that no text appears that you never had. They also open the SVG file, and measure its words. No other browser has been tried.
+
 ## Other things that you'd notice
 
 - A state has the lines below it, up to the first that's no deeper. A tab goes to the next multiple of four columns, and any kind of space counts, such as a no-break one.
@@ -127,6 +123,7 @@ Page tests read back the table and its counts, the problems, the log, the clock,
 - A transition with a mistake, such as an unknown target, runs nothing, but still overrides and conflicts. A line with an unknown first word is reported and left out, with whatever is indented under it.
 - `//` begins a comment on any line, with or without a space before it. The one exception is an address: nothing from `://` to the next space begins one. In `entry dial 9/// note` the action is `dial 9`, so an action that ends in `/` needs a space before a comment, as an address does.
 - The text's colors are borrowed from JSON. So an address with the rest of its line, and whatever follows a `/*`, is gray, and runs all the same.
+- The first `/` begins a line's actions. So `on 4xx/5xx / retry` is for `4xx` alone, with the action "5xx / retry", and no problem is shown. Two events need a comma, as in `on 4xx, 5xx / retry`.
 - The arrow is `->`. The common look-alikes, such as `→`, `-->` and `=>`, are mistakes, and so is an arrow in a name or an action.
 - A parent's transition to a state inside it doesn't exit the parent. A transition to its own state, or to a parent, exits that and enters it again.
 - An `after` line can't list other events, so a comma in a timer's name is a mistake.
@@ -142,8 +139,8 @@ Page tests read back the table and its counts, the problems, the log, the clock,
 - The chart shows states' names whole, and shortens long rows on the page. The SVG file has every row whole too. **Past 200 characters,** a name, a length or a row's actions are cut with an ellipsis. Boxes are sized for Arial, so a viewer that puts a wider font in its place may run over them.
 - The chart leaves out an ignored event unless it overrides or conflicts. Wires to one state join up.
 - In a crowded chart, other wires may share a track too, also in the SVG file. On the page, point at a row to pick out its wire.
-- A large chart is slow. With 1,000 states, each edit takes about a second, and the picture about five. With the 3,000 or so that a file can have, it's about 7 and 15. The old picture is dimmed meanwhile.
-- So is a long log. Each 1,000 steps take most of a second to draw, so the longest route takes about 13 seconds.
+- A large chart is slow. With 1,000 states, each edit takes about a second, and the picture about five. With the 3,000 or so that a file can have, it's about 7 and 15. The old picture is dimmed meanwhile. Hundreds of events slow it further: with 300, an edit takes about 5 seconds for 1,000 states, and 30 for 3,000.
+- A long log is slow too. Each 1,000 steps take most of a second to draw, so the longest route takes about 13 seconds.
 - A search tries each event that an “anything else” takes. With 200 of them, giving up takes about five seconds.
 - One step of Undo is the typing between two pauses. Deleting or replacing more than a letter at once begins a new step.
 - The keys for Undo and Redo are Ctrl+Z, and Ctrl+Shift+Z or Ctrl+Y. On a layout with no Latin letters, they're where a US keyboard has them. The browser's own Undo and Redo, as in its menus, do nothing to the text. In any other field, Undo and Redo leave the chart and its history alone.

@@ -13,6 +13,11 @@ test "every line that the help shows can be used as it is" {
     and lines.has("on anything else / send STATUS")
     and tab.is_visible(role(:dialog))
   expect reader.read(lines.join("\n  ") + "\nstate Talking\nstate Idle").mistakes.is_empty()
+  warnings = tab.texts(css("dialog li")).filter(it => it.contains("gets a warning"))
+  for example in ["“after 1min 30sec”", "“on entry / play tone”"] {
+    expect warnings.any(it => it.contains(example))
+  }
+
   tab.click("Close")
   expect not tab.is_visible(role(:dialog))
 }
