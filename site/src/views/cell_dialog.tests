@@ -1,5 +1,7 @@
 import test_tabs { BrowserTab, css, open_tab, role }
-import ./pages { credit_chart, open_with, position, small_chart, table_row }
+import ./pages {
+  credit_chart, hold_chart, last_step, open_with, position, send, small_chart, table_row,
+}
 
 with test_tabs
 
@@ -107,4 +109,90 @@ test "a transition can be removed from its own cell, but not from one that inher
   tab.click("clear in Held: / recall")
   tab.click("Remove from line 14")
   expect tab.is_visible("clear in Held: → Idle, from Call")
+}
+
+test "removing an override takes its comment too, and the call follows that, Undo and Redo" {
+  set_time_limit(120s)
+  tab = open_with(hold_chart)
+  for event in ["lift", "flash", "hang up"] { send(tab, event) }
+  tab.click("hang up in On Hold: / ring back")
+  tab.click("Remove from line 15")
+  expect tab.is_visible("Removed “hang up” from line 15.")
+  expect tab.value("Chart text")
+    == hold_chart.replace("    on hang up / ring back    // This overrides Connected's.\n", "")
+  expect last_step(tab) == [
+    "hang up from Connected",
+    "exit On Hold",
+    "exit Connected stop billing",
+    "do send release",
+    "enter Idle",
+  ]
+  tab.click("Undo")
+  expect tab.value("Chart text") == hold_chart and last_step(tab) == ["hang up", "do ring back"]
+  tab.click("Redo")
+  expect position(tab) == "Idle"
+}
+
+test "a timer's cell offers an “ignore” line, until there's an action for an “after” line" {
+  set_time_limit(120s)
+  tab = open_with(hold_chart)
+  tab.click("recall in Talking: no timer. Insert a transition")
+  expect tab.texts(css("output")) == ["ignore recall"]
+  tab.type("Actions", "beep")
+  expect tab.texts(css("output")) == ["after 30s recall / beep"]
+  tab.click("Insert this line")
+  expect tab.is_visible("Inserted line 12.")
+  expect tab.value("Chart text").lines()[11] == "    after 30s recall / beep"
+}
+
+test "each kind of cell explains itself, and only the rows with a gap or a fault need mending" {
+  set_time_limit(120s)
+  tab = open_with("""
+    state Call
+      on clear -> Call
+      after 9s T1 -> Call
+      state Talking
+        on hold -> Held
+        on flash -> Typo
+      state Held
+        on anything else / log
+    state Idle
+      on hold / a
+      on hold / b
+    """)
+  for (cell, words) in [
+    (
+      "hold in Call: left to inner states. Insert a transition",
+      "A transition here covers every state inside Call that has none of its own.",
+    ),
+    ("hold in Talking: → Held", "Talking handles this event itself."),
+    (
+      "clear in Talking: → Call, from Call",
+      "This is inherited from Call. A transition in Talking would override it.",
+    ),
+    ("flash in Talking: mistake", "This line has a mistake, so nothing runs."),
+    (
+      "clear in Held: / log, as anything else",
+      "Held takes this event as anything else. A transition in Held would be for this event alone.",
+    ),
+    (
+      "clear in Idle: unhandled. Insert a transition",
+      "Nothing handles this event in Idle. Say what it should do, or ignore it.",
+    ),
+    (
+      "hold in Idle: conflict",
+      "Idle has 2 transitions for this event. None runs until just one is left.",
+    ),
+    (
+      "T1 in Idle: no timer. Insert a transition",
+      "No “T1” timer runs in Idle. An “after” line would start one.",
+    ),
+  ] {
+    tab.click(cell)
+    expect tab.texts(css(".explanation")) == [words]
+    tab.press("escape")
+  }
+
+  tab.click("Only rows to mend")
+  expect tab.texts(css(".state-name")) == ["Talking", "Idle"]
 }

@@ -36,6 +36,26 @@ pub const credit_chart = """
       after 45s recall -> Talking / ring
   """
 
+// This is README.md's example.
+pub const hold_chart = """
+  state Idle
+    on lift -> Connected
+
+  state Connected
+    entry start billing
+    exit stop billing
+    on hang up -> Idle / send release
+    ignore lift
+
+    state Talking
+      on flash -> On Hold
+
+    state On Hold
+      on flash -> Talking
+      on hang up / ring back    // This overrides Connected's.
+      after 30s recall -> Idle
+  """
+
 pub fn open_with(text: Str) -> BrowserTab {
   tab = open_tab("/")
   tab.type("Chart text", "")
