@@ -2,7 +2,8 @@
 // line, and whatever couldn't be understood comes back as a mistake.
 must not panic
 
-import ./chart { Chart, State, Target, Transition, anything_else, has_real_targets, timeout }
+import ./chart { Chart, State, Target, Transition, anything_else, has_real_targets }
+import ./event_index { EventIndex, UsedEvent }
 import ./lengths
 import ./nesting { Nesting }
 import ./syntax { Rule, Statement, is_anything_else, name_key }
@@ -11,8 +12,6 @@ pub data Mistake { line: Size, message: Text }
 
 // A line that runs as it's written, but looks like a slip for something else.
 pub data Doubt { line: Size, message: Text }
-
-pub data UsedEvent { name: Text, lines: List<Size> = [] }
 
 pub data Reading {
   chart: Chart,
@@ -34,10 +33,7 @@ type Reader {
   states: List<State> = [],
   depths: List<Size> = [],
   states_by_key: Map<Text, List<Size>> = Map(),
-  events_by_key: Map<Text, Text> = Map(),
-  declared_events: List<Text> = [],
-  used_by_key: Map<Text, UsedEvent> = Map(),
-  timer_keys: Set<Text> = Set.of([Text(timeout)]),
+  events: EventIndex = EventIndex(),
   open: List<OpenState> = [],
   possible_name: PossibleName? = none,
   waiting: List<WaitingRule> = [],
@@ -91,7 +87,7 @@ fn Reader.add(edit self, statement: Statement, indent: Size, line: Size) {
       @check_actions(actions, line)
       @states[owner].exit_actions.extend(actions)
     }
-    :events(names) => @declare_events(names, line)
+    :events(names) => @list_events(names, line)
     :rule(rule, fault) => @add_rule(rule, fault, line)
     :unknown(word) => @report(
       line,
@@ -123,18 +119,23 @@ fn Reader.check_actions(edit self, actions: [Text], line: Size) {
 }
 
 fn Reader.add_rule(edit self, rule: Rule, fault: Text?, line: Size) {
-  names = rule.events.filter(name => not is_anything_else(name))
+  var names = List<Text>(), says_anything_else = false
+  for name in rule.events {
+    if is_anything_else(name) { says_anything_else = true } else { names.push(name) }
+  }
+
   for name in names {
-    @note_use(name, line)
-    if rule.delay is not none { @add_timer(name, line) }
+    @events.note_use(name, line, starts_timer: rule.delay is not none)
+    if rule.delay is not none { @check_timer_name(name, line) }
   }
 
   owner = @find_owner(line) else return
   if fault is some(message) { @report(line, message) }
-  var events = @learn_events(names)
+  var events = List<Text>()
+  for name in names { events.push_unique(@events.add_to_chart(name)) }
 
   // An “after” line was meant for a timer, so it mustn't take its state's other events.
-  if names.size < rule.events.size and rule.delay is none { events.push(anything_else) }
+  if says_anything_else and rule.delay is none { events.push(anything_else) }
   @waiting.push(WaitingRule {
     owner,
     rule: Rule { ..rule, events },
@@ -143,10 +144,8 @@ fn Reader.add_rule(edit self, rule: Rule, fault: Text?, line: Size) {
   })
 }
 
-fn Reader.add_timer(edit self, name: Str, line: Size) {
-  key = name_key(name)
-  @timer_keys.add(key)
-  if key.bytes is [first, ..] and first.is_digit() {
+fn Reader.check_timer_name(edit self, name: Str, line: Size) {
+  if name_key(name).bytes is [first, ..] and first.is_digit() {
     @doubt(
       line,
       "“{name}” is read as this timer's name, and not as a part of its length. A part is a number with ms, s, min or h, as in 1min 30s.",
@@ -154,12 +153,7 @@ fn Reader.add_timer(edit self, name: Str, line: Size) {
   }
 }
 
-fn Reader.note_use(edit self, name: Str, line: Size) {
-  edit used = @used_by_key.get_or_insert(name_key(name), UsedEvent { name })
-  if used.lines.last() != line { used.lines.push(line) }
-}
-
-fn Reader.declare_events(edit self, names: [Text], line: Size) {
+fn Reader.list_events(edit self, names: [Text], line: Size) {
   if names.any(syntax.has_sign) {
     @report(line, "An event's name can't have “/” or an arrow in it.")
   }
@@ -168,9 +162,9 @@ fn Reader.declare_events(edit self, names: [Text], line: Size) {
     @report(line, "“anything else” isn't an event, so it can't be listed.")
   }
 
-  events =
-    @learn_events(names.filter(name => not (syntax.has_sign(name) or is_anything_else(name))))
-  @declared_events.append(events)
+  for name in names {
+    if not (syntax.has_sign(name) or is_anything_else(name)) { @events.note_listing(name) }
+  }
 }
 
 fn Reader.find_owner(edit self, line: Size) -> Size? {
@@ -179,18 +173,6 @@ fn Reader.find_owner(edit self, line: Size) -> Size? {
   }
 
   @open.last()?.state
-}
-
-// Returns each of these events once, spelled as it was the first time that it came up.
-fn Reader.learn_events(edit self, names: [Text]) -> List<Text> {
-  var events = List<Text>()
-  for name in names {
-    key = name_key(name)
-    event = @events_by_key.get_or_insert(key, if key == timeout { key } else { name })
-    if not events.has(event) { events.push(event) }
-  }
-
-  events
 }
 
 fn Reader.find_target(edit self, waiting: WaitingRule) -> Target {
@@ -217,7 +199,7 @@ fn Reader.check_for_action(edit self, rule: Rule, line: Size) {
   if rule.is_ignore or rule.delay is not none or rule.target is not none { return }
   for event in rule.events {
     keyword = action_keyword(name_key(event).trim_suffix(":")) else continue
-    if @declared_events.has(event) { continue }
+    if @events.is_listed(event) { continue }
     actions = if rule.actions.is_empty() { "…" } else { rule.actions.join("; ") }
     @doubt(
       line,
@@ -244,30 +226,12 @@ fn Reader.finish(edit self) -> Reading {
     }
   }
 
-  timer_names = Set.of(@events_by_key.filter((key, _) => @timer_keys.has(key)).values())
   Reading {
-    chart: Chart(@states, Nesting(@depths), @events_in_order(), timer_names),
+    chart: Chart(@states, Nesting(@depths), @events.in_column_order(), @events.timer_names()),
     mistakes: @mistakes.sorted_by(mistake => mistake.line),
     doubts: @doubts.sorted_by(doubt => doubt.line),
-    unlisted_events: @unlisted_events(),
+    unlisted_events: @events.unlisted(),
   }
-}
-
-// Listing events is optional, so none is missing from a text that lists none.
-fn Reader.unlisted_events(self) -> List<UsedEvent> {
-  if @declared_events.is_empty() { return [] }
-  listed = Set.of(@declared_events.map(name_key))
-  @used_by_key.filter((key, _) => not @timer_keys.has(key) and not listed.has(key)).values()
-}
-
-// The order doesn't depend on where transitions are written, or inserting one would shuffle the
-// table's columns.
-fn Reader.events_in_order(self) -> List<Text> {
-  declared = @declared_events
-  @events_by_key.values().sorted_by(event => {
-    key = name_key(event)
-    (declared.find(event) else declared.size, @timer_keys.has(key), event == timeout, key)
-  })
 }
 
 fn Reader.report(edit self, line: Size, take message: Text) {

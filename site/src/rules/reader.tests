@@ -1,4 +1,5 @@
 import unicode
+import ./chart { timeout }
 import ./drafts { MeantRule, MeantState, StateCount, draft_of, other_arrows }
 
 fn mistaken_lines(text: Str) -> List<Size> { read(text).mistakes.map(mistake => mistake.line) }
