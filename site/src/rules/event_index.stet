@@ -11,15 +11,14 @@ pub data UsedEvent { name: Text, lines: List<Size> }
 data Event {
   // An event that only comes up outside any state isn't in the chart, and has no spelling there.
   spelling: Text? = none,
-  // Where its first listing comes, among those of all the listed events.
-  place_in_list: Size? = none,
   is_timer: Bool,
   used: UsedEvent? = none,
 }
 
-pub type EventIndex { by_key: Map<Text, Event>, listed_count: Size }
+// `listed_keys` is in the order of the `events` lines.
+pub type EventIndex { by_key: Map<Text, Event>, listed_keys: Set<Text> }
 
-pub fn EventIndex.new() -> EventIndex { EventIndex { by_key: Map(), listed_count: 0 } }
+pub fn EventIndex.new() -> EventIndex { EventIndex { by_key: Map(), listed_keys: Set() } }
 
 fn EventIndex.event(edit self, key: Text) -> edit Event {
   @by_key.get_or_insert(key, Event { is_timer: key == timeout })
@@ -34,19 +33,15 @@ fn Event.spell(edit self, key: Str, name: Str) -> Text {
 
 // Notes a name on an `events` line, which puts it in the chart.
 pub fn EventIndex.note_listing(edit self, name: Str) {
-  (key, place) = (name_key(name), @listed_count)
-  edit event = @event(key)
-  _ = event.spell(key, name)
-  if event.place_in_list is none {
-    event.place_in_list = place
-    @listed_count += 1
-  }
+  key = name_key(name)
+  _ = @event(key).spell(key, name)
+  @listed_keys.add(key)
 }
 
 // Notes a name on an `on`, `after` or `ignore` line, whether or not that's in a state.
-pub fn EventIndex.note_use(edit self, name: Str, line: Size, starts_timer: Bool) {
+pub fn EventIndex.note_use(edit self, name: Str, line: Size, is_after_line: Bool) {
   edit event = @event(name_key(name))
-  if starts_timer { event.is_timer = true }
+  if is_after_line { event.is_timer = true }
   if edit event.used is some(used) {
     if used.lines.last() != line { used.lines.push(line) }
   } else {
@@ -60,18 +55,19 @@ pub fn EventIndex.add_to_chart(edit self, name: Str) -> Text {
   @event(key).spell(key, name)
 }
 
-pub fn EventIndex.is_listed(self, name: Str) -> Bool {
-  @by_key.get(name_key(name))?.place_in_list is not none
+// The chart's spelling of this name, if it has one.
+pub fn EventIndex.as_in_chart(self, name: Str) -> Text {
+  @by_key.get(name_key(name))?.spelling else name
 }
+
+pub fn EventIndex.is_listed(self, name: Str) -> Bool { @listed_keys.has(name_key(name)) }
 
 // The chart's events. Their order doesn't depend on where transitions are written, or inserting one
 // would shuffle the table's columns.
 pub fn EventIndex.in_column_order(self) -> List<Text> {
-  ranked = @by_key.filter_map((key, event) => {
-    rank = (event.place_in_list else @listed_count, event.is_timer, key == timeout, key)
-    (rank, try event.spelling)
-  })
-  ranked.sorted().map(((_, spelling)) => spelling)
+  others = @by_key.keys().filter(key => not @listed_keys.has(key))
+  in_order = others.sorted_by(key => (@by_key.get(key)?.is_timer == true, key == timeout, key))
+  (@listed_keys.keys() + in_order).filter_map(key => @by_key.get(key)?.spelling)
 }
 
 pub fn EventIndex.timer_names(self) -> Set<Text> {
@@ -80,8 +76,8 @@ pub fn EventIndex.timer_names(self) -> Set<Text> {
 
 // Listing events is optional, so none is missing from a text that lists none.
 pub fn EventIndex.unlisted(self) -> List<UsedEvent> {
-  if @listed_count == 0 { return [] }
+  if @listed_keys.is_empty() { return [] }
   @by_key.filter_map(
-    (_, event) => if event.is_timer or event.place_in_list is not none { none } else { event.used }
+    (key, event) => if event.is_timer or @listed_keys.has(key) { none } else { event.used }
   )
 }

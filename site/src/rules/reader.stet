@@ -3,28 +3,27 @@
 must not panic
 
 import ./chart { Chart, State, Target, Transition, anything_else, has_real_targets }
+import ./doubts
 import ./event_index { EventIndex, UsedEvent }
 import ./lengths
 import ./nesting { Nesting }
 import ./syntax { Rule, Statement, is_anything_else, name_key }
 
-pub data Mistake { line: Size, message: Text }
+pub data Remark { line: Size, message: Text }
 
-// A line that runs as it's written, but looks like a slip for something else.
-pub data Doubt { line: Size, message: Text }
-
+// A line with a mistake doesn't run as it's written. One that's in doubt does.
 pub data Reading {
   chart: Chart,
-  mistakes: List<Mistake>,
-  doubts: List<Doubt>,
+  mistakes: List<Remark>,
+  doubts: List<Remark>,
   unlisted_events: List<UsedEvent>,
 }
 
 // A state that the next line could still belong to.
 data OpenState { state: Size, indent: Size }
 
-// A line that would be doubtful if the next one were indented under it.
-data PossibleName { line: Size, indent: Size }
+// The lines below one can settle whether it's in doubt, so each is kept until all have been read.
+data ReadLine { statement: Statement, line: Size, indent: Size, is_in_state: Bool }
 
 // A rule can name a state that's written further down, so it waits here until all have been read.
 data WaitingRule { owner: Size, rule: Rule, is_faulty: Bool, line: Size }
@@ -35,10 +34,9 @@ type Reader {
   states_by_key: Map<Text, List<Size>> = Map(),
   events: EventIndex = EventIndex(),
   open: List<OpenState> = [],
-  possible_name: PossibleName? = none,
   waiting: List<WaitingRule> = [],
-  mistakes: List<Mistake> = [],
-  doubts: List<Doubt> = [],
+  lines: List<ReadLine> = [],
+  mistakes: List<Remark> = [],
 }
   // Every state number that's kept is a real state's.
   claim @depths.size == @states.size and has_real_targets(@states)
@@ -65,28 +63,13 @@ pub fn read(text: Str) -> Reading {
 }
 
 fn Reader.add(edit self, statement: Statement, indent: Size, line: Size) {
-  if @possible_name is some(above) and indent > above.indent {
-    @doubt(
-      above.line,
-      "This line isn't a state, but has lines indented under it. Begin it with “state”, or line them up with it.",
-    )
-  }
-
-  @possible_name = if statement.could_be_name() { PossibleName { line, indent } } else { none }
   @open.retain(it => it.indent < indent)
+  @lines.push(ReadLine { statement, line, indent, is_in_state: not @open.is_empty() })
   match statement {
     :blank => {}
     :state(name) => @add_state(name, indent, line)
-    :entry(actions) => {
-      owner = @find_owner(line) else return
-      @check_actions(actions, line)
-      @states[owner].entry_actions.extend(actions)
-    }
-    :exit(actions) => {
-      owner = @find_owner(line) else return
-      @check_actions(actions, line)
-      @states[owner].exit_actions.extend(actions)
-    }
+    :entry(actions) => @add_actions(actions, line, is_entry: true)
+    :exit(actions) => @add_actions(actions, line, is_entry: false)
     :events(names) => @list_events(names, line)
     :rule(rule, fault) => @add_rule(rule, fault, line)
     :unknown(word) => @report(
@@ -112,10 +95,14 @@ fn Reader.add_state(edit self, name: Str, indent: Size, line: Size) {
   @open.push(OpenState { state, indent })
 }
 
-fn Reader.check_actions(edit self, actions: [Text], line: Size) {
+fn Reader.add_actions(edit self, actions: [Text], line: Size, is_entry: Bool) {
+  owner = @find_owner(line) else return
   if actions.any(syntax.has_arrow) {
     @report(line, "An action can't have an arrow in it. Only “on” and “after” move a call.")
   }
+
+  edit state = @states[owner]
+  if is_entry { state.entry_actions.extend(actions) } else { state.exit_actions.extend(actions) }
 }
 
 fn Reader.add_rule(edit self, rule: Rule, fault: Text?, line: Size) {
@@ -125,8 +112,7 @@ fn Reader.add_rule(edit self, rule: Rule, fault: Text?, line: Size) {
   }
 
   for name in names {
-    @events.note_use(name, line, starts_timer: rule.delay is not none)
-    if rule.delay is not none { @check_timer_name(name, line) }
+    @events.note_use(name, line, is_after_line: rule.delay is not none)
   }
 
   owner = @find_owner(line) else return
@@ -142,15 +128,6 @@ fn Reader.add_rule(edit self, rule: Rule, fault: Text?, line: Size) {
     is_faulty: fault is not none,
     line,
   })
-}
-
-fn Reader.check_timer_name(edit self, name: Str, line: Size) {
-  if name_key(name).bytes is [first, ..] and first.is_digit() {
-    @doubt(
-      line,
-      "“{name}” is read as this timer's name, and not as a part of its length. A part is a number with ms, s, min or h, as in 1min 30s.",
-    )
-  }
 }
 
 fn Reader.list_events(edit self, names: [Text], line: Size) {
@@ -187,32 +164,20 @@ fn Reader.find_target(edit self, waiting: WaitingRule) -> Target {
   :broken
 }
 
-// The keyword of the action that an event's name may have been meant as.
-table action_keyword(event_key: Str) -> Str? {
-  "entry" or "enter" => "entry"
-  "exit"             => "exit"
-  else               => none
-}
-
-// Other notations write an entry action as "on entry / play tone".
-fn Reader.check_for_action(edit self, rule: Rule, line: Size) {
-  if rule.is_ignore or rule.delay is not none or rule.target is not none { return }
-  for event in rule.events {
-    keyword = action_keyword(name_key(event).trim_suffix(":")) else continue
-    if @events.is_listed(event) { continue }
-    actions = if rule.actions.is_empty() { "…" } else { rule.actions.join("; ") }
-    @doubt(
-      line,
-      "This line is for an event called “{event}”. For an {keyword} action, write “{keyword} {actions}”. If it is an event, list it in an events line.",
-    )
-    return
+fn Reader.find_doubts(self) -> List<Remark> {
+  var found = List<Remark>()
+  for at, it in @lines {
+    has_lines_under = @lines.get(at + 1) is some(next) and next.indent > it.indent
+    message = doubts.about(it.statement, it.is_in_state, has_lines_under, @events) else continue
+    found.push(Remark { line: it.line, message })
   }
+
+  found
 }
 
 fn Reader.finish(edit self) -> Reading {
   for waiting in copy @waiting {
     (rule, line, target) = (waiting.rule, waiting.line, @find_target(waiting))
-    @check_for_action(rule, line)
     (actions, delay) = (rule.actions, rule.delay)
     length = if delay is some(text) {
       some(lengths.parse(text)) catch _ { none }
@@ -229,13 +194,11 @@ fn Reader.finish(edit self) -> Reading {
   Reading {
     chart: Chart(@states, Nesting(@depths), @events.in_column_order(), @events.timer_names()),
     mistakes: @mistakes.sorted_by(mistake => mistake.line),
-    doubts: @doubts.sorted_by(doubt => doubt.line),
+    doubts: @find_doubts(),
     unlisted_events: @events.unlisted(),
   }
 }
 
 fn Reader.report(edit self, line: Size, take message: Text) {
-  @mistakes.push(Mistake { line, message })
+  @mistakes.push(Remark { line, message })
 }
-
-fn Reader.doubt(edit self, line: Size, take message: Text) { @doubts.push(Doubt { line, message }) }

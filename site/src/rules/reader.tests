@@ -130,7 +130,7 @@ test "“anything else” beside an event is a mistake, and both transitions are
 test "“anything else” as a timer's name is a mistake, and makes no timer and no transition" {
   reading = read("state A\n  after 5s Anything else -> A")
   expect reading.mistakes
-    == [Mistake { line: 2, message: "A timer can't be called “anything else”." }]
+    == [Remark { line: 2, message: "A timer can't be called “anything else”." }]
   expect reading.chart.events.is_empty() and reading.chart.states[0].transitions.is_empty()
 }
 

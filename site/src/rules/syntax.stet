@@ -30,11 +30,6 @@ pub type Statement =
   | rule(rule: Rule, fault: Text?)
   | unknown(word: Text)
 
-// A name such as "Exit Pending" is a sound line by itself. "On Hold" isn't, since it has no target.
-pub fn Statement.could_be_name(self) -> Bool {
-  self is :entry(_) | :exit(_) | :events(_) | :rule(Rule { is_ignore: true, .. }, none)
-}
-
 // `margin` and `comment` are kept as they were written, so that an edit can put them back.
 pub data Line { margin: Text, statement: Statement, comment: Text }
 
