@@ -141,8 +141,3 @@ test "removing a transition from an untidy draft changes nothing else" (
     expect after.states.map(meaning) == expected and after.nesting == before.nesting
   }
 }
-
-test "typing or deleting one letter overwrites nothing, but replacing two does" {
-  expect not overwrites("on  é", each("on  éé", "on   é", "on é", "on  ", "on  x", "xon  é"))
-  expect overwrites("on  é", each("", "x", "oné", "on x", "  é"))
-}

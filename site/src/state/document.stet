@@ -7,6 +7,7 @@ import ../examples/examples
 import ../rules/edits
 import ../rules/problems
 import ../rules/reader
+import ../rules/text_changes
 
 // Keys that come quicker than this are undone together.
 const typing_pause = 1s
@@ -65,7 +66,7 @@ fn note_typing(input: TextEvent) {
   }
 
   // A key that overwrites some text begins a new step, or Undo would skip what had just been typed.
-  if not wait_for_pause.running or edits.overwrites(@previous_text, @text) {
+  if not wait_for_pause.running or text_changes.overwrites(@previous_text, @text) {
     @history.record(@previous_text)
   }
 
@@ -119,7 +120,7 @@ fn take_undo_key(key: KeyEvent) {
 
   key.prevent_default()
   if key.in_text_field and @text != before {
-    Window.place_caret("source", edits.through_change(before, @text))
+    Window.place_caret("source", text_changes.through_change(before, @text))
   }
 }
 
