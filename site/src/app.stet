@@ -4,13 +4,13 @@ import widgets/dialog
 import widgets/toasts
 import widgets/tooltips
 
-import ./state/document
 import ./views/call_panel { CallPanel }
 import ./views/cell_dialog { CellDialog }
 import ./views/chart_panel { ChartPanel }
 import ./views/editor { Editor }
 import ./views/event_table { EventTable }
 import ./views/toolbar { Toolbar }
+import ./views/undo_requests
 
 // Below this width, the panels go one under another.
 const least_width_for_panes = 960
@@ -47,8 +47,8 @@ const chart_and_call = [
 view Page() {
   <div
     class="app"
-    on.keydown={document.take_key_outside_fields(event)}
-    on.beforeinput={document.stop_browser_undo(event)}
+    on.keydown={undo_requests.on_key_in_page(event)}
+    on.beforeinput={undo_requests.before_input_in_page(event)}
   >
     <Toolbar/>
     if @window_size.0 < least_width_for_panes { <OneColumn/> } else { <SideBySide/> }

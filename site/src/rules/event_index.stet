@@ -77,7 +77,9 @@ pub fn EventIndex.timer_names(self) -> Set<Text> {
 // Listing events is optional, so none is missing from a text that lists none.
 pub fn EventIndex.unlisted(self) -> List<UsedEvent> {
   if @listed_keys.is_empty() { return [] }
-  @by_key.filter_map(
-    (key, event) => if event.is_timer or @listed_keys.has(key) { none } else { event.used }
-  )
+  @by_key.filter_map((key, event) => if event.is_timer or @listed_keys.has(key) {
+    none
+  } else {
+    event.used
+  })
 }

@@ -1,6 +1,7 @@
 // Explains one cell of the table, and offers to change it.
 import widgets/dialog
 import widgets/toasts
+import ./text_field
 import ../rules/chart { Reaction, Transition }
 import ../rules/edits
 import ../rules/syntax { Rule }
@@ -87,7 +88,7 @@ view SourceLine(transition: Transition, can_remove: Bool) {
       aria-label="Go to line {transition.line}"
       on.click={
         close()
-        document.show_line(transition.line)
+        text_field.show_line(transition.line)
       }
     >
       "Line {transition.line}"

@@ -1,6 +1,8 @@
 // The text, and the problems that were found in it.
 import icons { Icon }
 import extra/code_view { Mark }
+import ./text_field
+import ./undo_requests
 import ../rules/problems { Problem }
 import ../rules/syntax
 import ../state/document
@@ -25,7 +27,13 @@ pub view Editor() {
       </button>
     </header>
     <div class="source">
-      <document.Field marks={marks(document.text, document.found_problems)}/>
+      <document.Field
+        id={text_field.id}
+        aria-label="Chart text"
+        marks={marks(document.text, document.found_problems)}
+        on.keydown={undo_requests.on_key_in_text(event)}
+        on.input={undo_requests.on_input_in_text(event)}
+      />
     </div>
     <div class="problems">
       if document.found_problems.is_empty() {
@@ -54,7 +62,7 @@ view ProblemRow(problem: Problem) {
       <span class="message">{problem.message}</span>
       for line in problem.lines {
         " "
-        <button class="link" on.click={document.show_line(line)}>"Line {line}"</button>
+        <button class="link" on.click={text_field.show_line(line)}>"Line {line}"</button>
       }
     </p>
   </li>
