@@ -1,9 +1,10 @@
+import ../rules/gaps
 import ../rules/problems
 import ../rules/reader
 
 fn problems_and_gaps(example: Example) -> (Int, Int) {
   reading = reader.read(example.source)
-  (problems.find(reading).size, problems.count_gaps(reading.chart))
+  (problems.find(reading).size, gaps.count(reading.chart))
 }
 
 test "each example has only the faults that its comment owns up to" {

@@ -1,14 +1,11 @@
-// Everything that a chart's author should hear about.
+// The list of a chart's conflicts, mistakes and warnings, in the order that its author sees them.
 must not panic
 
-import ./call { Move }
-import ./chart { Chart, Conflict, anything_else }
-import ./clock { Call, Click }
-import ./laws { are_on_buttons }
-import ./nesting { Nesting }
+import ./call
+import ./chart { Chart, Conflict }
+import ./reach { Reach }
 import ./reader { Reading }
-import ./routes { Reach, notes_step }
-import ./timers
+import ./traps { is_never_left }
 
 pub table Kind | label: Str {
   conflict     | "Conflict"
@@ -87,8 +84,8 @@ pub fn find(reading: Reading) -> List<Problem> {
 
   // One mistyped target can cut off half the chart, and these warnings would bury the cause.
   if reading.mistakes.is_empty() {
-    problems.append(timer_warnings(reading.chart))
-    problems.append(warnings(reading.chart))
+    problems.append(no_timer_warnings(reading.chart))
+    problems.append(reach_and_leave_warnings(reading.chart))
   }
 
   problems
@@ -107,8 +104,9 @@ fn describe(chart: Chart, conflict: Conflict) -> Problem {
   }
 }
 
-// A timer that's started further in has a transition there, which overrides the `on` line.
-fn timer_warnings(chart: Chart) -> List<Problem> {
+// Warns of each `on` line that no timer reaches. One that's started further in doesn't, since it
+// has a transition there, which overrides the line.
+fn no_timer_warnings(chart: Chart) -> List<Problem> {
   claim every problem in result { problem.kind == :warning }
 
   var found = List<Problem>()
@@ -126,22 +124,7 @@ fn timer_warnings(chart: Chart) -> List<Problem> {
   found
 }
 
-// Whatever buttons are clicked and however long the waits, no step of the call goes from inside
-// this state to outside it.
-spec fn is_never_left(chart: Chart, state: Size) -> Bool {
-  opaque
-  every clicks: List<Click> {
-    if are_on_buttons(chart, clicks) and clock.replay(chart, clicks) is some(walked) {
-      every taken in walked.steps {
-        if chart.nesting.holds(state, taken.step.from) {
-          chart.nesting.holds(state, taken.step.move.to)
-        }
-      }
-    }
-  }
-}
-
-fn warnings(chart: Chart) -> List<Problem> {
+fn reach_and_leave_warnings(chart: Chart) -> List<Problem> {
   claim every problem in result { problem.kind == :warning }
 
   // A state is never said to trap the call if a call can get out of it.
@@ -155,17 +138,13 @@ fn warnings(chart: Chart) -> List<Problem> {
   }
 
   opening = call.start(chart) else return []
-  reach = routes.from_state(chart, opening.to)
-  traps = find_traps(chart.nesting, reach)
-  prove every trap in traps { is_never_left(chart, trap) } by {
-    stays_in(chart, opening, reach, trap)
-  }
-
+  reach = Reach.starting_at(chart, opening.to)
+  trapping = traps.find(chart, opening, reach)
   var found = List<Problem>()
   for number, state in chart.states {
-    message = if traps.has(number) {
+    message = if trapping.has(number) {
       "No call can leave {state.name}."
-    } else if chart.nesting.is_leaf(number) and not reach.leaves.has(number) {
+    } else if chart.nesting.is_leaf(number) and not reach.reached.has(number) {
       "No call can reach {state.name}."
     } else {
       continue
@@ -175,85 +154,4 @@ fn warnings(chart: Chart) -> List<Problem> {
   }
 
   found
-}
-
-// A call only ever rests where the search has been, so the search has seen all its ways out.
-proof fn stays_in(chart: Chart, opening: Move, reach: Reach, state: Size) {
-  require call.start(chart) == opening and reach.is_complete(chart, opening.to)
-  require not reach.left.has(state)
-  claim is_never_left(chart, state)
-
-  prove every clicks: List<Click> {
-    if are_on_buttons(chart, clicks) and clock.replay(chart, clicks) is some(walked) {
-      every taken in walked.steps { notes_step(reach.leaves, reach.left, chart, taken.step) }
-    }
-  } by {
-    if clock.replay(chart, clicks) is some(walked) {
-      laws.sends_possible_events(chart, clicks)
-      stays_in_reach(chart, walked, reach, walked.steps.size)
-    }
-  }
-}
-
-// Each step begins where the last one ended, so this goes by induction on the steps.
-proof fn stays_in_reach(chart: Chart, walked: Call, reach: Reach, count: Size) {
-  require laws.is_chain(chart, walked.opening, walked.steps) and count <= walked.steps.size
-  require reach.is_complete(chart, walked.opening.to)
-  require every it in walked.steps { timers.is_possible(chart, it.step.from, it.step.event) }
-  claim every at in 0..count {
-    notes_step(reach.leaves, reach.left, chart, walked.steps[at].step)
-  }
-
-  if count > 0 { stays_in_reach(chart, walked, reach, count - 1) }
-}
-
-// The innermost states that a call can get into and never out of.
-fn find_traps(nesting: Nesting, reach: Reach) -> Set<Size> {
-  var traps = Set<Size>()
-
-  // A state comes before those inside it, so going backward settles them first.
-  for state in reverse 0..nesting.size() {
-    if reach.left.has(state) or holds_whole_chart(nesting, state) { continue }
-    is_reached = reach.gets_into(nesting, state)
-    if is_reached and not traps.any(inner => nesting.holds(state, inner)) { traps.add(state) }
-  }
-
-  traps
-}
-
-// Whether this is a parent, and every other state is inside it or round it.
-fn holds_whole_chart(nesting: Nesting, state: Size) -> Bool {
-  if nesting.is_leaf(state) { return false }
-  for other in 0..nesting.size() {
-    if not (nesting.holds(state, other) or nesting.holds(other, state)) { return false }
-  }
-
-  true
-}
-
-// A gap is an event that could reach a resting call and find nothing to do. A call never rests in a
-// parent, and a timer that isn't running sends nothing, so those empty cells aren't gaps.
-pub fn is_gap(chart: Chart, state: Size, event: Str) -> Bool {
-  // A state with an “anything else” line has none, and nor has any state inside it.
-  claim every outer: Size {
-    if chart.nesting.holds(outer, state) and chart.written(outer, anything_else) > 0 { not result }
-  }
-
-  chart.nesting.is_leaf(state)
-    and not chart.is_timer(event)
-    and chart.reaction(state, event) is :unhandled
-}
-
-pub fn count_gaps(chart: Chart) -> Int {
-  var count = 0
-  for state in 0..chart.states.size {
-    count += chart.events.count(event => is_gap(chart, state, event))
-  }
-
-  count
-}
-
-// Whether any event finds a gap, a conflict or a broken transition in this state.
-pub fn needs_mending(chart: Chart, state: Size) -> Bool {
-  chart.events.any(event => is_gap(chart, state, event) or chart.reaction(state, event).is_faulty())
 }

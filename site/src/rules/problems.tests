@@ -1,3 +1,4 @@
+import ./clock { Click }
 import ./sketches { Sketches, text_of }
 import ./wording
 
@@ -21,14 +22,6 @@ test "states that no call can reach or leave get a warning" {
 test "warnings wait until the mistakes are mended, but conflicts don't" {
   expect messages("state A\n  on x -> Typo\n  on x -> B\nstate B")
     == ["A has 2 transitions for “x”.", "No state is called “Typo”."]
-}
-
-test "only a leaf's empty cells are gaps, and not for the timeout" {
-  chart = reader.read(
-    "events z\nstate A\n  on x -> A\n  state B\n    ignore y\n  state C\n    after 1s -> B"
-  ).chart
-  expect is_gap(chart, 1, "z") and is_gap(chart, 2, "z") and is_gap(chart, 2, "y")
-  expect count_gaps(chart) == 3
 }
 
 test "a state whose name reads as an exit action gets a warning if “state” is left off" {

@@ -5,7 +5,7 @@ import ./call { Step }
 import ./chart { Chart }
 import ./clock { Click }
 import ./position { Position, Running }
-import ./routes
+import ./reach { Reach }
 
 // A few timers of unlike lengths can be at more points between them than there's time to try.
 pub const most_positions = 20_000
@@ -53,7 +53,7 @@ pub fn fewest_clicks(
     next += 1
   }
 
-  if not routes.from_state(chart, from.leaf).gets_into(chart.nesting, state) { fail NoWay.no_route }
+  if not Reach.starting_at(chart, from.leaf).gets_into(chart.nesting, state) { fail NoWay.no_route }
   fail if next < visits.size { NoWay.gave_up } else { NoWay.not_in_time }
 }
 

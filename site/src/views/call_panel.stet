@@ -1,8 +1,8 @@
 // Where the call is, the events to send it, and all that it has done so far.
 import icons { Icon }
 import ../rules/clock { Call, TimedStep, most_timers_in_a_wait }
+import ../rules/gaps
 import ../rules/lengths { Time }
-import ../rules/problems
 import ../rules/syntax
 import ../rules/wording { Effect }
 import ../state/document
@@ -60,7 +60,7 @@ view EventKey(leaf: Size, name: Str, number: Size) {
     class.moves={
       @can_send and @reaction is :handled(_, transition) and transition.target is :state(_)
     }
-    class.gap={problems.is_gap(document.chart, leaf, name)}
+    class.gap={gaps.is_gap(document.chart, leaf, name)}
     class.faulty={@reaction.is_faulty()}
     aria-label="Send {name}"
     aria-describedby="outcome-{number}"
@@ -148,7 +148,7 @@ view StepItem(taken: TimedStep, cut_wait_short: Bool) {
   step = taken.step
 
   <li
-    class.gap={problems.is_gap(document.chart, step.from, step.event)}
+    class.gap={gaps.is_gap(document.chart, step.from, step.event)}
     class.faulty={step.reaction.is_faulty()}
   >
     <span class="time">{lengths.write(taken.time)}</span>

@@ -4,7 +4,7 @@ import icons { Icon }
 import extra/data_table
 import ./cell_dialog
 import ../rules/chart { anything_else }
-import ../rules/problems
+import ../rules/gaps
 import ../rules/wording
 import ../state/document
 import ../state/walk
@@ -17,8 +17,8 @@ const event_prefix = "on "
 
 pub view EventTable() {
   var shows_all = true
-  live gaps = problems.count_gaps(document.chart)
-  live conflicts = document.chart.conflicts().size
+  live gap_count = gaps.count(document.chart)
+  live conflict_count = document.chart.conflicts().size
   live has_anything_else =
     document.chart.states.any(state => state.transitions.any(it => it.event == anything_else))
   live table = data_table.table(rows(@shows_all), row => "{row.state}", columns(), is_paged: false)
@@ -26,9 +26,9 @@ pub view EventTable() {
   <section class="panel" aria-label="Table">
     <header>
       <h2>"States and events"</h2>
-      <span class="badge tally" class.warning={@gaps > 0}>"{@gaps} unhandled"</span>
-      <span class="badge tally" class.danger={@conflicts > 0}>
-        {@conflicts.with_noun("conflict", "conflicts")}
+      <span class="badge tally" class.warning={@gap_count > 0}>"{@gap_count} unhandled"</span>
+      <span class="badge tally" class.danger={@conflict_count > 0}>
+        {@conflict_count.with_noun("conflict", "conflicts")}
       </span>
       <span class="legend end"><Icon name={icons.corner_left_up}/>"inherited from a parent"</span>
       if @has_anything_else { <span class="legend other">"as anything else"</span> }
@@ -69,7 +69,7 @@ pub view EventTable() {
 fn rows(shows_all: Bool) -> List<StateRow> {
   var found = List<StateRow>()
   for state in 0..document.chart.states.size {
-    if shows_all or problems.needs_mending(document.chart, state) {
+    if shows_all or gaps.needs_mending(document.chart, state) {
       found.push(StateRow { state, name: document.chart.name(state) })
     }
   }
@@ -134,7 +134,7 @@ view Cell(state: Size, name: Str) {
     class.other={@reaction.is_anything_else()}
     class.ignored={@reaction is :handled(_, transition) and transition.is_ignore()}
     class.vacant={@reaction is :unhandled}
-    class.gap={problems.is_gap(document.chart, state, name)}
+    class.gap={gaps.is_gap(document.chart, state, name)}
     class.faulty={@reaction.is_faulty()}
     aria-label={@description}
     data-tip={@description}
