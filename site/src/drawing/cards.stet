@@ -52,12 +52,12 @@ pub fn card_for(chart: Chart, state: Size, medium: Medium) -> Card {
 fn overrides(chart: Chart, state: Size, event: Str) -> Bool {
   parents = chart.nesting.path(state).filter(outer => outer != state)
   if event != anything_else {
-    return parents.any(it => not chart.taking(it, event).is_empty())
+    return parents.any(it => not chart.transitions_taking(it, event).is_empty())
   }
 
   parents.any(
     outer => chart.states[outer].transitions.any(
-      it => it.event == anything_else or chart.is_other(state, it.event)
+      it => it.event == anything_else or chart.falls_to_anything_else(state, it.event)
     )
   )
 }

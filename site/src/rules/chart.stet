@@ -113,84 +113,98 @@ pub fn Chart.has_target(self, transition: Transition) -> Bool {
   if transition.target is :state(target) { target < @states.size } else { true }
 }
 
-// The transitions for this event that are written in the state itself.
-pub fn Chart.own(self, state: Size, event: Str) -> List<Transition> {
-  require state < @states.size
-
-  @states[state].transitions.filter(transition => transition.event == event)
-}
-
-// Whether the state's “anything else” is for this event, if it has such a line.
-pub fn Chart.is_other(self, state: Size, event: Str) -> Bool {
-  require state < @states.size
-
-  not @is_timer(event) and not @states[state].transitions.any(it => it.event == event)
-}
-
-// The state's own transitions that take this event, by its name or as anything else.
-pub fn Chart.taking(self, state: Size, event: Str) -> List<Transition> {
-  require state < @states.size
-
-  @own(state, if @is_other(state, event) { anything_else } else { event })
-}
-
 pub fn Chart.has_after_line(self, state: Size, timer: Str) -> Bool {
   require state < @states.size
 
   @states[state].transitions.any(it => it.delay is not none and it.event == timer)
 }
 
-pub spec fn Chart.written(self, state: Int, event: Str) -> Int {
+// A state "names" an event if one of its own lines has it. A transition "takes" an event if it's
+// written for it, or if it's “anything else” and the event falls to that. None of the next six
+// functions looks at a parent. Each that runs has a spec function, which the claims use instead:
+//
+//     Runs                      Spec
+//     transitions_named         count_named
+//     falls_to_anything_else    name_taking
+//     transitions_taking        count_taking
+
+// The state's transitions under this name, which may be `anything_else`.
+pub fn Chart.transitions_named(self, state: Size, name: Str) -> List<Transition> {
+  require state < @states.size
+
+  @states[state].transitions.filter(transition => transition.event == name)
+}
+
+// How many transitions the state has under this name.
+pub spec fn Chart.count_named(self, state: Int, name: Str) -> Int {
   if 0 <= state < @states.size {
-    @states[state].transitions.count(it => it.event == event)
+    @states[state].transitions.count(it => it.event == name)
   } else {
     0
   }
 }
 
-// The name that a state's transitions for this event are written under.
-pub spec fn Chart.written_as(self, state: Int, event: Str) -> Str {
-  if @written(state, event) > 0 or @is_timer(event) { event } else { anything_else }
+// Whether the state's “anything else” is for this event, if it has such a line.
+pub fn Chart.falls_to_anything_else(self, state: Size, event: Str) -> Bool {
+  require state < @states.size
+
+  not @is_timer(event) and not @states[state].transitions.any(it => it.event == event)
 }
 
-pub spec fn Chart.offered(self, state: Int, event: Str) -> Int {
-  @written(state, @written_as(state, event))
+// The name on any of the state's transitions that take this event: its own, or `anything_else`.
+pub spec fn Chart.name_taking(self, state: Int, event: Str) -> Str {
+  if @count_named(state, event) > 0 or @is_timer(event) { event } else { anything_else }
+}
+
+// The state's transitions that take this event, by its name or as anything else.
+pub fn Chart.transitions_taking(self, state: Size, event: Str) -> List<Transition> {
+  require state < @states.size
+
+  name = if @falls_to_anything_else(state, event) { anything_else } else { event }
+  @transitions_named(state, name)
+}
+
+// How many of the state's transitions take this event. More than one is a conflict.
+pub spec fn Chart.count_taking(self, state: Int, event: Str) -> Int {
+  @count_named(state, @name_taking(state, event))
 }
 
 // Whether `owner` is the innermost state round `state` that has a transition for the event.
 pub spec fn Chart.decides(self, owner: Int, state: Int, event: Str) -> Bool {
-  @nesting.holds(owner, state) and @offered(owner, event) > 0 and every inner in 0..@states.size {
-    if @nesting.surrounds(owner, inner) and @nesting.holds(inner, state) {
-      @offered(inner, event) == 0
+  @nesting.holds(owner, state)
+    and @count_taking(owner, event) > 0
+    and every inner in 0..@states.size {
+      if @nesting.surrounds(owner, inner) and @nesting.holds(inner, state) {
+        @count_taking(inner, event) == 0
+      }
     }
-  }
 }
 
 // The table and the call both ask this, so they can't disagree.
 pub fn Chart.reaction(self, state: Size, event: Str) -> Reaction {
   claim (result is :unhandled) == (every outer in 0..@states.size {
-    if @nesting.holds(outer, state) { @offered(outer, event) == 0 }
+    if @nesting.holds(outer, state) { @count_taking(outer, event) == 0 }
   })
 
   claim if result is :handled(owner, transition) {
     @decides(owner, state, event)
-      and @offered(owner, event) == 1
-      and transition.event == @written_as(owner, event)
+      and @count_taking(owner, event) == 1
+      and transition.event == @name_taking(owner, event)
       and @states[owner].transitions.has(transition)
   }
 
   claim if result is :conflict(owner, rivals) {
     @decides(owner, state, event)
-      and @offered(owner, event) == rivals.size
+      and @count_taking(owner, event) == rivals.size
       and rivals.size > 1
-      and rivals == @states[owner].transitions.filter(it => it.event == @written_as(owner, event))
+      and rivals == @states[owner].transitions.filter(it => it.event == @name_taking(owner, event))
   }
 
   for owner in reverse 0..@states.size {
     if not @nesting.holds(owner, state) { continue }
-    own = @taking(owner, event)
-    if own.size == 1 { return :handled(owner, own[0]) }
-    if own.size > 1 { return :conflict(owner, own) }
+    taking = @transitions_taking(owner, event)
+    if taking.size == 1 { return :handled(owner, taking[0]) }
+    if taking.size > 1 { return :conflict(owner, taking) }
   }
 
   :unhandled
@@ -198,7 +212,7 @@ pub fn Chart.reaction(self, state: Size, event: Str) -> Reaction {
 
 // No event but a timer's gets past a state that has an “anything else” line.
 pub proof fn lets_only_timers_by(chart: Chart, owner: Size, state: Size, event: Str) {
-  require chart.written(owner, anything_else) > 0 and chart.nesting.holds(owner, state)
+  require chart.count_named(owner, anything_else) > 0 and chart.nesting.holds(owner, state)
   claim if not chart.is_timer(event) {
     chart.reaction(state, event).owner() is some(decider) and chart.nesting.holds(owner, decider)
   }
@@ -213,38 +227,39 @@ pub proof fn takes_only_the_rest(chart: Chart, state: Size, event: Str) {
       or (transition.event == anything_else
         and not chart.is_timer(event)
         and reaction.owner() is some(owner)
-        and chart.written(owner, event) == 0)
+        and chart.count_named(owner, event) == 0)
   }
 }
 
 // With no “anything else” round a state, an event goes to the innermost state that names it.
 pub proof fn changes_nothing_elsewhere(chart: Chart, state: Size, event: Str) {
   require every outer: Size {
-    if chart.nesting.holds(outer, state) { chart.written(outer, anything_else) == 0 }
+    if chart.nesting.holds(outer, state) { chart.count_named(outer, anything_else) == 0 }
   }
 
   spec reaction = chart.reaction(state, event)
   claim every outer: Size {
-    if chart.nesting.holds(outer, state) and chart.written(outer, event) > 0 {
+    if chart.nesting.holds(outer, state) and chart.count_named(outer, event) > 0 {
       reaction.owner() is some(owner) and chart.nesting.holds(outer, owner)
     }
   }
 
   claim if reaction.owner() is some(owner) {
-    chart.nesting.holds(owner, state) and reaction.transitions() == chart.own(owner, event)
+    chart.nesting.holds(owner, state)
+      and reaction.transitions() == chart.transitions_named(owner, event)
   }
 }
 
 // Every state and event with more than one transition, even if all the inner states override it.
 pub fn Chart.conflicts(self) -> Set<Conflict> {
   claim every conflict: Conflict {
-    result.has(conflict) == (@written(conflict.state, conflict.event) > 1)
+    result.has(conflict) == (@count_named(conflict.state, conflict.event) > 1)
   }
 
   var conflicts = Set<Conflict>()
   for state in 0..@states.size {
     invariant every it: Conflict {
-      conflicts.has(it) == (it.state < state and @written(it.state, it.event) > 1)
+      conflicts.has(it) == (it.state < state and @count_named(it.state, it.event) > 1)
     }
 
     transitions = @states[state].transitions
@@ -252,10 +267,10 @@ pub fn Chart.conflicts(self) -> Set<Conflict> {
       invariant every it: Conflict {
         is_passed = it.state < state
           or (it.state == state and transitions[..done].any(other => other.event == it.event))
-        conflicts.has(it) == (is_passed and @written(it.state, it.event) > 1)
+        conflicts.has(it) == (is_passed and @count_named(it.state, it.event) > 1)
       }
 
-      if @own(state, transition.event).size > 1 {
+      if @transitions_named(state, transition.event).size > 1 {
         conflicts.add(Conflict { state, event: transition.event })
       }
     }

@@ -98,7 +98,7 @@ test "inserting a transition in an untidy draft changes nothing else" (
   before = reader.read(text).chart
   inserted = insert(text, before.states[state].line, Rule { events: ["new"], is_ignore: true })
   after = reader.read(inserted.text).chart
-  expect after.own(state, "new")
+  expect after.transitions_named(state, "new")
     == [Transition { event: "new", target: :stay, line: inserted.line }]
   var others = after.states.map(meaning)
   others[state].transitions.retain(it => it.event != "new")

@@ -8,7 +8,9 @@ import ./chart { Chart, anything_else }
 pub fn is_gap(chart: Chart, state: Size, event: Str) -> Bool {
   // A state with an “anything else” line has none, and nor has any state inside it.
   claim every outer: Size {
-    if chart.nesting.holds(outer, state) and chart.written(outer, anything_else) > 0 { not result }
+    if chart.nesting.holds(outer, state) and chart.count_named(outer, anything_else) > 0 {
+      not result
+    }
   }
 
   chart.nesting.is_leaf(state)

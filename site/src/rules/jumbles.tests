@@ -54,7 +54,7 @@ test "a line that's inserted in a jumble goes to its state, and to no other" (ju
     after = reader.read(inserted.text).chart
     var counts = before.states.map(it => it.transitions.size)
     counts[state] += 1
-    expect after.own(state, "new").size == 1 and after.nesting == before.nesting
+    expect after.transitions_named(state, "new").size == 1 and after.nesting == before.nesting
     expect after.states.map(it => it.transitions.size) == counts
   }
 }

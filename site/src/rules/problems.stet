@@ -27,7 +27,7 @@ spec fn reports(problem: Problem, chart: Chart, conflict: Conflict) -> Bool {
 
 pub fn find(reading: Reading) -> List<Problem> {
   claim every conflict: Conflict {
-    if reading.chart.written(conflict.state, conflict.event) > 1 {
+    if reading.chart.count_named(conflict.state, conflict.event) > 1 {
       any problem in result { reports(problem, reading.chart, conflict) }
     }
   }
@@ -92,10 +92,10 @@ pub fn find(reading: Reading) -> List<Problem> {
 }
 
 fn describe(chart: Chart, conflict: Conflict) -> Problem {
-  proved require chart.written(conflict.state, conflict.event) > 1
+  proved require chart.count_named(conflict.state, conflict.event) > 1
   claim reports(result, chart, conflict)
 
-  lines = chart.own(conflict.state, conflict.event).map(transition => transition.line)
+  lines = chart.transitions_named(conflict.state, conflict.event).map(transition => transition.line)
   name = chart.name(conflict.state)
   Problem {
     kind: :conflict,

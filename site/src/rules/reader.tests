@@ -217,7 +217,7 @@ test "whatever a list begins with, each event in it gets a transition, or the li
   first = each("on x", "on timeout", "ignore x", "after 1s", "after 1s T1", "after 1s Timer B")
   comma = each(",", ", ", " , ", ", y, ")
   reading = read("state A\n  {first}{comma}last{each("", " -> A", " / log", " -> A / log")}")
-  expect reading.chart.own(0, "last").size == 1
+  expect reading.chart.transitions_named(0, "last").size == 1
     or reading.mistakes.any(mistake => mistake.line == 2)
 }
 

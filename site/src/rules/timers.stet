@@ -15,7 +15,7 @@ pub spec fn is_sound(chart: Chart, timer: Timer) -> Bool {
   line.event == timer.name
     and line.length == timer.length
     and line.target != :broken
-    and chart.written(timer.state, timer.name) == 1
+    and chart.count_named(timer.state, timer.name) == 1
 }
 
 // The timers that start whenever these states are entered.
@@ -38,7 +38,8 @@ pub fn started_by(chart: Chart, states: [Size]) -> List<Timer> {
       }
 
       length = transition.length else continue
-      if transition.target != :broken and chart.own(state, transition.event).size == 1 {
+      if transition.target != :broken
+          and chart.transitions_named(state, transition.event).size == 1 {
         timers.push(Timer { state, place, name: transition.event, length })
       }
     }
