@@ -35,8 +35,8 @@ pub fn card_for(chart: Chart, state: Size, medium: Medium) -> Card {
     }
 
     event = shorten(transition.event, limit)
-    label = if transition.delay is some(delay) {
-      syntax.after_words(shorten(delay, limit), event)
+    label = if transition.after is some(after) {
+      syntax.after_words(shorten(after.written_length, limit), event)
     } else {
       event
     }

@@ -14,14 +14,19 @@ pub const anything_else = "anything else"
 // keyboard would hand its event to the parent, or settle a conflict.
 pub type Target = state(Size) | stay | broken
 
-// An `after` line has a `delay`, as it was written, and a `length` if that could be read. Lines
-// count from 1.
+// What only an `after` line has: its length as it was written, and as a time if that can be read.
+pub data After { written_length: Text, length: Length? }
+
+pub fn After.new(written_length: Str) -> After {
+  After { written_length, length: some(lengths.parse(written_length)) catch _ { none } }
+}
+
+// Lines count from 1.
 pub data Transition {
   event: Text,
   target: Target,
   actions: List<Text> = [],
-  delay: Text? = none,
-  length: Length? = none,
+  after: After? = none,
   line: Size = 0,
 }
 
@@ -58,6 +63,8 @@ pub type Reaction =
   | conflict(owner: Size, rivals: List<Transition>)
 
 pub data Conflict { state: Size, event: Text }
+
+pub fn Transition.is_after_line(self) -> Bool { @after is not none }
 
 pub fn Transition.is_ignore(self) -> Bool { @target == :stay and @actions.is_empty() }
 
@@ -116,7 +123,7 @@ pub fn Chart.has_target(self, transition: Transition) -> Bool {
 pub fn Chart.has_after_line(self, state: Size, timer: Str) -> Bool {
   require state < @states.size
 
-  @states[state].transitions.any(it => it.delay is not none and it.event == timer)
+  @states[state].transitions.any(it => it.is_after_line() and it.event == timer)
 }
 
 // A state "names" an event if one of its own lines has it. A transition "takes" an event if it's

@@ -16,7 +16,7 @@ pub fn about(
   }
 
   :rule(rule, _) = statement else return none
-  if rule.delay is not none { return length_as_timer_name(rule) }
+  if rule.is_after_line() { return length_as_timer_name(rule) }
   if is_in_state { action_as_event(rule, events) } else { none }
 }
 

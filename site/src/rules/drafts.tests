@@ -29,7 +29,7 @@ pub data MeantRule {
   event: Text,
   outcome: Outcome,
   actions: List<Text> = [],
-  delay: Text? = none,
+  written_length: Text? = none,
   line: Int = 0,
 }
 
@@ -165,7 +165,7 @@ fn Author.write_actions(edit self, keyword: Str, indent: Int) -> List<Text> {
 }
 
 fn Author.write_rule(edit self, indent: Int) -> List<MeantRule> {
-  var events: List<Text> = [@pick(event_names)], delay: Text? = none
+  var events: List<Text> = [@pick(event_names)], written_length: Text? = none
   while @one_in(5) { events.push(@pick(event_names)) }
   has_else = @says_anything_else and @one_in(4)
   if has_else { events[events.size - 1] = "anything else" }
@@ -182,13 +182,13 @@ fn Author.write_rule(edit self, indent: Int) -> List<MeantRule> {
   if not has_else and ((events[0] is "timer b" | "timeout" and not @one_in(4)) or @one_in(30)) {
     length = @pick(["30s", "500ms", "1.5min", "15s", "1min 5s", "soon"])
     name = if events[0] == "timeout" and not @one_in(4) { "" } else { @respell(" {events[0]}") }
-    (trigger, events, delay) = ("{@respell("after ")}{length}{name}", [events[0]], length)
+    (trigger, events, written_length) = ("{@respell("after ")}{length}{name}", [events[0]], length)
   }
 
   (effect, meant, actions) = @new_effect()
-  outcome: Outcome = if delay == "soon" or is_mixed { :mistaken } else { meant }
+  outcome: Outcome = if written_length == "soon" or is_mixed { :mistaken } else { meant }
   line = @write(indent, trigger + effect)
-  once_each(events).map(event => MeantRule { event, outcome, actions, delay, line })
+  once_each(events).map(event => MeantRule { event, outcome, actions, written_length, line })
 }
 
 // What follows a rule's events, and the outcome and the actions that it stands for.

@@ -30,12 +30,12 @@ pub data Model {
 // The model's clock ticks, and every length in these tests is a whole number of ticks.
 const tick = 500
 
-table milliseconds(delay: Str) -> Int {
+table milliseconds(written_length: Str) -> Int {
   "500ms"     => 500
   "1.5min"    => 90_000
   "1min 5s"   => 65_000
   "1s 1000ms" => 2000
-  else        => (delay.trim_suffix("s").to_int() else panic("it's in seconds")) * 1000
+  else        => (written_length.trim_suffix("s").to_int() else panic("it's in seconds")) * 1000
 }
 
 fn Model.ancestors(self, state: Int) -> List<Int> {
@@ -63,16 +63,16 @@ fn Model.decider(self, state: Int, event: Str) -> Int? {
 }
 
 fn Model.has_after(self, state: Int, event: Str) -> Bool {
-  @rules(state, event).any(rule => rule.delay is not none)
+  @rules(state, event).any(rule => rule.written_length is not none)
 }
 
 fn Model.is_timer(self, event: Str) -> Bool {
   rules = @states.flat_map(it => it.rules) + @strays
-  event == "timeout" or rules.any(rule => rule.event == event and rule.delay is not none)
+  event == "timeout" or rules.any(rule => rule.event == event and rule.written_length is not none)
 }
 
 fn Model.starts_timer(self, state: Int, event: Str) -> Bool {
-  @rules(state, event) is [rule] and rule.delay is not none and rule.outcome != :mistaken
+  @rules(state, event) is [rule] and rule.written_length is not none and rule.outcome != :mistaken
 }
 
 // The state whose `after` line overrides any others of this name, where the call is now.
@@ -88,9 +88,9 @@ fn Model.enter(edit self, target: Int) {
     @stack.push(state)
     @note("enter {@states[state].name}", @states[state].entry_actions)
     for rule in copy @states[state].rules {
-      if rule.delay is some(delay) and @starts_timer(state, rule.event) {
+      if rule.written_length is some(written_length) and @starts_timer(state, rule.event) {
         @started += 1
-        left = milliseconds(delay)
+        left = milliseconds(written_length)
         @countdowns.push(Countdown {
           state,
           event: rule.event,
@@ -281,7 +281,8 @@ fn unlisted_in(draft: Draft) -> List<(Text, List<Size>)> {
   var found = List<(Text, List<Size>)>()
   for event in event_names {
     lines = rules.filter(rule => rule.event == event).map(rule => Size(rule.line))
-    is_timer = event == "timeout" or rules.any(it => it.event == event and it.delay is not none)
+    is_timer =
+      event == "timeout" or rules.any(it => it.event == event and it.written_length is not none)
     if is_timer or draft.listed_events.has(event) or lines.is_empty() { continue }
     found.push(("“{event}” isn't in any events line.", lines.sorted()))
   }

@@ -113,7 +113,7 @@ fn no_timer_warnings(chart: Chart) -> List<Problem> {
   for number, state in chart.states {
     for transition in state.transitions {
       name = transition.event
-      is_on_line = transition.delay is none and not transition.is_ignore()
+      is_on_line = not (transition.is_after_line() or transition.is_ignore())
       if not (is_on_line and chart.is_timer(name)) { continue }
       if chart.nesting.path(number).any(outer => chart.has_after_line(outer, name)) { continue }
       message = "No “{name}” timer reaches {state.name}."

@@ -5,7 +5,6 @@ must not panic
 import ./chart { Chart, State, Target, Transition, anything_else, has_real_targets }
 import ./doubts
 import ./event_index { EventIndex, UsedEvent }
-import ./lengths
 import ./nesting { Nesting }
 import ./syntax { Rule, Statement, is_anything_else, name_key }
 
@@ -112,7 +111,7 @@ fn Reader.add_rule(edit self, rule: Rule, fault: Text?, line: Size) {
   }
 
   for name in names {
-    @events.note_use(name, line, is_after_line: rule.delay is not none)
+    @events.note_use(name, line, is_after_line: rule.is_after_line())
   }
 
   owner = @find_owner(line) else return
@@ -121,7 +120,7 @@ fn Reader.add_rule(edit self, rule: Rule, fault: Text?, line: Size) {
   for name in names { events.push_unique(@events.add_to_chart(name)) }
 
   // An “after” line was meant for a timer, so it mustn't take its state's other events.
-  if says_anything_else and rule.delay is none { events.push(anything_else) }
+  if says_anything_else and not rule.is_after_line() { events.push(anything_else) }
   @waiting.push(WaitingRule {
     owner,
     rule: Rule { ..rule, events },
@@ -178,15 +177,8 @@ fn Reader.find_doubts(self) -> List<Remark> {
 fn Reader.finish(edit self) -> Reading {
   for waiting in copy @waiting {
     (rule, line, target) = (waiting.rule, waiting.line, @find_target(waiting))
-    (actions, delay) = (rule.actions, rule.delay)
-    length = if delay is some(text) {
-      some(lengths.parse(text)) catch _ { none }
-    } else {
-      none
-    }
-
     for event in rule.events {
-      transition = Transition { event, target, actions, delay, length, line }
+      transition = Transition { event, target, actions: rule.actions, after: rule.after, line }
       @states[waiting.owner].transitions.push(transition)
     }
   }

@@ -1,6 +1,7 @@
 import unicode
 import ./chart { timeout }
 import ./drafts { MeantRule, MeantState, StateCount, draft_of, other_arrows }
+import ./lengths
 
 fn mistaken_lines(text: Str) -> List<Size> { read(text).mistakes.map(mistake => mistake.line) }
 
@@ -149,7 +150,7 @@ fn as_meant_rule(transition: Transition) -> MeantRule {
       :broken => :mistaken
     },
     actions: transition.actions,
-    delay: transition.delay,
+    written_length: transition.after?.written_length,
     line: transition.line,
   }
 }
@@ -264,7 +265,7 @@ fn timer_after(words: Str) -> (Text, Int)? {
   reading = read("state A\n  after {words} -> A")
   if not reading.mistakes.is_empty() { return none }
   transition = reading.chart.states[0].transitions[0]
-  (transition.event, transition.length else panic("a sound “after” line has a length"))
+  (transition.event, transition.after?.length else panic("a sound “after” line has a length"))
 }
 
 test "any time that the page writes is that long on an “after” line, whatever name follows" (

@@ -2,7 +2,7 @@
 must not panic
 
 import unicode
-import ./chart { anything_else, timeout }
+import ./chart { After, anything_else, timeout }
 import ./lengths
 
 const tab_width = 4
@@ -10,16 +10,18 @@ const keyword_ends = ascii_set(" /:")
 const plain_arrow = "->"
 
 // A line that begins with "on", "after" or "ignore". With no target, the call stays where it is.
-// An "after" line has a `delay`, and its one event is its timer.
+// An "after" line's one event is its timer.
 // `arrow` is as it was written, so that an edit doesn't mend it by accident.
 pub data Rule {
   events: List<Text>,
-  delay: Text? = none,
+  after: After? = none,
   arrow: Text = plain_arrow,
   target: Text? = none,
   actions: List<Text> = [],
   is_ignore: Bool = false,
 }
+
+pub fn Rule.is_after_line(self) -> Bool { @after is not none }
 
 pub type Statement =
   | blank
@@ -131,13 +133,13 @@ fn parse_statement(code: Str) -> Statement {
     "exit" => :exit(parse_actions(rest.strip_prefix("/") else rest))
     "events" => :events(split_list(rest, ','))
     "on" => parse_rule(:on_event, rest)
-    "after" => parse_rule(:after_delay, rest)
+    "after" => parse_rule(:after_length, rest)
     "ignore" => parse_rule(:ignore, rest)
     else => :unknown(code.cut(' ').0)
   }
 }
 
-type Opening = on_event | after_delay | ignore
+type Opening = on_event | after_length | ignore
 
 fn parse_rule(opening: Opening, text: Str) -> Statement {
   (head, tail) = text.cut('/')
@@ -150,10 +152,10 @@ fn parse_rule(opening: Opening, text: Str) -> Statement {
     rule.target = tidy(head.bytes[end..].utf8_lossy())
   }
 
-  if opening == :after_delay {
+  if opening == :after_length {
     (length, name) = split_timer(trigger.cut(',').0.trim())
     timer = if name_key(name).is_empty() { Text(timeout) } else { name }
-    (rule.events, rule.delay) = ([timer], length)
+    (rule.events, rule.after) = ([timer], After(length))
   }
 
   fault = find_fault(rule, has_list: trigger.has(','))
@@ -171,13 +173,13 @@ fn split_timer(text: Str) -> (Text, Text) {
 
 fn find_fault(rule: Rule, has_list: Bool) -> Text? {
   if rule.events.is_empty() { return "Name an event, as in “on answer -> Talking”." }
-  if rule.delay_fault() is some(fault) { return fault }
-  if rule.delay is not none and has_list {
+  if rule.length_fault() is some(fault) { return fault }
+  if rule.is_after_line() and has_list {
     return "A timeout has a line to itself. Put other events on an “on” line."
   }
 
   if rule.events.any(it => is_anything_else(it)) {
-    if rule.delay is not none { return "A timer can't be called “anything else”." }
+    if rule.is_after_line() { return "A timer can't be called “anything else”." }
     if not rule.events.all(it => is_anything_else(it)) {
       return "“anything else” has a line to itself. Put other events on another."
     }
@@ -196,8 +198,10 @@ fn find_fault(rule: Rule, has_list: Bool) -> Text? {
   }
 }
 
-fn Rule.delay_fault(self) -> Text? {
-  _ = lengths.parse(try @delay) catch bad { return bad.reason("the timeout") }
+// A length that couldn't be read is read again here, to find out why.
+fn Rule.length_fault(self) -> Text? {
+  some(After { written_length, length: none }) = @after else return none
+  _ = lengths.parse(written_length) catch bad { return bad.reason("the timeout") }
   none
 }
 
@@ -213,21 +217,26 @@ fn Rule.does_nothing(self) -> Bool { @target is none and @actions.is_empty() }
 pub fn Rule.text(self) -> Text {
   keyword = if @is_ignore { "ignore" } else { "on" }
   names = @events.join(", ")
-  var line = if @delay is some(delay) { after_words(delay, names) } else { "{keyword} {names}" }
+  var line = if @after is some(after) {
+    after_words(after.written_length, names)
+  } else {
+    "{keyword} {names}"
+  }
+
   if @target is some(target) { line += " {@arrow} {target}" }
   if not @actions.is_empty() { line += " / {@actions.join("; ")}" }
   line
 }
 
 // How an "after" line begins.
-pub fn after_words(delay: Str, timer: Str) -> Text {
-  if timer == timeout { "after {delay}" } else { "after {delay} {timer}" }
+pub fn after_words(written_length: Str, timer: Str) -> Text {
+  if timer == timeout { "after {written_length}" } else { "after {written_length} {timer}" }
 }
 
 // Why this rule can't be put in a text, if it can't.
 pub fn Rule.objection(self) -> Text? {
   // Words after the length would be read back as a part of the timer's name.
-  if @delay_fault() is some(fault) { return fault }
+  if @length_fault() is some(fault) { return fault }
   match parse(@text()).statement {
     :rule(_, some(fault)) => fault
     :rule(rule, none) if rule == self => none

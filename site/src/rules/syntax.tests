@@ -91,7 +91,7 @@ test "any line can be read" (line: Text) {
 test "a rule that wouldn't be read back as it was meant is objected to" {
   expect Rule { events: ["x"], target: "Busy", actions: ["a/b"] }.objection() is none
   expect Rule { events: ["x"], target: "Busy/Idle" }.objection() is not none
-  expect Rule { events: [each("T1", "timeout")], delay: "5s T2", target: "Busy" }.objection()
+  expect Rule { events: [each("T1", "timeout")], after: After("5s T2"), target: "Busy" }.objection()
     == "Give the timeout a length, such as 30s, 500ms or 2min."
   expect Rule { events: ["x"], actions: ["ring // twice"] }.objection() is not none
   expect Rule { events: ["x"], actions: ["call sip://desk", "ring//twice"] }.objection() is not none

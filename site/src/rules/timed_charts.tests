@@ -23,7 +23,7 @@ pub fn timed_chart(
     var meant = MeantState { name: "s{state}", parent: open.last(), line: lines.size }
     for _ in 0..2 + dice.below(4) {
       var rule = MeantRule { ..new_rule(edit dice, count, has_mistakes), line: lines.size + 1 }
-      if says_anything_else and rule.delay is none and dice.below(3) == 0 {
+      if says_anything_else and rule.written_length is none and dice.below(3) == 0 {
         rule.event = "anything else"
       }
 
@@ -55,7 +55,7 @@ pub fn clicks_of(seed: u64, count: Size) -> List<Click> {
 fn new_rule(edit dice: random.Rng, count: Int, has_mistakes: Bool) -> MeantRule {
   number = dice.below(timed_events.size)
   is_after = number >= 2 and dice.below(4) > 0
-  delays: List<Text> = ["0s", "500ms", "1s", "1s", "1s", "1s", "2s", "2s", "1s 1000ms", "5s"]
+  lengths: List<Text> = ["0s", "500ms", "1s", "1s", "1s", "1s", "2s", "2s", "1s 1000ms", "5s"]
   outcome: Outcome = match dice.below(10) {
     0 if has_mistakes => :mistaken
     1..=3 => :stays
@@ -67,13 +67,18 @@ fn new_rule(edit dice: random.Rng, count: Int, has_mistakes: Bool) -> MeantRule 
     event: timed_events[number],
     outcome,
     actions: if is_ignore { [] } else { ["act {dice.below(1000)}"] },
-    delay: if is_after { delays[dice.below(delays.size)] } else { none },
+    written_length: if is_after { lengths[dice.below(lengths.size)] } else { none },
   }
 }
 
 fn line_of(rule: MeantRule) -> Text {
   action = rule.actions.first() else return "ignore {rule.event}"
-  opening = if rule.delay is some(delay) { "after {delay}" } else { "on" }
+  opening = if rule.written_length is some(written_length) {
+    "after {written_length}"
+  } else {
+    "on"
+  }
+
   target = match rule.outcome {
     :goes_to(state) => " -> S{state}"
     :stays => ""

@@ -13,7 +13,7 @@ pub spec fn is_sound(chart: Chart, timer: Timer) -> Bool {
   state = chart.states.get(timer.state) else return false
   line = state.transitions.get(timer.place) else return false
   line.event == timer.name
-    and line.length == timer.length
+    and line.after?.length == timer.length
     and line.target != :broken
     and chart.count_named(timer.state, timer.name) == 1
 }
@@ -37,7 +37,7 @@ pub fn started_by(chart: Chart, states: [Size]) -> List<Timer> {
         timers.has(it) == (is_passed and is_sound(chart, it))
       }
 
-      length = transition.length else continue
+      length = transition.after?.length else continue
       if transition.target != :broken
           and chart.transitions_named(state, transition.event).size == 1 {
         timers.push(Timer { state, place, name: transition.event, length })
@@ -53,7 +53,7 @@ pub fn started_by(chart: Chart, states: [Size]) -> List<Timer> {
 pub spec fn is_outranked(chart: Chart, timer: Timer, leaf: Size) -> Bool {
   any inner in timer.state + 1..chart.states.size {
     chart.nesting.holds(inner, leaf) and any line in chart.states[inner].transitions {
-      line.delay is not none and line.event == timer.name
+      line.after is not none and line.event == timer.name
     }
   }
 }

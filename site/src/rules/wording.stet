@@ -18,8 +18,8 @@ pub fn outcome(chart: Chart, reaction: Reaction, event: Str) -> Text {
   match reaction {
     :unhandled => if chart.is_timer(event) { "no timer" } else { "unhandled" }
     :conflict(_, _) => "conflict"
-    :handled(_, transition) if transition.delay is some(delay) and transition.target != :broken =>
-      "{delay} {summary(chart, transition)}"
+    :handled(_, transition) if transition.after is some(after) and transition.target != :broken =>
+      "{after.written_length} {summary(chart, transition)}"
     :handled(_, transition) => summary(chart, transition)
   }
 }

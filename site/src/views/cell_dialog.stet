@@ -2,7 +2,7 @@
 import widgets/dialog
 import widgets/toasts
 import ./text_field
-import ../rules/chart { Reaction, Transition }
+import ../rules/chart { After, Reaction, Transition }
 import ../rules/edits
 import ../rules/syntax { Rule }
 import ../rules/wording
@@ -105,8 +105,8 @@ view SourceLine(transition: Transition, can_remove: Bool) {
 view InsertForm(state: Size, name: Str) {
   var target = ""
   var actions = ""
-  var delay = "30s"
-  live rule = make_rule(name, @target, @actions, @delay)
+  var length = "30s"
+  live rule = make_rule(name, @target, @actions, @length)
 
   fn insert() {
     insertion = edits.insert(document.text, document.chart.states[state].line, @rule)
@@ -125,7 +125,7 @@ view InsertForm(state: Size, name: Str) {
       </select>
     </label>
     if document.chart.is_timer(name) {
-      <label>"After" <input autocomplete="off" value={edit @delay}/></label>
+      <label>"After" <input autocomplete="off" value={edit @length}/></label>
     }
     <label>
       "Actions"
@@ -140,10 +140,13 @@ view InsertForm(state: Size, name: Str) {
   </form>
 }
 
-fn make_rule(event: Str, target: Str, typed_actions: Str, delay: Str) -> Rule {
+fn make_rule(event: Str, target: Str, typed_actions: Str, typed_length: Str) -> Rule {
   var rule = Rule { events: [event], actions: syntax.parse_actions(typed_actions) }
   rule.is_ignore = target.is_empty() and rule.actions.is_empty()
   if not target.is_empty() { rule.target = Text(target) }
-  if document.chart.is_timer(event) and not rule.is_ignore { rule.delay = syntax.tidy(delay) }
+  if document.chart.is_timer(event) and not rule.is_ignore {
+    rule.after = After(syntax.tidy(typed_length))
+  }
+
   rule
 }
