@@ -43,13 +43,13 @@ pub data MeantState {
 }
 
 // The names are in lower case, however the text spells them. `stray_rules` are outside any state.
-pub data Draft {
-  text: Text,
+pub data MeantChart {
   states: List<MeantState>,
-  stray_rules: List<MeantRule>,
   listed_events: List<Text>,
-  mistaken_lines: List<Int>,
+  stray_rules: List<MeantRule> = [],
 }
+
+pub data Draft { text: Text, meant: MeantChart, mistaken_lines: List<Int> }
 
 type Author {
   dice: random.Rng,
@@ -73,9 +73,11 @@ pub fn draft_of(seed: u64, count: StateCount, says_anything_else: Bool = false) 
   ending = author.pick(["\n", "\r\n"])
   Draft {
     text: author.lines.join(ending) + author.pick(["", ending]),
-    states: author.states,
-    stray_rules: author.stray_rules,
-    listed_events: author.listed_events,
+    meant: MeantChart {
+      states: author.states,
+      listed_events: author.listed_events,
+      stray_rules: author.stray_rules,
+    },
     mistaken_lines: author.mistaken_lines,
   }
 }

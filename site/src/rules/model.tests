@@ -4,11 +4,11 @@
 import unicode
 import ./chart { Chart, Reaction }
 import ./clock { Call, Click }
-import ./drafts { Draft, MeantRule, MeantState, StateCount, draft_of, event_names }
+import ./drafts { MeantChart, MeantRule, MeantState, StateCount, draft_of, event_names }
 import ./problems
 import ./reader
 import ./search
-import ./sketches { Signal, Sketch, Sketches, busy_sketches, depths_of, text_of }
+import ./sketches { Signal, Sketches, busy_sketches, meant_by, text_of }
 import ./timed_charts { clicks_of, timed_chart, timed_events }
 import ./wording { Effect }
 
@@ -17,7 +17,8 @@ data Countdown { state: Int, event: Text, line: Int, left: Int, number: Int }
 // `times` has each step's event and time. `started` counts the timers, to give each a number.
 pub data Model {
   states: List<MeantState>,
-  strays: List<MeantRule> = [],
+  listed_events: List<Text>,
+  stray_rules: List<MeantRule>,
   stack: List<Int> = [],
   log: List<Text> = [],
   clock: Int = 0,
@@ -25,6 +26,14 @@ pub data Model {
   countdowns: List<Countdown> = [],
   started: Int = 0,
   cuts: Int = 0,
+}
+
+// A chart with a call that has just started.
+pub fn Model.new(meant: MeantChart) -> Model {
+  MeantChart { states, listed_events, stray_rules } = meant
+  var model = Model { states, listed_events, stray_rules }
+  model.enter(0)
+  model
 }
 
 // The model's clock ticks, and every length in these tests is a whole number of ticks.
@@ -66,9 +75,22 @@ fn Model.has_after(self, state: Int, event: Str) -> Bool {
   @rules(state, event).any(rule => rule.written_length is not none)
 }
 
+// The events that have a column and a button. One that's only on lines outside any state has none.
+fn Model.events(self) -> List<Text> {
+  named = @states.flat_map(it => it.rules).map(rule => rule.event)
+  Set.of(@listed_events + named).keys().filter(event => event != "anything else")
+}
+
+// Every line for this event, even one that's outside any state.
+fn Model.all_rules(self, event: Str) -> List<MeantRule> {
+  (@states.flat_map(it => it.rules) + @stray_rules).filter(rule => rule.event == event)
+}
+
+// An `after` line makes a timer of its name even from outside any state, but only if the chart has
+// that event.
 fn Model.is_timer(self, event: Str) -> Bool {
-  rules = @states.flat_map(it => it.rules) + @strays
-  event == "timeout" or rules.any(rule => rule.event == event and rule.written_length is not none)
+  event == "timeout"
+    or (@all_rules(event).any(rule => rule.written_length is not none) and @events().has(event))
 }
 
 fn Model.starts_timer(self, state: Int, event: Str) -> Bool {
@@ -159,19 +181,15 @@ fn Model.click(edit self, click: Click) {
   }
 }
 
-pub fn model_after_clicks(
-  states: [MeantState],
-  clicks: [Click],
-  strays: [MeantRule] = [],
-) -> Model {
-  var model = Model { states, strays }
-  model.enter(0)
+// The model once these clicks have been made too.
+pub fn Model.after(self, clicks: [Click]) -> Model {
+  var model = copy self
   for click in clicks { model.click(click) }
   model
 }
 
-pub fn model_after(states: [MeantState], events: [Text], strays: [MeantRule] = []) -> Model {
-  model_after_clicks(states, events.map(event => Click.event(event)), strays)
+pub fn Model.after_events(self, events: [Text]) -> Model {
+  @after(events.map(event => Click.event(event)))
 }
 
 fn as_spelled(chart: Chart, event: Str) -> Text {
@@ -194,44 +212,18 @@ fn real_log(text: Str, events: [Text]) -> List<Text> {
   log_of(chart, clock.replay(chart, clicks) else panic("the chart has a state"))
 }
 
-fn meant_by(sketches: [Sketch]) -> List<MeantState> {
-  depths = depths_of(sketches)
-  var states = List<MeantState>()
-  for state, sketch in sketches {
-    parent = depths[..state].find_last_where(depth => depth < depths[state]).map(it => Int(it))
-    rules = sketch.wishes.map(wish => match wish.target {
-      some(target) => MeantRule {
-        event: wish.signal.name,
-        outcome: :goes_to(target % sketches.size),
-      }
-      none => MeantRule { event: wish.signal.name, outcome: :stays, actions: ["beep"] }
-    })
-
-    states.push(MeantState { name: "s{state}", parent, rules })
-  }
-
-  states
-}
-
 test "a call runs the same exits and entries as the model" (
   sketches: Sketches,
   signals: List<Signal>,
 ) {
   events = signals.map(signal => Text(signal.name))
-  expect real_log(text_of(sketches), events) == model_after(meant_by(sketches), events).log
-}
-
-// A name that's only on lines outside any state isn't in the chart, as a timer or otherwise.
-fn strays_in_chart(draft: Draft) -> List<MeantRule> {
-  names = draft.listed_events + draft.states.flat_map(it => it.rules).map(rule => rule.event)
-  draft.stray_rules.filter(rule => names.has(rule.event))
+  expect real_log(text_of(sketches), events) == Model(meant_by(sketches)).after_events(events).log
 }
 
 test "a call through an untidy draft has the model's log" (seed: u64, count: StateCount) {
   (draft, events) =
     (draft_of(seed, count, says_anything_else: each(false, true)), drafts.events_of(seed, 40))
-  expect real_log(draft.text, events)
-    == model_after(draft.states, events, strays_in_chart(draft)).log
+  expect real_log(draft.text, events) == Model(draft.meant).after_events(events).log
 }
 
 fn lines_of(reaction: Reaction) -> List<Int> {
@@ -244,8 +236,7 @@ fn lines_of(reaction: Reaction) -> List<Int> {
 
 test "each cell of a draft's table comes from the model's lines" (seed: u64, count: StateCount) {
   draft = draft_of(seed, count, says_anything_else: each(false, true))
-  (model, chart) =
-    (Model { states: draft.states, strays: strays_in_chart(draft) }, reader.read(draft.text).chart)
+  (model, chart) = (Model(draft.meant), reader.read(draft.text).chart)
   for state in 0..count {
     for event in event_names {
       reaction = chart.reaction(state, as_spelled(chart, event))
@@ -261,7 +252,7 @@ test "a draft's conflicts are all reported, however they're spelled" (
   count: StateCount,
 ) {
   draft = draft_of(seed, count, says_anything_else: each(false, true))
-  model = Model { states: draft.states }
+  model = Model(draft.meant)
   var expected = List<List<Size>>()
   for state in 0..count {
     for event in event_names + ["anything else"] {
@@ -274,17 +265,16 @@ test "a draft's conflicts are all reported, however they're spelled" (
   expect found.map(problem => problem.lines).sorted() == expected.sorted()
 }
 
-// The warning and the lines of each event that a draft uses and doesn't list.
-fn unlisted_in(draft: Draft) -> List<(Text, List<Size>)> {
-  if draft.listed_events.is_empty() { return [] }
-  rules = draft.states.flat_map(state => state.rules) + draft.stray_rules
+// The warning and the lines of each event that's used and isn't listed. A name on any `after` line
+// needs no listing, whether or not the chart has it.
+fn Model.unlisted_warnings(self) -> List<(Text, List<Size>)> {
+  if @listed_events.is_empty() { return [] }
   var found = List<(Text, List<Size>)>()
   for event in event_names {
-    lines = rules.filter(rule => rule.event == event).map(rule => Size(rule.line))
-    is_timer =
-      event == "timeout" or rules.any(it => it.event == event and it.written_length is not none)
-    if is_timer or draft.listed_events.has(event) or lines.is_empty() { continue }
-    found.push(("“{event}” isn't in any events line.", lines.sorted()))
+    rules = @all_rules(event)
+    is_exempt = event == "timeout" or rules.any(rule => rule.written_length is not none)
+    if is_exempt or @listed_events.has(event) or rules.is_empty() { continue }
+    found.push(("“{event}” isn't in any events line.", rules.map(rule => Size(rule.line)).sorted()))
   }
 
   found
@@ -298,16 +288,15 @@ test "just the events that a draft uses and doesn't list get a warning, however 
   found = problems.find(reader.read(draft.text))
     .filter(it => it.kind == :warning and it.message.ends_with("events line."))
   expect found.map(it => (unicode.lower(it.message), it.lines)).sorted()
-    == unlisted_in(draft).sorted()
+    == Model(draft.meant).unlisted_warnings().sorted()
 }
 
 // The tests above would pass on drafts in which nothing ever happened.
 test "many drafts are deep, have conflicts and unlisted events, and take a call a long way" {
   var deep = 0, torn = 0, unlisted = 0, long = 0
   for seed in 0..100 {
-    draft = draft_of(u64(seed), 8)
-    if not unlisted_in(draft).is_empty() { unlisted += 1 }
-    model = model_after(draft.states, drafts.events_of(u64(seed), 40), draft.stray_rules)
+    model = Model(draft_of(u64(seed), 8).meant).after_events(drafts.events_of(u64(seed), 40))
+    if not model.unlisted_warnings().is_empty() { unlisted += 1 }
     states = List.filled_by(8, state => state)
     if states.any(state => model.ancestors(state).size >= 2) { deep += 1 }
     if states.any(state => event_names.any(event => model.rules(state, event).size > 1)) {
@@ -323,9 +312,8 @@ test "many drafts are deep, have conflicts and unlisted events, and take a call 
 test "in many drafts, “anything else” overrides a parent, conflicts, or lets a timer by" {
   var overriding = 0, torn = 0, passing = 0
   for seed in 0..200 {
-    draft = draft_of(u64(seed), 8, says_anything_else: true)
-    model = Model { states: draft.states, strays: draft.stray_rules }
-    for number, state in draft.states {
+    model = Model(draft_of(u64(seed), 8, says_anything_else: true).meant)
+    for number, state in model.states {
       lines = model.rules(number, "anything else")
       if lines.is_empty() { continue }
       if lines.size > 1 { torn += 1 }
@@ -344,9 +332,9 @@ fn Model.is_in(self, state: Int, outer: Int) -> Bool {
 }
 
 // The states that a call is in after each event that it could get, if it's now in these.
-fn Model.next_stacks(self, stack: [Int], events: [Text]) -> List<List<Int>> {
-  events.map(event => {
-    var model = Model { states: @states, stack }
+fn Model.next_stacks(self, stack: [Int]) -> List<List<Int>> {
+  @events().map(event => {
+    var model = Model { ..self, stack }
     is_started = model.timer_owner(event) is some(owner) and model.starts_timer(owner, event)
     if is_started or not model.is_timer(event) { model.send(event) }
     model.stack
@@ -354,33 +342,30 @@ fn Model.next_stacks(self, stack: [Int], events: [Text]) -> List<List<Int>> {
 }
 
 // The warnings that a text with no mistakes should get about where a call can go.
-fn model_warnings(states: [MeantState], events: [Text]) -> List<Text> {
-  model = model_after(states, [])
-  var stacks: List<List<Int>> = [model.stack]
-  for _ in states {
+fn Model.reach_and_leave_warnings(self) -> List<Text> {
+  var stacks: List<List<Int>> = [@stack]
+  for _ in @states {
     for stack in copy stacks {
-      for next in model.next_stacks(stack, events) {
+      for next in @next_stacks(stack) {
         if not stacks.has(next) { stacks.push(next) }
       }
     }
   }
 
-  numbers = List.filled_by(states.size, state => Int(state))
+  numbers = List.filled_by(@states.size, state => Int(state))
   var traps = List<Int>(), found = List<Text>()
   for state in reverse numbers {
     inside = stacks.filter(stack => stack.has(state))
-    is_parent = states.any(it => it.parent == state)
+    is_parent = @states.any(it => it.parent == state)
     if inside.is_empty() {
       if not is_parent { found.push("No call can reach S{state}.") }
       continue
     }
 
-    if inside.any(stack => model.next_stacks(stack, events).any(next => not next.has(state))) {
-      continue
-    }
+    if inside.any(stack => @next_stacks(stack).any(next => not next.has(state))) { continue }
 
-    holds_all = numbers.all(other => model.is_in(other, state) or model.is_in(state, other))
-    if is_parent and (holds_all or traps.any(trap => model.is_in(trap, state))) { continue }
+    holds_all = numbers.all(other => @is_in(other, state) or @is_in(state, other))
+    if is_parent and (holds_all or traps.any(trap => @is_in(trap, state))) { continue }
     traps.push(state)
     found.push("No call can leave S{state}.")
   }
@@ -388,14 +373,12 @@ fn model_warnings(states: [MeantState], events: [Text]) -> List<Text> {
   found.reversed()
 }
 
-const signal_names: List<Text> = Signal.all.map(signal => Text(signal.name))
-
 fn real_warnings(text: Str) -> List<Text> {
   problems.find(reader.read(text)).filter(it => it.kind == :warning).map(it => it.message)
 }
 
 test "the states that no call can reach or leave are the model's" (sketches: Sketches) {
-  expect real_warnings(text_of(sketches)) == model_warnings(meant_by(sketches), signal_names)
+  expect real_warnings(text_of(sketches)) == Model(meant_by(sketches)).reach_and_leave_warnings()
 }
 
 // Few of the charts above have a call that gets far, so these have more transitions.
@@ -403,10 +386,10 @@ test "busy charts have the model's warnings too, and many have a parent that tra
   var trapping = 0
   for seed in 0..2000 {
     sketches = busy_sketches(u64(seed))
-    states = meant_by(sketches)
-    expected = model_warnings(states, signal_names)
+    model = Model(meant_by(sketches))
+    expected = model.reach_and_leave_warnings()
     expect real_warnings(text_of(sketches)) == expected
-    if states.any(
+    if model.states.any(
       it => it.parent is some(parent) and expected.has("No call can leave S{parent}.")
     ) {
       trapping += 1
@@ -416,15 +399,14 @@ test "busy charts have the model's warnings too, and many have a parent that tra
   expect trapping >= 25
 }
 
-fn unreached_lines(states: [MeantState]) -> List<Text> {
-  model = Model { states }
+// The warnings that a text with no mistakes should get about lines that no timer reaches.
+fn Model.no_timer_warnings(self) -> List<Text> {
   var found = List<Text>()
-  for number, state in states {
+  for number, state in @states {
     for rule in state.rules {
       is_ignore = rule.outcome == :stays and rule.actions.is_empty()
-      is_reached =
-        (model.ancestors(number) + [Int(number)]).any(it => model.has_after(it, rule.event))
-      if model.is_timer(rule.event) and not is_ignore and not is_reached {
+      is_reached = (@ancestors(number) + [Int(number)]).any(it => @has_after(it, rule.event))
+      if @is_timer(rule.event) and not is_ignore and not is_reached {
         found.push("No “{rule.event}” timer reaches S{number}.")
       }
     }
@@ -438,8 +420,9 @@ test "charts with timers have the model's warnings, and many have a line that no
   var unreached = 0
   for seed in 0..1000 {
     chart = timed_chart(u64(seed), has_mistakes: false, says_anything_else: says_anything_else)
-    lines = unreached_lines(chart.states)
-    expect real_warnings(chart.text) == lines + model_warnings(chart.states, timed_events)
+    model = Model(chart.meant)
+    lines = model.no_timer_warnings()
+    expect real_warnings(chart.text) == lines + model.reach_and_leave_warnings()
     if not lines.is_empty() { unreached += 1 }
   }
 
@@ -448,7 +431,7 @@ test "charts with timers have the model's warnings, and many have a line that no
 
 test "a call with timers has the model's steps, times, log and time left" (seed: u64) {
   (timed, clicks) = (timed_chart(seed, says_anything_else: each(false, true)), clicks_of(seed, 12))
-  (model, chart) = (model_after_clicks(timed.states, clicks), reader.read(timed.text).chart)
+  (model, chart) = (Model(timed.meant).after(clicks), reader.read(timed.text).chart)
   walked = clock.replay(chart, clicks) else panic("the chart has a state")
   expect walked.steps.map(it => (it.step.event, Int(it.time))) == model.times
   expect walked.now == model.clock and walked.cut_short.size == model.cuts
@@ -462,7 +445,7 @@ test "a call with timers has the model's steps, times, log and time left" (seed:
 test "many calls have timers that run out, are overridden, tie, or reach a wait's limit" {
   var busy = 0, overridden = 0, tied = 0, cut = 0
   for seed in 0..300 {
-    model = model_after_clicks(timed_chart(u64(seed)).states, clicks_of(u64(seed), 12))
+    model = Model(timed_chart(u64(seed)).meant).after(clicks_of(u64(seed), 12))
     times = model.times.filter(it => model.is_timer(it.0)).map(it => it.1)
     if times.size >= 5 { busy += 1 }
     if model.unhindered().size < model.countdowns.size { overridden += 1 }
@@ -476,17 +459,13 @@ test "many calls have timers that run out, are overridden, tie, or reach a wait'
 // The calls that one more click makes of this one, on an event or on the next timer due.
 fn Model.one_click_on(self) -> List<Model> {
   next = @unhindered().min_by(it => (it.left, -@ancestors(it.state).size, it.line))
-  events = timed_events.filter(event => not @is_timer(event) or event == next?.event)
-  events.map(event => {
-    var model = Model { ..self, log: [], times: [] }
-    model.click(:event(event))
-    model
-  })
+  events = @events().filter(event => not @is_timer(event) or event == next?.event)
+  events.map(event => Model { ..self, log: [], times: [] }.after([:event(event)]))
 }
 
-// Tries every run of up to four clicks.
-fn model_distance(from: Model, state: Int) -> Int? {
-  var models: List<Model> = [from]
+// The fewest clicks that get the call into this state, if four are enough.
+fn Model.distance_to(self, state: Int) -> Int? {
+  var models: List<Model> = [self]
   for clicks in 0..=4 {
     if models.any(it => it.stack.has(state)) { return clicks }
     if clicks < 4 { models = models.flat_map(it => it.one_click_on()) }
@@ -497,17 +476,16 @@ fn model_distance(from: Model, state: Int) -> Int? {
 
 test "the clicks that are found lead to the state, and the model needs no fewer" (seed: u64) {
   (timed, before) = (timed_chart(seed, says_anything_else: each(false, true)), clicks_of(seed, 2))
-  (model, chart) = (model_after_clicks(timed.states, before), reader.read(timed.text).chart)
+  (model, chart) = (Model(timed.meant).after(before), reader.read(timed.text).chart)
   walked = clock.replay(chart, before) else panic("the chart has a state")
   for state in 0..chart.states.size {
     found = search.fewest_clicks(chart, walked.position, state) catch _ {
-      expect model_distance(model, state) is none
+      expect model.distance_to(state) is none
       continue
     }
 
-    expect model_distance(model, state)
-      == if found.size <= 4 { some(Int(found.size)) } else { none }
-    arrived = model_after_clicks(timed.states, before + found)
+    expect model.distance_to(state) == if found.size <= 4 { some(Int(found.size)) } else { none }
+    arrived = model.after(found)
     expect arrived.stack.has(state) and arrived.times.size == model.times.size + found.size
   }
 }

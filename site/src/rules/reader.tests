@@ -173,7 +173,7 @@ test "each line of an untidy draft goes to the state that it was meant for" (
       rules: state.transitions.map(as_meant_rule),
     }
 
-    expect found == draft.states[number]
+    expect found == draft.meant.states[number]
     expect state.transitions.all(it => chart.events.has(it.event) == (it.event != anything_else))
   }
 

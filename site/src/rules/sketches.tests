@@ -1,5 +1,6 @@
 // Generated charts, for the tests that have to hold of any chart.
 import random
+import ./drafts { MeantChart, MeantRule, MeantState }
 
 pub type Signal = answer | flash | clear
 pub data Wish { signal: Signal, target: u8? }
@@ -30,6 +31,26 @@ pub fn text_of(sketches: [Sketch]) -> Text {
   }
 
   text
+}
+
+// What `text_of` means these to say.
+pub fn meant_by(sketches: [Sketch]) -> MeantChart {
+  depths = depths_of(sketches)
+  var states = List<MeantState>()
+  for state, sketch in sketches {
+    parent = depths[..state].find_last_where(depth => depth < depths[state]).map(it => Int(it))
+    rules = sketch.wishes.map(wish => match wish.target {
+      some(target) => MeantRule {
+        event: wish.signal.name,
+        outcome: :goes_to(target % sketches.size),
+      }
+      none => MeantRule { event: wish.signal.name, outcome: :stays, actions: ["beep"] }
+    })
+
+    states.push(MeantState { name: "s{state}", parent, rules })
+  }
+
+  MeantChart { states, listed_events: Signal.all.map(signal => Text(signal.name)) }
 }
 
 // A chart in which each state has two or three transitions, mostly to the states beside it.

@@ -1,11 +1,11 @@
 // Generated charts that are full of short timers, which share names and often tie.
 import random
 import ./clock { Click }
-import ./drafts { MeantRule, MeantState, Outcome }
+import ./drafts { MeantChart, MeantRule, MeantState, Outcome }
 
 pub const timed_events: List<Text> = ["go", "back", "guard", "retry", "timeout"]
 
-pub data TimedChart { text: Text, states: List<MeantState> }
+pub data TimedChart { text: Text, meant: MeantChart }
 
 // State number 3 is called S3.
 pub fn timed_chart(
@@ -36,7 +36,7 @@ pub fn timed_chart(
     open.push(state)
   }
 
-  TimedChart { text: lines.join("\n"), states }
+  TimedChart { text: lines.join("\n"), meant: MeantChart { states, listed_events: timed_events } }
 }
 
 pub fn clicks_of(seed: u64, count: Size) -> List<Click> {

@@ -2,7 +2,7 @@ import test_tabs { BoundingBox, BrowserTab, css, open_tab, wait }
 import unicode
 import ./pages { clock, last_step, open_with, position, send, small_chart, times_left, wait_for }
 import ../rules/drafts
-import ../rules/model
+import ../rules/model { Model }
 
 with test_tabs
 
@@ -19,11 +19,14 @@ test "the log has the exits, the transition's actions and the entries, in order"
     == ["timeout from Call", "exit Talking close path", "exit Call release", "enter Idle"]
 }
 
+fn model_of_call(seed: u64) -> Model {
+  Model(drafts.draft_of(seed, 8).meant).after_events(drafts.events_of(seed, 20))
+}
+
 // A seed's draft changes whenever the generator does, so this looks for one with a long call.
 fn busy_seed() -> u64 {
-  List.filled_by(100, number => u64(number)).first_where(seed => {
-    model.model_after(drafts.draft_of(seed, 8).states, drafts.events_of(seed, 20)).log.size >= 40
-  }) else panic("many drafts take a call a long way")
+  List.filled_by(100, number => u64(number)).first_where(seed => model_of_call(seed).log.size >= 40)
+    else panic("many drafts take a call a long way")
 }
 
 test "the whole log of a call through an untidy draft is the model's" {
@@ -37,9 +40,10 @@ test "the whole log of a call through an untidy draft is the model's" {
     if not tab.is_disabled(button) { tab.click(button) }
   }
 
-  expected = model.model_after(draft.states, events, draft.stray_rules)
+  expected = model_of_call(seed)
   expect tab.texts(css(".effect")).map(line => line.lower_ascii()) == expected.log
-  expect position(tab).lower_ascii() == expected.stack.map(it => draft.states[it].name).join(" › ")
+  expect position(tab).lower_ascii()
+    == expected.stack.map(it => expected.states[it].name).join(" › ")
 }
 
 test "each button says what its event would do now" {
