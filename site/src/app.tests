@@ -1,6 +1,7 @@
 import test_tabs { css, open_tab, wait }
 import ./views/pages {
-  clock, hold_chart, last_step, open_with, position, send, small_chart, wait_for,
+  clock, column_names, downloaded, has_no_problems, hold_chart, last_step, open_with, position,
+  send, small_chart, tallies, wait_for,
 }
 
 with test_tabs
@@ -8,9 +9,9 @@ with test_tabs
 test "README.md's example runs as it's shown there" {
   set_time_limit(120s)
   tab = open_with(hold_chart)
-  expect tab.is_visible("No conflicts or mistakes")
-  expect tab.texts(css(".tally")) == ["2 unhandled", "0 conflicts"]
-  expect tab.texts(css("th")) == ["State", "flash", "hang up", "lift", "recall"]
+  expect has_no_problems(tab)
+  expect tallies(tab) == ["2 unhandled", "0 conflicts"]
+  expect column_names(tab) == ["flash", "hang up", "lift", "recall"]
   expect last_step(tab) == ["Call starts", "enter Idle"]
   send(tab, "lift")
   expect last_step(tab) == ["lift", "exit Idle", "enter Connected start billing", "enter Talking"]
@@ -31,21 +32,19 @@ test "with no text, the chart and the table say what goes there, and nothing is 
   wait(200ms)
   expect tab.is_visible("Type a line such as “state Idle”, and its box appears here.")
   expect tab.is_visible("Each state gets a row here, and each event a column.")
-  expect tab.texts(css(".tally")) == ["0 unhandled", "0 conflicts"]
-  expect tab.is_visible("No conflicts or mistakes")
-  tab.click("Download")
-  tab.click("Table, as CSV")
-  expect tab.downloads()[0].text().lines() == ["State"]
+  expect tallies(tab) == ["0 unhandled", "0 conflicts"]
+  expect has_no_problems(tab)
+  expect downloaded(tab, "Table, as CSV").text().lines() == ["State"]
 }
 
 test "the page fits a phone, and keeps the text and the call as the window changes" {
   set_time_limit(120s)
   tab = open_with(small_chart)
-  tab.click("Send answer")
+  send(tab, "answer")
   tab.resize(360, 740)
   wait(200ms)
   expect not tab.overflows_horizontally(css("html")) and not tab.overflows_horizontally(css("main"))
-  tab.click("Send flash")
+  send(tab, "flash")
   expect position(tab) == "Call › Held" and tab.value("Chart text") == small_chart
 }
 

@@ -1,7 +1,8 @@
 // “anything else”, as the page shows it.
-import test_tabs { BrowserTab, css, wait }
+import test_tabs { css }
 import ./pages {
-  edit_text, last_step, open_with, position, runs, send, table_row, times_left, wait_for,
+  column_names, downloaded, edit_text, has_no_problems, last_step, open_with, position, problems,
+  runs, send, table_row, tallies, times_left, wait_for,
 }
 
 with test_tabs
@@ -21,33 +22,20 @@ const q931 = """
     state Active
   """
 
-fn columns(tab: BrowserTab) -> List<Text> { tab.texts(css("th"))[1..] }
-
-fn unhandled(tab: BrowserTab) -> Text { tab.texts(css(".tally"))[0] }
-
-fn has_no_problems(tab: BrowserTab) -> Bool { tab.is_visible("No conflicts or mistakes") }
-
-fn download(tab: BrowserTab, item: Str) -> Text {
-  tab.click("Download")
-  tab.click(item)
-  wait(200ms)
-  tab.downloads()[0].text()
-}
-
 test "two lines fill every empty cell, also those of an event that's listed later" {
   set_time_limit(120s)
   tab = open_with(q931.lines().filter(line => not line.contains("anything")).join("\n"))
-  expect unhandled(tab) == "14 unhandled" and tab.count(css(".other")) == 0
+  expect tallies(tab)[0] == "14 unhandled" and tab.count(css(".other")) == 0
   edit_text(tab, q931)
-  expect has_no_problems(tab) and unhandled(tab) == "0 unhandled"
-  expect columns(tab) == ["SETUP", "ALERTING", "CONNECT", "RELEASE", "INFO"]
-  expect tab.texts(css(".key span")) == columns(tab)
+  expect has_no_problems(tab) and tallies(tab)[0] == "0 unhandled"
+  expect column_names(tab) == ["SETUP", "ALERTING", "CONNECT", "RELEASE", "INFO"]
+  expect tab.texts(css(".key span")) == column_names(tab)
   expect table_row(tab, "Null") == [Text("→ Call")] + List.filled(4, Text("/ send REL COMP"))
   expect tab.texts(css(".cell:not(.other)"))
     == ["→ Call", "→ Null", "→ Delivered", "→ Null", "→ Active", "→ Null", "→ Null"]
   expect tab.texts(css(".legend.other")) == ["as anything else"]
   edit_text(tab, q931.replace("INFO", "INFO, FACILITY"))
-  expect columns(tab).size == 6 and unhandled(tab) == "0 unhandled"
+  expect column_names(tab).size == 6 and tallies(tab)[0] == "0 unhandled"
 }
 
 test "the buttons, the log and the CSV agree on an event that's taken as anything else" {
@@ -60,7 +48,7 @@ test "the buttons, the log and the CSV agree on an event that's taken as anythin
   expect last_step(tab) == ["CONNECT from Call", "do send STATUS"]
   expect position(tab) == "Call › Proceeding"
   expect tab.texts(css(".key small")) == table_row(tab, "Proceeding")
-  rows = download(tab, "Table, as CSV").lines()
+  rows = downloaded(tab, "Table, as CSV").text().lines()
   expect rows[1].ends_with(`,"/ send REL COMP, as anything else"`)
   expect rows[5].ends_with(`"→ Null, from Call","/ send STATUS, as anything else, from Call"`)
 }
@@ -83,8 +71,7 @@ test "a cell that it fills shows the line, and inserts a transition for that eve
 test "two of them conflict, and a cell that they fill removes one" {
   set_time_limit(120s)
   tab = open_with(q931 + "\n  ignore anything else")
-  expect tab.texts(css(".problem p"))
-    == ["Call has 2 transitions for “anything else”. Line 7 Line 13"]
+  expect problems(tab) == ["Call has 2 transitions for “anything else”. Line 7 Line 13"]
   for event in ["SETUP", "INFO"] { send(tab, event) }
   expect last_step(tab) == ["INFO from Call", "Lines 7 and 13 conflict, so nothing ran."]
   tab.click("INFO in Active: conflict, as anything else, from Call")
@@ -103,8 +90,8 @@ test "it's never for a timer, and “*” is an ordinary event" {
       on # -> Menu
       on anything else / send tone
     """)
-  expect has_no_problems(tab) and unhandled(tab) == "0 unhandled"
-  expect columns(tab) == ["#", "*", "no input"]
+  expect has_no_problems(tab) and tallies(tab)[0] == "0 unhandled"
+  expect column_names(tab) == ["#", "*", "no input"]
   expect table_row(tab, "Agent") == ["→ Menu", "/ send tone", ""]
   wait_for(tab, "3s")
   send(tab, "#")
@@ -133,8 +120,8 @@ const trunk = """
 test "it takes a call to its target, by an event or a click on that state's name, however it's spelled" {
   set_time_limit(120s)
   tab = open_with(trunk.replace("on anything else", each("on anything else", "ON Anything  Else")))
-  expect has_no_problems(tab) and unhandled(tab) == "3 unhandled"
-  expect columns(tab) == ["clear", "reset", "seize", "wink"]
+  expect has_no_problems(tab) and tallies(tab)[0] == "3 unhandled"
+  expect column_names(tab) == ["clear", "reset", "seize", "wink"]
   expect table_row(tab, "Idle") == ["ignore", "ignore", "→ Trunk", "ignore"]
   expect table_row(tab, "Seized") == ["→ Fault", "→ Fault", "→ Fault", "→ Sending"]
   expect table_row(tab, "Fault") == ["", "→ Idle", "", ""]
@@ -162,7 +149,7 @@ test "it has one row and one wire, and a click on that row sends nothing" {
   expect tab.texts(css(".call-log h3")) == ["Call starts", "seize"]
 
   // Each wire starts from a dot of this size.
-  file = download(tab, "Chart, as SVG")
+  file = downloaded(tab, "Chart, as SVG").text()
   expect file.split_text(`r="2.75"`).list().size - 1 == 5
     and file.contains(">anything else / alarm<")
 }
@@ -192,7 +179,7 @@ test "it's a mistake beside an event, as a timer or in an events line, and gets 
   ] {
     edit_text(tab, "{trunk}\n  {line}")
     expect tab.texts(css(".problem .badge, .problem button")) == ["Mistake", "Line 13"]
-    expect columns(tab) == ["clear", "reset", "seize", "wink"]
-    expect tab.texts(css(".key span")) == columns(tab)
+    expect column_names(tab) == ["clear", "reset", "seize", "wink"]
+    expect tab.texts(css(".key span")) == column_names(tab)
   }
 }

@@ -1,6 +1,9 @@
 import test_tabs { BoundingBox, BrowserTab, css, open_tab, wait }
 import unicode
-import ./pages { clock, last_step, open_with, position, send, small_chart, times_left, wait_for }
+import ./pages {
+  clock, has_no_problems, is_inside, last_step, open_with, position, send, small_chart, times_left,
+  wait_for,
+}
 import ../rules/drafts
 import ../rules/model { Model }
 
@@ -10,11 +13,11 @@ test "the log has the exits, the transition's actions and the entries, in order"
   set_time_limit(120s)
   tab = open_with(small_chart)
   expect last_step(tab) == ["Call starts", "enter Idle"]
-  tab.click("Send answer")
+  send(tab, "answer")
   expect position(tab) == "Call › Talking"
   expect last_step(tab)
     == ["answer", "exit Idle wake", "do log; beep", "enter Call seize", "enter Talking open path"]
-  tab.click("Send timeout")
+  send(tab, "timeout")
   expect last_step(tab)
     == ["timeout from Call", "exit Talking close path", "exit Call release", "enter Idle"]
 }
@@ -36,8 +39,8 @@ test "the whole log of a call through an untidy draft is the model's" {
   tab = open_with(draft.text)
   keys = tab.texts(css(".key span"))
   for event in events {
-    button = "Send {keys.first_where(key => unicode.lower(key) == event) else event}"
-    if not tab.is_disabled(button) { tab.click(button) }
+    name = keys.first_where(key => unicode.lower(key) == event) else event
+    if not tab.is_disabled("Send {name}") { send(tab, name) }
   }
 
   expected = model_of_call(seed)
@@ -52,21 +55,21 @@ test "each button says what its event would do now" {
   expect tab.texts(css(".key span")) == ["answer", "clear", "flash", "timeout"]
   expect tab.texts(css(".key small")) == ["→ Call", "unhandled", "unhandled", "no timer"]
   expect tab.is_disabled("Send timeout")
-  tab.click("Send answer")
-  tab.click("Send flash")
+  send(tab, "answer")
+  send(tab, "flash")
   expect tab.texts(css(".key small")) == ["ignore", "/ recall", "conflict", "30s left · → Idle"]
 }
 
 test "an override, a conflict, an ignored event and a gap all leave the call where it is" {
   set_time_limit(120s)
   tab = open_with(small_chart)
-  tab.click("Send flash")
+  send(tab, "flash")
   expect last_step(tab) == ["flash", "Unhandled in Idle, so nothing ran."]
-  for event in ["answer", "flash", "clear"] { tab.click("Send {event}") }
+  for event in ["answer", "flash", "clear"] { send(tab, event) }
   expect last_step(tab) == ["clear", "do recall"]
-  tab.click("Send flash")
+  send(tab, "flash")
   expect last_step(tab) == ["flash", "Lines 15 and 16 conflict, so nothing ran."]
-  tab.click("Send answer")
+  send(tab, "answer")
   expect last_step(tab) == ["answer", "Ignored."]
   expect position(tab) == "Call › Held"
 }
@@ -74,18 +77,18 @@ test "an override, a conflict, an ignored event and a gap all leave the call whe
 test "a transition with a mistake runs none of its actions" {
   set_time_limit(120s)
   tab = open_with("state A\n  exit leave\n  on go -> Typo / charge")
-  tab.click("Send go")
+  send(tab, "go")
   expect last_step(tab) == ["go", "Line 3 has a mistake, so nothing ran."]
 }
 
 test "a call can step back and restart" {
   set_time_limit(120s)
   tab = open_with(small_chart)
-  tab.click("Send answer")
-  tab.click("Send flash")
+  send(tab, "answer")
+  send(tab, "flash")
   tab.click("Step back")
   expect position(tab) == "Call › Talking"
-  tab.click("Send flash")
+  send(tab, "flash")
   tab.click("Restart")
   expect position(tab) == "Idle" and tab.is_disabled("Step back") and tab.is_disabled("Restart")
 }
@@ -93,8 +96,8 @@ test "a call can step back and restart" {
 test "the call follows the text as it's edited, or emptied" {
   set_time_limit(120s)
   tab = open_with(small_chart)
-  tab.click("Send answer")
-  tab.click("Send flash")
+  send(tab, "answer")
+  send(tab, "flash")
   tab.type("Chart text", "state A\n  on Answer -> B\nstate B")
   expect position(tab) == "B" and last_step(tab) == ["flash", "Unhandled in B, so nothing ran."]
   tab.type("Chart text", "")
@@ -107,8 +110,8 @@ test "a long log keeps its newest step in view" {
   set_time_limit(120s)
   tab = open_with(small_chart)
   for _ in 0..5 {
-    tab.click("Send answer")
-    tab.click("Send clear")
+    send(tab, "answer")
+    send(tab, "clear")
   }
 
   log = tab.bounding_box(css(".call-log"))
@@ -127,23 +130,16 @@ const noted_chart = """
 test "a note with no space before it is no part of the call" {
   set_time_limit(120s)
   tab = open_with(noted_chart)
-  tab.click("Send flash")
+  send(tab, "flash")
   expect last_step(tab) == ["flash", "exit Talking", "enter Held play music"]
-  expect position(tab) == "Held" and tab.is_visible("No conflicts or mistakes")
+  expect position(tab) == "Held" and has_no_problems(tab)
 }
 
 test "an address runs whole, without the note that follows it" {
   set_time_limit(120s)
   tab = open_with(noted_chart + " / call sip://desk//2 // note")
-  for _ in 0..2 { tab.click("Send flash") }
+  for _ in 0..2 { send(tab, "flash") }
   expect last_step(tab) == ["flash", "exit Held", "do call sip://desk//2", "enter Talking"]
-}
-
-fn is_inside(inner: BoundingBox, outer: BoundingBox) -> Bool {
-  outer.x <= inner.x
-    and inner.x + inner.width <= outer.x + outer.width
-    and outer.y <= inner.y
-    and inner.y + inner.height <= outer.y + outer.height
 }
 
 fn expect_whole_names(tab: BrowserTab, names: [Text]) {
@@ -201,7 +197,7 @@ test "the buttons stay where they are as the call moves, whatever they say that 
     "state A\n  on go -> B\n  ignore RELEASE COMPLETE, x\nstate B\n  on go, x / play the long announcement"
   )
   before = tab.bounding_boxes(css(".key"))
-  tab.click("Send go")
+  send(tab, "go")
   expect position(tab) == "B" and tab.bounding_boxes(css(".key")) == before
 }
 

@@ -1,6 +1,6 @@
 import test_tabs { BrowserTab, css, open_tab, role }
 import ./pages {
-  credit_chart, hold_chart, last_step, open_with, position, send, small_chart, table_row,
+  credit_chart, hold_chart, last_step, open_with, position, send, small_chart, table_row, tallies,
 }
 
 with test_tabs
@@ -10,7 +10,7 @@ fn is_open(tab: BrowserTab) -> Bool { tab.is_visible(role(:dialog)) }
 test "an empty cell inserts a transition, and the call that was stuck on it goes on" {
   set_time_limit(120s)
   tab = open_with(small_chart)
-  tab.click("Send flash")
+  send(tab, "flash")
   tab.click("flash in Idle: unhandled. Insert a transition")
   tab.type("Go to", "Held")
   tab.type("Actions", "beep;log ")
@@ -28,7 +28,7 @@ test "ignoring an event in a parent covers the states inside it" {
   tab.click("answer in Call: left to inner states. Insert a transition")
   tab.click("Insert this line")
   expect tab.is_visible("answer in Talking: ignore, from Call")
-  expect tab.texts(css(".tally")) == ["2 unhandled", "1 conflict"]
+  expect tallies(tab) == ["2 unhandled", "1 conflict"]
 }
 
 test "an inherited timeout can be overridden, once it has a proper length" {

@@ -1,14 +1,7 @@
 import test_tabs { BoundingBox, BrowserTab, css, open_tab, wait }
-import ./pages { last_step, open_with, position, small_chart }
+import ./pages { is_inside, last_step, open_with, position, small_chart }
 
 with test_tabs
-
-fn encloses(outer: BoundingBox, inner: BoundingBox) -> Bool {
-  outer.x < inner.x
-    and inner.x + inner.width < outer.x + outer.width
-    and outer.y < inner.y
-    and inner.y + inner.height < outer.y + outer.height
-}
 
 fn touches(a: BoundingBox, b: BoundingBox) -> Bool {
   BoundingBox { x: a.x - 1.0, y: a.y - 1.0, width: a.width + 2.0, height: a.height + 2.0 }.overlaps(
@@ -24,7 +17,7 @@ test "the boxes are nested as the states are, and each transition that moves has
   expect tab.texts(css(".chart .heading text")) == ["Idle", "Call", "Talking", "Held"]
   expect tab.texts(css(".chart .heading:has(.start) text")) == ["Idle", "Talking"]
   [idle, call, talking, held] = tab.bounding_boxes(css(".chart .box")) else panic("there are four")
-  expect encloses(call, talking) and encloses(call, held)
+  expect is_inside(talking, call, margin: 1.0) and is_inside(held, call, margin: 1.0)
   expect not idle.overlaps(call) and not talking.overlaps(held)
   expect tab.count(css(".chart .wire")) == 6 and tab.count(css(".chart .wire.faulty")) == 2
 }

@@ -1,6 +1,9 @@
 import random
 import test_tabs { css, open_tab, wait }
-import ./pages { last_step, open_with, position, small_chart }
+import ./pages {
+  column_names, has_no_problems, last_step, open_with, position, problem_kinds, problems, send,
+  small_chart,
+}
 
 with test_tabs
 
@@ -12,10 +15,10 @@ test "the first screen has an example with one conflict" {
 test "problems come and go as the text is typed" {
   set_time_limit(120s)
   tab = open_with("state Idle\n  on lift -> Dail")
-  expect tab.texts(css(".problem p")) == ["No state is called “Dail”. Line 2"]
-  expect not tab.is_visible("No conflicts or mistakes")
+  expect problems(tab) == ["No state is called “Dail”. Line 2"]
+  expect not has_no_problems(tab)
   tab.type("Chart text", "state Idle\n  on lift -> Dial\nstate Dial\n  on drop -> Idle")
-  expect tab.is_visible("No conflicts or mistakes")
+  expect has_no_problems(tab)
 }
 
 test "both lines of a conflict are marked, and each has a link" {
@@ -140,22 +143,22 @@ const misspelled_chart = """
 test "an event that isn't listed gets one warning with all its lines, and still runs" {
   set_time_limit(120s)
   tab = open_with(misspelled_chart)
-  expect tab.texts(css(".problem p")) == ["“hangup” isn't in any events line. Line 4 Line 9"]
-  expect tab.texts(css(".problem .badge")) == ["Warning"]
-  expect tab.texts(css("th")) == ["State", "flash", "hang up", "hangup", "timeout"]
-  tab.click("Send flash")
-  tab.click("Send hangup")
+  expect problems(tab) == ["“hangup” isn't in any events line. Line 4 Line 9"]
+  expect problem_kinds(tab) == ["Warning"]
+  expect column_names(tab) == ["flash", "hang up", "hangup", "timeout"]
+  send(tab, "flash")
+  send(tab, "hangup")
   expect last_step(tab) == ["hangup", "do ring back"] and position(tab) == "Call › Held"
-  tab.click("Send hang up")
+  send(tab, "hang up")
   expect position(tab) == "Idle"
   tab.type("Chart text", misspelled_chart.replace("events flash, hang up\n", ""))
-  expect tab.is_visible("No conflicts or mistakes")
+  expect has_no_problems(tab)
 }
 
 test "an event that isn't listed gets its warning while there are mistakes too" {
   set_time_limit(120s)
   tab = open_with(misspelled_chart.replace("hang up -> Idle", "hang up -> Nowhere"))
-  expect tab.texts(css(".problem p"))
+  expect problems(tab)
     == ["No state is called “Nowhere”. Line 7", "“hangup” isn't in any events line. Line 4 Line 9"]
 }
 
@@ -185,14 +188,14 @@ const tone_chart = """
 test "“on entry” gets a warning unless the event is listed, and runs as an event" {
   set_time_limit(120s)
   tab = open_with(tone_chart)
-  expect tab.texts(css(".problem p")) == [
+  expect problems(tab) == [
     "This line is for an event called “entry”. For an entry action, write “entry play tone”. If it is an event, list it in an events line. Line 4",
   ]
-  expect tab.texts(css(".problem .badge")) == ["Warning"]
-  tab.click("Send lift")
+  expect problem_kinds(tab) == ["Warning"]
+  send(tab, "lift")
   expect last_step(tab) == ["lift", "exit Idle", "enter Dialing"]
-  tab.click("Send entry")
+  send(tab, "entry")
   expect last_step(tab) == ["entry", "do play tone"]
   tab.type("Chart text", "events lift, entry, exit\n{tone_chart}")
-  expect tab.is_visible("No conflicts or mistakes") and last_step(tab) == ["entry", "do play tone"]
+  expect has_no_problems(tab) and last_step(tab) == ["entry", "do play tone"]
 }

@@ -1,5 +1,5 @@
 // What the page tests share.
-import test_tabs { BrowserTab, css, open_tab, wait }
+import test_tabs { BoundingBox, BrowserTab, TestFile, css, open_tab, wait }
 
 // Held overrides Call's "clear" and has a conflict, and Talking has no transition for "answer".
 pub const small_chart = """
@@ -71,6 +71,27 @@ pub fn edit_text(tab: BrowserTab, text: Str) {
   wait(200ms)
 }
 
+pub fn choose(tab: BrowserTab, menu: Str, item: Str) {
+  tab.click(menu)
+  tab.click(item)
+}
+
+// The one file that this item of the Download menu gives.
+pub fn downloaded(tab: BrowserTab, item: Str) -> TestFile {
+  earlier = tab.downloads().size
+  choose(tab, "Download", item)
+  wait(200ms)
+  expect tab.downloads().size == earlier + 1
+  tab.downloads()[earlier]
+}
+
+pub fn has_no_problems(tab: BrowserTab) -> Bool { tab.is_visible("No conflicts or mistakes") }
+
+// Each problem's message, and then the links to its lines.
+pub fn problems(tab: BrowserTab) -> List<Text> { tab.texts(css(".problem p")) }
+
+pub fn problem_kinds(tab: BrowserTab) -> List<Text> { tab.texts(css(".problem .badge")) }
+
 pub fn position(tab: BrowserTab) -> Text { tab.texts(css(".position")).join("") }
 
 pub fn send(tab: BrowserTab, event: Str) { tab.click("Send {event}") }
@@ -98,9 +119,27 @@ pub fn runs(tab: BrowserTab, action: Str) -> Int {
   tab.texts(css(".call-log .actions")).count(it => it == action)
 }
 
+// The events that head the table's columns.
+pub fn column_names(tab: BrowserTab) -> List<Text> {
+  headings = tab.texts(css("th"))
+  expect headings.first() == "State"
+  headings[1..]
+}
+
+// The table's counts of unhandled cells and of conflicts.
+pub fn tallies(tab: BrowserTab) -> List<Text> { tab.texts(css(".tally")) }
+
 pub fn table_row(tab: BrowserTab, state: Str) -> List<Text> {
   (states, cells) = (tab.texts(css(".state-name")), tab.texts(css(".cell")))
   row = states.find(state) else panic("no row has that name")
   width = cells.size / states.size
   cells[row * width..(row + 1) * width]
+}
+
+// Whether `inner` is inside `outer`, and at least `margin` pixels from each of its edges.
+pub fn is_inside(inner: BoundingBox, outer: BoundingBox, margin: F64 = 0.0) -> Bool {
+  outer.x + margin <= inner.x
+    and inner.x + inner.width + margin <= outer.x + outer.width
+    and outer.y + margin <= inner.y
+    and inner.y + inner.height + margin <= outer.y + outer.height
 }

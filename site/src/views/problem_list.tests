@@ -1,6 +1,6 @@
 // Conflicts, mistakes and warnings, as the page lists them under the text.
 import test_tabs { css }
-import ./pages { edit_text, open_with }
+import ./pages { column_names, edit_text, open_with, problem_kinds, problems }
 
 with test_tabs
 
@@ -28,18 +28,17 @@ test "conflicts come first, then mistakes and warnings, and more warnings once t
     "“wink” isn't in any events line. Line 5",
   ]
   tab = open_with(text)
-  expect tab.texts(css(".problem p")) == conflict + ["No state is called “Typo”. Line 5"] + warnings
-  expect tab.texts(css(".problem .badge"))
-    == [Text("Conflict"), "Mistake"] + List.filled(5, Text("Warning"))
+  expect problems(tab) == conflict + ["No state is called “Typo”. Line 5"] + warnings
+  expect problem_kinds(tab) == [Text("Conflict"), "Mistake"] + List.filled(5, Text("Warning"))
 
   edit_text(tab, text.replace("Typo", "B"))
-  expect tab.texts(css(".problem p"))
+  expect problems(tab)
     == conflict + warnings + [
       "No “timeout” timer reaches B. Line 10",
       "No call can leave B. Line 8",
       "No call can reach C. Line 11",
     ]
-  expect tab.texts(css(".problem .badge")) == [Text("Conflict")] + List.filled(8, Text("Warning"))
+  expect problem_kinds(tab) == [Text("Conflict")] + List.filled(8, Text("Warning"))
 }
 
 test "a line outside any state spells its event's warning, but makes and spells no column" {
@@ -53,14 +52,14 @@ test "a line outside any state spells its event's warning, but makes and spells 
       ignore TimeOut
     events FLASH, GUARD
     """)
-  expect tab.texts(css("th")) == ["State", "Flash", "Guard", "Wink", "timeout"]
-  expect tab.texts(css(".problem p")) == [
+  expect column_names(tab) == ["Flash", "Guard", "Wink", "timeout"]
+  expect problems(tab) == [
     "Indent this line under the state that it belongs to. Line 1",
     "Indent this line under the state that it belongs to. Line 2",
     "“WINK” isn't in any events line. Line 1 Line 4",
     "“reset” isn't in any events line. Line 2",
   ]
-  expect tab.texts(css(".problem .badge")) == ["Mistake", "Mistake", "Warning", "Warning"]
+  expect problem_kinds(tab) == ["Mistake", "Mistake", "Warning", "Warning"]
 }
 
 test "a state with no name or a bad one is kept, and each mistake says how to mend it" {
@@ -73,12 +72,12 @@ test "a state with no name or a bad one is kept, and each mistake says how to me
     state B/C
     """)
   expect tab.texts(css(".state-name")) == ["(unnamed)", "B/C"]
-  expect tab.texts(css(".problem p")) == [
+  expect problems(tab) == [
     "Give the state a name. Line 1",
     "An action can't have an arrow in it. Only “on” and “after” move a call. Line 2",
     "An action can't have an arrow in it. Only “on” and “after” move a call. Line 3",
     "Say what happens, with “-> State” or “/ action”. Line 4",
     "A state's name can't have “/” or an arrow in it. Line 5",
   ]
-  expect tab.texts(css(".problem .badge")) == List.filled(5, Text("Mistake"))
+  expect problem_kinds(tab) == List.filled(5, Text("Mistake"))
 }

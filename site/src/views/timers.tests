@@ -1,7 +1,8 @@
 // Timers and the clock, as the page shows them.
-import test_tabs { BrowserTab, css, wait }
+import test_tabs { BrowserTab, css }
 import ./pages {
-  clock, credit_chart, edit_text, last_step, open_with, position, runs, send, times_left, wait_for,
+  clock, column_names, credit_chart, edit_text, has_no_problems, last_step, open_with, position,
+  problem_kinds, problems, runs, send, times_left, wait_for,
 }
 
 with test_tabs
@@ -131,7 +132,7 @@ const guarded_chart = """
 test "an inner “on” line takes a timer's event, and the timer is then spent" {
   set_time_limit(120s)
   tab = open_with(guarded_chart)
-  expect tab.texts(css(".problem p"))
+  expect problems(tab)
     == ["No “guard” timer reaches Idle. Line 9", "No call can leave Idle. Line 8"]
   send(tab, "hold")
   wait_for(tab, "1min")
@@ -231,8 +232,8 @@ const ringing_chart = """
 test "a length may have parts in the text, in a wait and in a cell" {
   set_time_limit(120s)
   tab = open_with(ringing_chart)
-  expect tab.is_visible("No conflicts or mistakes")
-  expect tab.texts(css("th")) == ["State", "lift", "timeout"]
+  expect has_no_problems(tab)
+  expect column_names(tab) == ["lift", "timeout"]
   send(tab, "lift")
   wait_for(tab, "1min 10s")
   expect position(tab) == "Ringing" and times_left(tab) == ["timeout 20s"]
@@ -260,8 +261,8 @@ test "a timer's name comes after all the parts of its length" {
       state Talking
         after 5min credit / warn
     """)
-  expect tab.is_visible("No conflicts or mistakes")
-  expect tab.texts(css("th")) == ["State", "hang up", "lift", "credit"]
+  expect has_no_problems(tab)
+  expect column_names(tab) == ["hang up", "lift", "credit"]
   send(tab, "lift")
   wait_for(tab, "2h")
   expect steps(tab) == ["0s lift", "5min credit"]
@@ -294,8 +295,8 @@ test "parts add up, unless they're out of order, too long or run together" {
 
   for (length, reason) in refusals[..4] {
     edit_text(tab, ringing_chart.replace("1min 30s", length))
-    expect tab.texts(css(".problem .badge")) == ["Mistake"]
-    expect tab.texts(css(".problem p")) == ["{reason.replace("wait", "timeout")} Line 4"]
+    expect problem_kinds(tab) == ["Mistake"]
+    expect problems(tab) == ["{reason.replace("wait", "timeout")} Line 4"]
   }
 }
 
@@ -303,8 +304,8 @@ test "a timer whose name begins with a digit gets a warning, and still runs" {
   set_time_limit(120s)
   name = each("30", "30sec")
   tab = open_with(ringing_chart.replace("30s", name))
-  expect tab.texts(css(".problem .badge")) == ["Warning"]
-  expect tab.texts(css(".problem p")) == [
+  expect problem_kinds(tab) == ["Warning"]
+  expect problems(tab) == [
     "“{name}” is read as this timer's name, and not as a part of its length. A part is a number with ms, s, min or h, as in 1min 30s. Line 4",
   ]
   send(tab, "lift")

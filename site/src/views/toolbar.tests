@@ -1,12 +1,7 @@
 import test_tabs { BrowserTab, css, open_tab, wait }
-import ./pages { open_with, position, small_chart }
+import ./pages { choose, downloaded, open_with, position, send, small_chart }
 
 with test_tabs
-
-fn choose(tab: BrowserTab, menu: Str, item: Str) {
-  tab.click(menu)
-  tab.click(item)
-}
 
 fn open_bytes(tab: BrowserTab, name: Str, bytes: [u8]) {
   tab.add_file(name, "text/plain", bytes)
@@ -17,8 +12,8 @@ fn open_bytes(tab: BrowserTab, name: Str, bytes: [u8]) {
 test "an example replaces another at once, and starts a new call" {
   set_time_limit(120s)
   tab = open_tab("/")
-  tab.click("Send lift")
-  tab.click("Send digit")
+  send(tab, "lift")
+  send(tab, "digit")
   choose(tab, "Examples", "A small start")
   expect tab.texts(css(".state-name")) == ["Idle", "Off Hook", "Dial Tone"]
   expect position(tab) == "Idle"
@@ -52,11 +47,10 @@ test "a file from Windows opens, and one that can't be a chart changes nothing" 
 test "the text and the table can be downloaded" {
   set_time_limit(120s)
   tab = open_with(small_chart)
-  choose(tab, "Download", "Text")
-  choose(tab, "Download", "Table, as CSV")
-  expect tab.downloads()[0].text() == small_chart
-  expect tab.downloads()[1].body.starts_with("\u{feff}")
-  expect tab.downloads()[1].text().lines() == [
+  expect downloaded(tab, "Text").text() == small_chart
+  file = downloaded(tab, "Table, as CSV")
+  expect file.body.starts_with("\u{feff}")
+  expect file.text().lines() == [
     "State,answer,clear,flash,timeout",
     `"Idle","→ Call / log; beep","unhandled","unhandled","no timer"`,
     "Call,left to inner states,→ Idle,left to inner states,30s → Idle",
@@ -69,9 +63,7 @@ test "the chart's file is of the newest text, with its names escaped" {
   set_time_limit(120s)
   tab = open_tab("/")
   tab.type("Chart text", "state A<B\n\ton R&D -> A<B")
-  choose(tab, "Download", "Chart, as SVG")
-  wait(200ms)
-  file = tab.downloads()[0].text()
+  file = downloaded(tab, "Chart, as SVG").text()
   expect file.contains(">A&lt;B</text>")
     and file.contains(">R&amp;D</text>")
     and file.contains("<path d=")
