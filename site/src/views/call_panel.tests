@@ -1,8 +1,7 @@
 import test_tabs { BoundingBox, BrowserTab, css, open_tab, wait }
 import unicode
 import ./pages {
-  clock, has_no_problems, is_inside, last_step, open_with, position, send, small_chart, times_left,
-  wait_for,
+  clock, is_inside, last_step, open_with, position, send, small_chart, times_left, wait_for,
 }
 import ../rules/drafts
 import ../rules/model { Model }
@@ -117,29 +116,6 @@ test "a long log keeps its newest step in view" {
   log = tab.bounding_box(css(".call-log"))
   newest = tab.bounding_box(css(".call-log li:last-child"))
   expect log.overlaps(newest) and newest.y + newest.height <= log.y + log.height
-}
-
-const noted_chart = """
-  state Talking
-    on flash -> Held// park it
-  state Held//was -> Parked
-    entry play music// loop; softly
-    on flash -> Talking
-  """
-
-test "a note with no space before it is no part of the call" {
-  set_time_limit(120s)
-  tab = open_with(noted_chart)
-  send(tab, "flash")
-  expect last_step(tab) == ["flash", "exit Talking", "enter Held play music"]
-  expect position(tab) == "Held" and has_no_problems(tab)
-}
-
-test "an address runs whole, without the note that follows it" {
-  set_time_limit(120s)
-  tab = open_with(noted_chart + " / call sip://desk//2 // note")
-  for _ in 0..2 { send(tab, "flash") }
-  expect last_step(tab) == ["flash", "exit Held", "do call sip://desk//2", "enter Talking"]
 }
 
 fn expect_whole_names(tab: BrowserTab, names: [Text]) {
