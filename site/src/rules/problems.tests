@@ -211,7 +211,7 @@ test "the warning of “on entry” shows a line that runs the actions" {
   expect actions_through(with_line("{keyword} beep; log")) == ["beep", "log"]
 }
 
-test "only an “on” line with no target gets it, once, and only for an event that isn't listed" {
+test "“on entry” gets one warning, and only with no target and an event that isn't listed" {
   expect warned_lines(with_line(each("on entry, exit / a", "on entry\n  on x -> Typo"))) == [4]
   expect messages(with_line("on entry, exit / a\n  events go, Entry"))[0].contains("“exit a”")
   line = each(

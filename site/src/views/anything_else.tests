@@ -22,7 +22,7 @@ const q931 = """
     state Active
   """
 
-test "two lines fill every empty cell, also those of an event that's listed later" {
+test "two “anything else” lines fill every empty cell, also those of an event that's listed later" {
   set_time_limit(120s)
   tab = open_with(q931.lines().filter(line => not line.contains("anything")).join("\n"))
   expect tallies(tab)[0] == "14 unhandled" and tab.count(css(".other")) == 0
@@ -53,7 +53,7 @@ test "the buttons, the log and the CSV agree on an event that's taken as anythin
   expect rows[5].ends_with(`"→ Null, from Call","/ send STATUS, as anything else, from Call"`)
 }
 
-test "a cell that it fills shows the line, and inserts a transition for that event alone" {
+test "a cell that “anything else” fills shows the line, and inserts one for that event alone" {
   set_time_limit(120s)
   tab = open_with(q931)
   tab.click("INFO in Null: / send REL COMP, as anything else")
@@ -68,7 +68,7 @@ test "a cell that it fills shows the line, and inserts a transition for that eve
   expect last_step(tab) == ["INFO", "do store"]
 }
 
-test "two of them conflict, and a cell that they fill removes one" {
+test "two “anything else” lines conflict, and a cell that they fill removes one" {
   set_time_limit(120s)
   tab = open_with(q931 + "\n  ignore anything else")
   expect problems(tab) == ["Call has 2 transitions for “anything else”. Line 7 Line 13"]
@@ -79,7 +79,7 @@ test "two of them conflict, and a cell that they fill removes one" {
   expect tab.value("Chart text") == q931 and last_step(tab) == ["INFO from Call", "do send STATUS"]
 }
 
-test "it's never for a timer, and “*” is an ordinary event" {
+test "“anything else” is never for a timer, and “*” is an ordinary event" {
   set_time_limit(120s)
   tab = open_with("""
     state Menu
@@ -117,7 +117,7 @@ const trunk = """
     on reset -> Idle
   """
 
-test "it takes a call to its target, by an event or a click on that state's name, however it's spelled" {
+test "“anything else”, however it's spelled, leads to its target by an event or a click on the name" {
   set_time_limit(120s)
   tab = open_with(trunk.replace("on anything else", each("on anything else", "ON Anything  Else")))
   expect has_no_problems(tab) and tallies(tab)[0] == "3 unhandled"
@@ -137,7 +137,7 @@ test "it takes a call to its target, by an event or a click on that state's name
   expect position(tab) == "Fault"
 }
 
-test "it has one row and one wire, and a click on that row sends nothing" {
+test "“anything else” has one row and one wire, and a click on that row sends nothing" {
   set_time_limit(120s)
   tab = open_with(trunk)
   expect tab.texts(css(".chart .transition"))
@@ -154,7 +154,7 @@ test "it has one row and one wire, and a click on that row sends nothing" {
     and file.contains(">anything else / alarm<")
 }
 
-test "an inner one overrides its parent's rows, but not a timer's" {
+test "an inner “anything else” overrides its parent's rows, but not a timer's" {
   set_time_limit(120s)
   tab = open_with("""
     state Call
@@ -169,7 +169,7 @@ test "an inner one overrides its parent's rows, but not a timer's" {
   expect table_row(tab, "Talking") == ["ignore", "5s → Call"]
 }
 
-test "it's a mistake beside an event, as a timer or in an events line, and gets no column or button" {
+test "“anything else” is a mistake beside an event, as a timer or in a list, and gets no column or button" {
   set_time_limit(120s)
   tab = open_with(trunk)
   for line in [

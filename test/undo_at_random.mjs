@@ -1,5 +1,6 @@
 #!/usr/bin/env node
-// Mixes edits with every way of asking for Undo and Redo, from everywhere that the focus can be.
+// Mixes random edits with every way of asking for Undo and Redo, from everywhere that the focus can
+// be. undo_past_faults.mjs has the particular cases that once went wrong.
 import assert from "node:assert/strict";
 import { test } from "node:test";
 import { with_tab } from "./support/chromium.mjs";
@@ -114,7 +115,7 @@ test("Undo and Redo do as the buttons do, or nothing, and never give a new text"
     assert.ok(moves >= 20, `only ${moves} keys had a step to take`);
   }));
 
-test("in any other field, they leave the chart and its history alone", () =>
+test("Undo and Redo in any field but the text leave the chart and its history alone", () =>
   with_tab(async (tab) => {
     const fields = "input:not([type=file]), textarea:not(#source), select, [contenteditable]";
     for (const name of ["A", "Other", "Third"]) await tab.paste_chart(chart(name));
